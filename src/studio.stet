@@ -1,0 +1,68 @@
+// A studio's rules, and the deadlines that follow from them.
+import json { Json }
+import time { Date, TimeOfDay }
+import ./days { Days, WallTime }
+
+const hour_ms = 3_600_000
+const day_ms = 24 * hour_ms
+
+// The name of a stage, a production or a hold.
+pub type Name = Text where is_name(it), "can't be blank or have control characters"
+
+fn is_name(text: Str) -> Bool {
+  not text.is_blank() and not text.chars.any(c => c.is_unsafe_to_print())
+}
+
+pub type Positive = Int where it >= 1
+pub type Weekday = monday | tuesday | wednesday | thursday | friday | saturday | sunday
+
+pub data Rules {
+  stages: List<Name>,
+  answer_hours: Positive,  // How long a challenged hold has to answer.
+  short_notice: ShortNotice? = none,
+  closed_weekdays: List<Weekday> = [],  // Hours on these days don't count toward a deadline.
+  holidays: Days = Days.of([]),         // Nor do hours on these.
+  max_holds: Positive? = none,          // How many holds may line up for one stage on one day.
+}
+  where not stages.is_empty(), "needs a stage",
+    Set.of(stages).size == stages.size, "names a stage twice",
+    not Weekday.all.all(weekday => closed_weekdays.has(weekday)), "needs an open weekday"
+
+// A different time to answer, for a challenge whose first day is at most `within_days` away.
+pub data ShortNotice { within_days: Positive, answer_hours: Positive }
+
+pub Rules is Json
+
+// When answers are due to a challenge that's made now. Returns none if the time to answer wouldn't
+// be over by the start of `first_day`. Cutting it short would let a challenger win by surprise.
+pub fn Rules.deadline(self, now: WallTime, first_day: Date) -> WallTime? {
+  var left_ms = i128(@hours_to_answer(now.date, first_day)) * hour_ms
+  var day = now.date, start_ms = now.time.ms_since_midnight()
+  while day < first_day {
+    next_day = day.plus_days(1) else panic("first_day is later, so there's a next day")
+    if @is_open(day) {
+      end_ms = left_ms + start_ms
+      if end_ms < day_ms {
+        return WallTime { date: day, time: TimeOfDay.from_ms_since_midnight(Int(end_ms)) }
+      }
+
+      if end_ms == day_ms { return WallTime.start_of(next_day) }
+      left_ms = end_ms - day_ms
+    }
+
+    (day, start_ms) = (next_day, 0)
+  }
+
+  none
+}
+
+fn Rules.hours_to_answer(self, today: Date, first_day: Date) -> Positive {
+  match @short_notice {
+    some(short) if time.days_between(today, first_day) <= short.within_days => short.answer_hours
+    else => @answer_hours
+  }
+}
+
+fn Rules.is_open(self, day: Date) -> Bool {
+  not @closed_weekdays.has(Weekday.all[day.weekday() - 1]) and not @holidays.dates.has(day)
+}

@@ -1,0 +1,63 @@
+import ./helpers { at, in_march, march }
+
+fn weekday_office() -> Rules {
+  Rules { stages: ["A"], answer_hours: 48, closed_weekdays: [:saturday, :sunday] }
+}
+
+test "the clock stops on closed weekdays and holidays" {
+  rules = Rules { ..weekday_office(), holidays: in_march([8]) }
+  expect rules.deadline(at("02-01T10:30"), march(20)) == at("02-03T10:30")
+  expect rules.deadline(at("02-05T10:30"), march(20)) == at("02-09T10:30")
+  expect rules.deadline(at("02-06T10:30"), march(20)) == at("02-10T00:00")
+  expect rules.deadline(at("02-04T00:00"), march(20)) == at("02-06T00:00")
+  expect rules.deadline(at("03-05T10:30"), march(20)) == at("03-10T10:30")
+}
+
+test "short notice applies close to the first day" {
+  short_notice = ShortNotice { within_days: 7, answer_hours: 4 }
+  rules = Rules { ..weekday_office(), short_notice }
+  expect rules.deadline(at("03-01T09:00"), march(8)) == at("03-01T13:00")
+  expect rules.deadline(at("03-01T09:00"), march(9)) == at("03-03T09:00")
+}
+
+test "there's no deadline if the time to answer would run into the first day" {
+  rules = weekday_office()
+  expect rules.deadline(at("03-01T00:00"), march(3)) == at("03-03T00:00")
+  expect rules.deadline(at("03-01T00:01"), march(3)) is none
+  expect rules.deadline(at("03-04T00:00"), march(3)) is none
+  expect Rules { ..rules, answer_hours: Int.max_value() }.deadline(at("02-01T00:00"), march(3))
+    is none
+}
+
+test "a deadline agrees with counting open hours one by one" {
+  hours = each(1, 23, 24, 25, 72)
+  start = 4 * each(0..42)  // Hours since Monday, March 1 began.
+  var end = start, counted = 0
+  while counted < hours {
+    if end / 24 % 7 < 5 { counted += 1 }
+    end += 1
+  }
+
+  rules = Rules { ..weekday_office(), answer_hours: hours }
+  expect rules.deadline(hour_of_march(start), march(10))
+    == if end <= 9 * 24 { hour_of_march(end) } else { none }
+}
+
+fn hour_of_march(hour: Int) -> WallTime {
+  at("03-{(hour / 24 + 1).zero_pad(2)}T{(hour % 24).zero_pad(2)}:00")
+}
+
+test "rules that can't work are rejected" {
+  expect json.decode_strict<Rules>(`{"stages": ["A"], "answer_hours": 1}`).max_holds is none
+  whole_week = json.encode(Weekday.all.map(weekday => "{weekday.name}"))
+  text = each(
+    `{"stages": [], "answer_hours": 1}`,
+    `{"stages": ["A", "A"], "answer_hours": 1}`,
+    `{"stages": [" "], "answer_hours": 1}`,
+    `{"stages": ["A\nB"], "answer_hours": 1}`,
+    `{"stages": ["A"], "answer_hours": 0}`,
+    `{"stages": ["A"], "answer_hours": 1, "max_holds": 0}`,
+    `{"stages": ["A"], "answer_hours": 1, "closed_weekdays": ` + whole_week + "}",
+  )
+  expect json.decode_strict<Rules>(text) fails json.Error { .. }
+}
