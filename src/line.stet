@@ -1,0 +1,96 @@
+// The holds that have lined up for one day.
+//
+// A day has one line for the whole studio, and a stage's order is the part of it that needs that
+// stage. So two holds that share several stages are in the same order on all of them, and can never
+// each be waiting for the other.
+import ./studio { Name }
+
+// A production's request for some stages, which it needs together.
+pub data Hold { name: Name, production: Name, stages: List<Name> }
+
+pub type Status =
+  | tentative
+  | committed  // Has promised to take the day, as soon as nobody is ahead of it.
+  | confirmed
+
+pub data Place { hold: Frozen<Hold>, status: Status }
+
+pub fn are_rivals(a: Hold, b: Hold) -> Bool { a.stages.any(stage => b.stages.has(stage)) }
+
+// The earliest arrival comes first.
+pub type Line { pub readonly places: List<Place> = [] }
+  // A hold has one place, and one that's confirmed has all of its stages to itself.
+  claim every i, a in @places {
+    every j, b in @places { i == j or can_coexist(a, b) }
+  }
+
+spec fn can_coexist(a: Place, b: Place) -> Bool {
+  a.hold.name != b.hold.name and not (a.status is :confirmed and are_rivals(a.hold, b.hold))
+}
+
+pub fn Line.status(self, name: Str) -> Status? { @places[try @position(name)].status }
+
+pub fn Line.has(self, name: Str) -> Bool { @places.any(place => place.hold.name == name) }
+
+pub fn Line.order(self, stage: Name) -> List<Place> {
+  @places.filter(place => place.hold.stages.has(stage))
+}
+
+// The places ahead of a hold on any of its stages. A hold that isn't in line has none.
+pub fn Line.ahead_of(self, name: Str) -> List<Place> {
+  at = @position(name) else return []
+  @places[..at].filter(place => are_rivals(place.hold, @places[at].hold))
+}
+
+// Whether a hold is in line, with nobody ahead of it on any of its stages.
+pub fn Line.is_first(self, name: Str) -> Bool { @position(name) is some(at) and @is_clear(at) }
+
+// Whether another hold has confirmed one of this hold's stages.
+pub fn Line.is_closed_to(self, hold: Hold) -> Bool {
+  @places.any(place => place.status is :confirmed and are_rivals(place.hold, hold))
+    and not @has(hold.name)
+}
+
+// Puts a hold at the back, unless it's already in line.
+pub fn Line.join(edit self, hold: Frozen<Hold>) {
+  proved require not @is_closed_to(hold)
+
+  if not @has(hold.name) { @places.push(Place { hold, status: :tentative }) }
+}
+
+// Takes a tentative hold out of the line.
+pub fn Line.leave(edit self, name: Str) {
+  @places.retain(place => place.hold.name != name or place.status is not :tentative)
+  @honor_commitments()
+}
+
+// Commits a tentative hold to the day, which confirms it at once if it's first.
+pub fn Line.commit(edit self, name: Str) {
+  if @position(name) is some(at) and @places[at].status is :tentative {
+    @places[at].status = :committed
+    @honor_commitments()
+  }
+}
+
+// Confirms each committed hold that's first. Its rivals leave, which may clear the way for another.
+fn Line.honor_commitments(edit self) {
+  while @next_to_confirm() is some(at) {
+    winner = copy @places[at].hold
+    @places[at].status = :confirmed
+    @places.retain(place => place.hold.name == winner.name or not are_rivals(winner, place.hold))
+  }
+}
+
+fn Line.next_to_confirm(self) -> Int? {
+  for at, place in @places {
+    if place.status is :committed and @is_clear(at) { return at }
+  }
+
+  none
+}
+
+fn Line.position(self, name: Str) -> Int? { @places.find_where(place => place.hold.name == name) }
+
+fn Line.is_clear(self, at: Int) -> Bool {
+  not @places[..at].any(place => are_rivals(place.hold, @places[at].hold))
+}
