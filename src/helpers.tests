@@ -1,9 +1,54 @@
 // Short ways for tests to write their values. 2027-02-01 and 2027-03-01 are both Mondays.
 import time { Date }
+import ./book { Book }
 import ./days { Days, WallTime }
+import ./events { Action, NewDates, NewHold, Selection }
+import ./studio { Name, Rules }
 
 pub fn at(text: Str) -> WallTime { WallTime.read("2027-{text}") else panic("not a time") }
 
 pub fn march(day: Int) -> Date { Date.of(2027, 3, day) else panic("not a day in March") }
 
 pub fn in_march(numbers: [Int]) -> Days { Days.of(numbers.map(march)) }
+
+// Each hold is for a production of the same name, and its days are in March.
+pub fn hold(name: Name, stages: Str, days: [Int]) -> Action {
+  names = stages.words().map(stage => Name(stage))
+  :hold(NewHold { hold: name, production: name, stages: names, days: in_march(days) })
+}
+
+pub fn extend(name: Name, days: [Int]) -> Action {
+  :extend(NewDates { hold: name, days: in_march(days) })
+}
+
+pub fn shift(name: Name, days: [Int]) -> Action {
+  :shift(NewDates { hold: name, days: in_march(days) })
+}
+
+pub fn confirm(name: Name, days: [Int] = []) -> Action { :confirm(select(name, days)) }
+
+pub fn release(name: Name, days: [Int] = []) -> Action { :release(select(name, days)) }
+
+fn select(name: Name, days: [Int]) -> Selection {
+  Selection { hold: name, days: if days.is_empty() { none } else { in_march(days) } }
+}
+
+pub const plain_rules = Rules { stages: ["A", "B", "C"], answer_hours: 48, max_holds: 3 }
+
+// A book in which these actions were all taken at 09:00 on February 1.
+pub fn book_of(actions: [Action], rules: Rules = plain_rules) -> Book {
+  var book = Book.new(rules, at("02-01T09:00"))
+  for action in actions { book.apply(action) }
+  book
+}
+
+// A stage's order on a day in March. ! marks a confirmed hold, and ? one that has committed.
+pub fn order(book: Book, stage: Name, day: Int) -> Text {
+  names = book.calendar.on(march(day)).order(stage).map(place => match place.status {
+    :tentative => "{place.hold.name}"
+    :committed => "{place.hold.name}?"
+    :confirmed => "{place.hold.name}!"
+  })
+
+  names.join(" ")
+}

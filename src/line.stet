@@ -28,6 +28,8 @@ spec fn can_coexist(a: Place, b: Place) -> Bool {
   a.hold.name != b.hold.name and not (a.status is :confirmed and are_rivals(a.hold, b.hold))
 }
 
+pub fn Line.new() -> Line { Line {} }
+
 pub fn Line.status(self, name: Str) -> Status? { @places[try @position(name)].status }
 
 pub fn Line.has(self, name: Str) -> Bool { @places.any(place => place.hold.name == name) }

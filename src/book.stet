@@ -1,0 +1,115 @@
+// The studio's book: who holds what at one time, and the actions that change that.
+import time { Date }
+import ./calendar { Calendar }
+import ./days { Days, WallTime }
+import ./events { Action, NewDates, NewHold, Refusal, Selection }
+import ./line { Hold }
+import ./studio { Name, Rules }
+
+pub type Book {
+  pub readonly rules: Rules,
+  pub readonly now: WallTime,
+  pub readonly calendar: Calendar = Calendar.new(),
+  holds: Map<Name, Entry> = Map(),
+}
+
+// `requested` is every day that the hold has ever lined up for, which saves searching the whole
+// calendar for it. Only the calendar says which of those it still has.
+type Entry { hold: Frozen<Hold>, requested: Set<Date> = Set() }
+
+pub fn Book.new(take rules: Rules, now: WallTime) -> Book { Book { rules, now } }
+
+pub fn Book.advance_to(edit self, later: WallTime) {
+  require later >= @now
+
+  @now = later
+}
+
+// Takes an action at the book's present time.
+pub fn Book.apply(edit self, action: Action) fails Refusal {
+  match action {
+    :hold(request) => @place(request)
+    :extend(request) => @join(@entry(request.hold).hold, request.days)
+    :shift(request) => @shift(request)
+    :confirm(selection) => @confirm(selection.hold, @selected_days(selection))
+    :release(selection) => @release(selection.hold, @selected_days(selection))
+  }
+}
+
+fn Book.place(edit self, request: NewHold) {
+  if @holds.has(request.hold) { fail Refusal.name_in_use }
+  for stage in request.stages {
+    if not @rules.stages.has(stage) { fail Refusal.unknown_stage(stage) }
+  }
+
+  hold = Hold { name: request.hold, production: request.production, stages: request.stages }
+  @join(Frozen.of(hold), request.days)
+}
+
+// Puts a hold at the back of the line on each of these days that it doesn't have yet.
+fn Book.join(edit self, hold: Frozen<Hold>, days: Days) {
+  if days.is_empty() { fail Refusal.no_days }
+  for day in days.dates { @check_may_join(hold, day) }
+  @calendar.join(hold, days)
+  @holds.get_or_insert(hold.name, Entry { hold }).requested.extend(days.dates)
+}
+
+fn Book.shift(edit self, request: NewDates) {
+  dropped = @upcoming_days(request.hold).without(request.days)
+  for day in dropped.dates { @check_may_leave(request.hold, day) }
+  @join(@entry(request.hold).hold, request.days)
+  @calendar.leave(request.hold, dropped)
+}
+
+fn Book.confirm(edit self, name: Name, days: Days) {
+  for day in days.dates {
+    if not @calendar.on(day).is_first(name) { fail Refusal.not_first(day) }
+  }
+
+  @calendar.commit(name, days)
+}
+
+fn Book.release(edit self, name: Name, days: Days) {
+  for day in days.dates { @check_may_leave(name, day) }
+  @calendar.leave(name, days)
+}
+
+fn Book.check_may_join(self, hold: Hold, day: Date) {
+  line = @calendar.on(day)
+  if line.has(hold.name) { return }
+  if day < @now.date { fail Refusal.past(day) }
+  if line.is_closed_to(hold) { fail Refusal.taken(day) }
+  for stage in hold.stages {
+    order = line.order(stage)
+    if order.any(place => place.hold.production == hold.production) {
+      fail Refusal.held_twice(stage, day)
+    }
+
+    if @rules.max_holds is some(limit) and order.size >= limit { fail Refusal.full(stage, day) }
+  }
+}
+
+fn Book.check_may_leave(self, name: Name, day: Date) {
+  if @calendar.on(day).status(name) != :tentative { fail Refusal.binding(day) }
+}
+
+fn Book.selected_days(self, selection: Selection) -> Days {
+  name = selection.hold
+  upcoming = @upcoming_days(name)
+  days = selection.days else upcoming.filter(day => @calendar.on(day).status(name) == :tentative)
+  if days.is_empty() { fail Refusal.no_days }
+  for day in days.dates {
+    if day < @now.date { fail Refusal.past(day) }
+    if not @calendar.on(day).has(name) { fail Refusal.not_held(day) }
+  }
+
+  days
+}
+
+// The days that a hold has, from today on.
+fn Book.upcoming_days(self, name: Name) -> Days {
+  requested = Days.of(@entry(name).requested.keys())
+  requested.filter(day => day >= @now.date and @calendar.on(day).has(name))
+}
+
+fn Book.entry(self, name: Name) -> read Entry { @holds.get(name) else fail Refusal.unknown_hold }

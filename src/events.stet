@@ -1,0 +1,50 @@
+// What a production can do, and why the studio may refuse it.
+import time { Date }
+import ./days { Days }
+import ./studio { Name }
+
+pub type Action =
+  | hold(NewHold)       // Lines up for some days.
+  | extend(NewDates)    // Lines up for more days.
+  | shift(NewDates)     // Swaps the hold's days, from today on, for these.
+  | confirm(Selection)  // Takes the days.
+  | release(Selection)  // Gives them up.
+
+pub data NewHold { hold: Name, production: Name, stages: Stages, days: Days }
+pub data NewDates { hold: Name, days: Days }
+
+// With no `days`, this means each day from today on that the hold has yet to confirm.
+pub data Selection { hold: Name, days: Days? = none }
+
+pub type Stages = List<Name> where not it.is_empty(), "needs a stage"
+
+pub type Refusal =
+  | name_in_use
+  | unknown_hold
+  | unknown_stage(Name)
+  | no_days
+  | past(Date)
+  | taken(Date)
+  | full(Name, Date)
+  | held_twice(Name, Date)
+  | not_held(Date)
+  | not_first(Date)
+  | binding(Date)
+
+pub Refusal is Shown {
+  fn text(self) -> Text {
+    match self {
+      :name_in_use => "there's already a hold of that name"
+      :unknown_hold => "there's no hold of that name"
+      :unknown_stage(stage) => "the studio has no stage {stage}"
+      :no_days => "there are no days to act on"
+      :past(day) => "{day} has passed"
+      :taken(day) => "another hold has confirmed {day}"
+      :full(stage, day) => "stage {stage} has no room for another hold on {day}"
+      :held_twice(stage, day) => "the production already holds stage {stage} on {day}"
+      :not_held(day) => "it doesn't hold {day}"
+      :not_first(day) => "it isn't first on {day}, so it has to challenge"
+      :binding(day) => "it has confirmed {day}, which is final"
+    }
+  }
+}
