@@ -1,6 +1,7 @@
 // The studio's book: who holds what at one time, and the actions that change that.
 import time { Date }
 import ./calendar { Calendar }
+import ./challenge { Challenge, Verdict }
 import ./days { Days, WallTime }
 import ./events { Action, NewDates, NewHold, Refusal, Selection }
 import ./line { Hold }
@@ -10,6 +11,8 @@ pub type Book {
   pub readonly rules: Rules,
   pub readonly now: WallTime,
   pub readonly calendar: Calendar = Calendar.new(),
+  pub readonly challenges: List<Challenge> = [],  // Those still running, oldest first.
+  pub readonly verdicts: List<Verdict> = [],
   holds: Map<Name, Entry> = Map(),
 }
 
@@ -19,10 +22,20 @@ type Entry { hold: Frozen<Hold>, requested: Set<Date> = Set() }
 
 pub fn Book.new(take rules: Rules, now: WallTime) -> Book { Book { rules, now } }
 
+// Lets time pass, and enforces the deadlines on the way. One that falls exactly at `later` is left
+// running, since an answer at that time isn't late.
 pub fn Book.advance_to(edit self, later: WallTime) {
   require later >= @now
 
+  while @next_to_expire(later) is some(at) {
+    @now = @challenges[at].deadline
+    @challenges[at].has_expired = true
+    @calendar.clear_the_way(@challenges[at].hold, @challenges[at].remaining)
+    @settle()
+  }
+
   @now = later
+  @settle()
 }
 
 // Takes an action at the book's present time.
@@ -33,7 +46,10 @@ pub fn Book.apply(edit self, action: Action) fails Refusal {
     :shift(request) => @shift(request)
     :confirm(selection) => @confirm(selection.hold, @selected_days(selection))
     :release(selection) => @release(selection.hold, @selected_days(selection))
+    :challenge(selection) => @challenge(selection.hold, @selected_days(selection))
   }
+
+  @settle()
 }
 
 fn Book.place(edit self, request: NewHold) {
@@ -74,6 +90,42 @@ fn Book.release(edit self, name: Name, days: Days) {
   @calendar.leave(name, days)
 }
 
+fn Book.challenge(edit self, name: Name, days: Days) {
+  for day in days.dates {
+    if @challenges.any(own => own.is_pressing(name, day)) { fail Refusal.challenging(day) }
+
+    // It could otherwise force those ahead to answer, and then escape its win by staying silent.
+    if @owes_answer(name, day) { fail Refusal.owes_answer(day) }
+  }
+
+  if days.dates.all(day => @calendar.on(day).is_first(name)) { fail Refusal.nobody_ahead }
+  first_day = days.dates[0]
+  deadline = @rules.deadline(@now, first_day) else fail Refusal.too_late(first_day)
+  @challenges.push(Challenge { hold: name, days, remaining: days, deadline })
+}
+
+// Ends each challenge that has nobody left ahead of it. A win can knock out the holds behind the
+// winner, and so decide another challenge.
+fn Book.settle(edit self) {
+  loop {
+    for edit running in @challenges { running.drop_lost_days(@calendar, @now.date) }
+    at = @challenges.find_where(running => running.is_decided(@calendar)) else return
+    ended = @challenges.remove(at)
+    if ended.can_win_all() { @calendar.commit(ended.hold, ended.days) }
+    @verdicts.push(Verdict { hold: ended.hold, days: ended.days, won: ended.remaining, at: @now })
+  }
+}
+
+// The challenge with the earliest deadline before `limit`. In a tie, the older one goes first.
+fn Book.next_to_expire(self, limit: WallTime) -> Int? {
+  at = try @challenges.find_min_by(running => (running.has_expired, running.deadline))
+  if @challenges[at].has_expired or @challenges[at].deadline >= limit { none } else { at }
+}
+
+fn Book.owes_answer(self, name: Name, day: Date) -> Bool {
+  @challenges.any(running => running.awaits_answer(@calendar, name, day))
+}
+
 fn Book.check_may_join(self, hold: Hold, day: Date) {
   line = @calendar.on(day)
   if line.has(hold.name) { return }
@@ -91,6 +143,9 @@ fn Book.check_may_join(self, hold: Hold, day: Date) {
 
 fn Book.check_may_leave(self, name: Name, day: Date) {
   if @calendar.on(day).status(name) != :tentative { fail Refusal.binding(day) }
+  if @challenges.any(own => own.is_pressing(name, day) and own.can_win_all()) {
+    fail Refusal.challenging(day)
+  }
 }
 
 fn Book.selected_days(self, selection: Selection) -> Days {

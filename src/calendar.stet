@@ -29,3 +29,10 @@ pub fn Calendar.leave(edit self, name: Str, days: Days) {
 pub fn Calendar.commit(edit self, name: Str, days: Days) {
   for day in days.dates { @lines.get_or_insert(day, Line.new()).commit(name) }
 }
+
+// Removes the holds ahead of a challenger that haven't answered it.
+pub fn Calendar.clear_the_way(edit self, challenger: Str, days: Days) {
+  for day in days.dates {
+    @lines.get_or_insert(day, Line.new()).clear_the_way(challenger)
+  }
+}

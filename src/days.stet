@@ -12,6 +12,10 @@ pub fn Days.of(take dates: List<Date>) -> Days {
 
 pub fn Days.is_empty(self) -> Bool { @dates.is_empty() }
 
+pub fn Days.has(self, day: Date) -> Bool {
+  @dates.get(@dates.partition_point(date => date < day)) == day
+}
+
 pub fn Days.filter(self, keep: pure fn(Date) -> Bool) -> Days {
   Days { dates: @dates.filter(keep) }
 }

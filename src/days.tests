@@ -26,3 +26,8 @@ test "a wall time has no zone" {
 test "a wall time reads back as it was written" (at: WallTime) {
   expect WallTime.read("{at}") == at
 }
+
+test "has finds just the days that are there" (numbers: List<u8>, sought: u8) {
+  days = Days.of(numbers.map(number => Date.from_day_number(number)))
+  expect days.has(Date.from_day_number(sought)) == numbers.has(sought)
+}

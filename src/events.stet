@@ -4,11 +4,12 @@ import ./days { Days }
 import ./studio { Name }
 
 pub type Action =
-  | hold(NewHold)       // Lines up for some days.
-  | extend(NewDates)    // Lines up for more days.
-  | shift(NewDates)     // Swaps the hold's days, from today on, for these.
-  | confirm(Selection)  // Takes the days.
-  | release(Selection)  // Gives them up.
+  | hold(NewHold)         // Lines up for some days.
+  | extend(NewDates)      // Lines up for more days.
+  | shift(NewDates)       // Swaps the hold's days, from today on, for these.
+  | confirm(Selection)    // Takes the days.
+  | release(Selection)    // Gives them up.
+  | challenge(Selection)  // Makes those ahead confirm or release them.
 
 pub data NewHold { hold: Name, production: Name, stages: Stages, days: Days }
 pub data NewDates { hold: Name, days: Days }
@@ -30,6 +31,10 @@ pub type Refusal =
   | not_held(Date)
   | not_first(Date)
   | binding(Date)
+  | nobody_ahead
+  | too_late(Date)
+  | owes_answer(Date)
+  | challenging(Date)
 
 pub Refusal is Shown {
   fn text(self) -> Text {
@@ -45,6 +50,10 @@ pub Refusal is Shown {
       :not_held(day) => "it doesn't hold {day}"
       :not_first(day) => "it isn't first on {day}, so it has to challenge"
       :binding(day) => "it has confirmed {day}, which is final"
+      :nobody_ahead => "there's nobody ahead of it to challenge"
+      :too_late(day) => "those ahead of it wouldn't have time to answer before {day}"
+      :owes_answer(day) => "it has been challenged for {day}, and has to confirm or release"
+      :challenging(day) => "its own challenge for {day} is still running"
     }
   }
 }

@@ -29,6 +29,8 @@ pub fn confirm(name: Name, days: [Int] = []) -> Action { :confirm(select(name, d
 
 pub fn release(name: Name, days: [Int] = []) -> Action { :release(select(name, days)) }
 
+pub fn challenge(name: Name, days: [Int] = []) -> Action { :challenge(select(name, days)) }
+
 fn select(name: Name, days: [Int]) -> Selection {
   Selection { hold: name, days: if days.is_empty() { none } else { in_march(days) } }
 }

@@ -38,10 +38,12 @@ pub fn Line.order(self, stage: Name) -> List<Place> {
   @places.filter(place => place.hold.stages.has(stage))
 }
 
-// The places ahead of a hold on any of its stages. A hold that isn't in line has none.
-pub fn Line.ahead_of(self, name: Str) -> List<Place> {
+// The tentative holds ahead of this one on any of its stages. If it isn't in line, there are none.
+pub fn Line.undecided_ahead_of(self, name: Str) -> List<Name> {
   at = @position(name) else return []
-  @places[..at].filter(place => are_rivals(place.hold, @places[at].hold))
+  @places[..at]
+    .filter(place => place.status is :tentative and are_rivals(place.hold, @places[at].hold))
+    .map(place => place.hold.name)
 }
 
 // Whether a hold is in line, with nobody ahead of it on any of its stages.
@@ -63,6 +65,13 @@ pub fn Line.join(edit self, hold: Frozen<Hold>) {
 // Takes a tentative hold out of the line.
 pub fn Line.leave(edit self, name: Str) {
   @places.retain(place => place.hold.name != name or place.status is not :tentative)
+  @honor_commitments()
+}
+
+// Takes out every tentative hold that's ahead of this one.
+pub fn Line.clear_the_way(edit self, name: Str) {
+  silent = @undecided_ahead_of(name)
+  @places.retain(place => not silent.has(place.hold.name))
   @honor_commitments()
 }
 

@@ -22,7 +22,7 @@ test "each stage's order is by arrival" {
   expect line.names_on("A") == "a both c"
   expect line.names_on("B") == "b both"
   expect line.is_first("b") and not line.is_first("both") and not line.is_first("nobody")
-  expect line.ahead_of("c").map(place => place.hold.name) == ["a", "both"]
+  expect line.undecided_ahead_of("c") == ["a", "both"]
 }
 
 test "a confirmation takes its rivals off all of their stages" {

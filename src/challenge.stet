@@ -1,0 +1,43 @@
+// A challenge, from when it's made until it's decided.
+import time { Date }
+import ./calendar { Calendar }
+import ./days { Days, WallTime }
+import ./studio { Name }
+
+// Who has to answer isn't stored. It's whoever is tentative and ahead of the challenger on a
+// remaining day, so nobody is left owing an answer to a challenger that has gone.
+pub data Challenge {
+  hold: Name,
+  days: Days,       // What it asked for.
+  remaining: Days,  // Those that it has won, or may yet win.
+  deadline: WallTime,
+  has_expired: Bool = false,
+}
+
+// How a challenge ended.
+pub data Verdict { hold: Name, days: Days, won: Days, at: WallTime }
+
+pub fn Verdict.is_binding(self) -> Bool { @won.dates == @days.dates }
+
+pub fn Challenge.can_win_all(self) -> Bool { @remaining.dates == @days.dates }
+
+pub fn Challenge.is_pressing(self, name: Name, day: Date) -> Bool {
+  @hold == name and @remaining.has(day)
+}
+
+pub fn Challenge.awaits_answer(self, calendar: Calendar, name: Name, day: Date) -> Bool {
+  @remaining.has(day) and calendar.on(day).undecided_ahead_of(@hold).has(name)
+}
+
+pub fn Challenge.is_decided(self, calendar: Calendar) -> Bool {
+  @remaining.dates.all(day => calendar.on(day).is_first(@hold))
+}
+
+// A lost day stays lost even if the challenger lines up for it again, since it's then behind holds
+// that were never asked. A day that has gone by unconfirmed is lost too, or a late verdict could
+// bind the challenger to a day that it can no longer use.
+pub fn Challenge.drop_lost_days(edit self, calendar: Calendar, today: Date) {
+  @remaining = @remaining.filter(day => {
+    calendar.on(day).status(@hold) is some(status) and (day >= today or status is :confirmed)
+  })
+}
