@@ -78,11 +78,34 @@ fn Book.shift(edit self, request: NewDates) {
 }
 
 fn Book.confirm(edit self, name: Name, days: Days) {
-  for day in days.dates {
-    if not @calendar.on(day).is_first(name) { fail Refusal.not_first(day) }
-  }
+  waiting = days.dates.filter(day => {
+    @calendar.on(day).status(name) == :tentative and not @calendar.on(day).is_first(name)
+  })
+
+  by_deadline = waiting.group_by(day => @passed_on_deadline(name, day))
 
   @calendar.commit(name, days)
+  for deadline, dates in by_deadline {
+    asked = Days.of(dates)
+    @challenges.push(Challenge {
+      hold: name,
+      kind: :passed_on,
+      days: asked,
+      remaining: asked,
+      deadline,
+    })
+  }
+}
+
+// When those ahead of a hold would have to answer, if it committed to this day now.
+fn Book.passed_on_deadline(self, name: Name, day: Date) -> WallTime {
+  if not @owes_answer(name, day) { fail Refusal.not_first(day) }
+  if @rules.deadline(@now, day) is some(deadline) { return deadline }
+
+  // It's too late to ask anyone new, but those who already owe an answer need no more time.
+  ahead = @calendar.on(day).undecided_ahead_of(name)
+  if not ahead.all(other => @owes_answer(other, day)) { fail Refusal.too_late(day) }
+  WallTime.start_of(day)
 }
 
 fn Book.release(edit self, name: Name, days: Days) {
@@ -101,7 +124,7 @@ fn Book.challenge(edit self, name: Name, days: Days) {
   if days.dates.all(day => @calendar.on(day).is_first(name)) { fail Refusal.nobody_ahead }
   first_day = days.dates[0]
   deadline = @rules.deadline(@now, first_day) else fail Refusal.too_late(first_day)
-  @challenges.push(Challenge { hold: name, days, remaining: days, deadline })
+  @challenges.push(Challenge { hold: name, kind: :direct, days, remaining: days, deadline })
 }
 
 // Ends each challenge that has nobody left ahead of it. A win can knock out the holds behind the
@@ -111,6 +134,7 @@ fn Book.settle(edit self) {
     for edit running in @challenges { running.drop_lost_days(@calendar, @now.date) }
     at = @challenges.find_where(running => running.is_decided(@calendar)) else return
     ended = @challenges.remove(at)
+    if ended.kind is :passed_on { continue }  // It took each day as that came clear.
     if ended.can_win_all() { @calendar.commit(ended.hold, ended.days) }
     @verdicts.push(Verdict { hold: ended.hold, days: ended.days, won: ended.remaining, at: @now })
   }

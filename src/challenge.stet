@@ -4,10 +4,17 @@ import ./calendar { Calendar }
 import ./days { Days, WallTime }
 import ./studio { Name }
 
+pub type Kind =
+  | direct
+  // A challenged hold that isn't first can only confirm by committing. That challenges those ahead
+  // of it in turn, who may be on a stage that its own challenger doesn't need.
+  | passed_on
+
 // Who has to answer isn't stored. It's whoever is tentative and ahead of the challenger on a
 // remaining day, so nobody is left owing an answer to a challenger that has gone.
 pub data Challenge {
   hold: Name,
+  kind: Kind,
   days: Days,       // What it asked for.
   remaining: Days,  // Those that it has won, or may yet win.
   deadline: WallTime,

@@ -94,3 +94,72 @@ test "a challenge needs someone ahead, time for an answer, and no answer owed" {
   book.advance_to(at("02-27T00:01"))
   expect book.apply(challenge("b")) fails :too_late(_)
 }
+
+fn third_hold_challenges() -> Book {
+  book_of([hold("a", "A", [1, 2]), hold("b", "A", [1, 2]), hold("c", "A", [1, 2]), challenge("c")])
+}
+
+test "a second hold that confirms gets the days that the first gives up" {
+  var book = third_hold_challenges()
+  book.apply(confirm("b"))
+  expect first_three_days(book) == ["a b? c", "a b? c", ""]
+  expect book.apply(release("b", [1])) fails :binding(_)
+  book.apply(confirm("a", [1]))
+  book.advance_to(at("02-10T00:00"))
+  expect first_three_days(book) == ["a!", "b!", ""]
+  expect book.challenges.is_empty() and book.verdicts.map(verdict => verdict.hold) == ["c"]
+}
+
+// c challenges `both` on stage B, which is behind a on stage A.
+fn across_stages(time: Str) -> Book {
+  var book = book_of([hold("a", "A", [1]), hold("both", "A B", [1]), hold("c", "B", [1])])
+  book.advance_to(at(time))
+  book.apply(challenge("c"))
+  book
+}
+
+test "a challenge that's passed on to another stage gives a full time to answer" {
+  var book = across_stages("02-01T09:00")
+  book.advance_to(at("02-03T08:00"))
+  book.apply(confirm("both"))
+  book.advance_to(at("02-05T08:00"))
+  expect order(book, "A", 1) == "a both?" and order(book, "B", 1) == "both? c"
+
+  if each(true, false) {
+    book.apply(confirm("a"))
+    expect order(book, "A", 1) == "a!" and order(book, "B", 1) == "c!"
+  } else {
+    book.advance_to(at("02-05T08:01"))
+    expect order(book, "A", 1) == "both!" and order(book, "B", 1) == "both!"
+  }
+}
+
+test "close to the day, a hold can commit only if all those ahead have been asked" {
+  var book = across_stages("02-26T09:00")
+  is_asked = each(true, false)
+  if is_asked {
+    book.apply(hold("d", "A", [1]))
+    book.apply(challenge("d"))
+  }
+
+  book.advance_to(at("02-27T09:00"))
+  if is_asked {
+    book.apply(confirm("both"))
+    book.advance_to(at("02-28T09:01"))
+    expect order(book, "A", 1) == "both!"
+  } else {
+    expect book.apply(confirm("both")) fails :too_late(_)
+  }
+}
+
+test "a challenger isn't bound once one of its days has gone by undecided" {
+  var book = book_of([hold("a", "A", [9]), hold("both", "A B", [9]), hold("c", "B", [1, 9])])
+  book.advance_to(at("02-26T09:00"))
+  book.apply(challenge("c"))
+  book.advance_to(at("02-28T09:00"))
+  book.apply(confirm("both"))
+  book.advance_to(at("03-02T08:00"))
+  book.apply(confirm("a"))
+  expect order(book, "B", 1) == "c" and order(book, "B", 9) == "c"
+  expect book.verdicts[0].won == in_march([9])
+}
