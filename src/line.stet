@@ -100,7 +100,9 @@ fn Line.next_to_confirm(self) -> Int? {
   none
 }
 
-fn Line.position(self, name: Str) -> Int? { @places.find_where(place => place.hold.name == name) }
+pub fn Line.position(self, name: Str) -> Int? {
+  @places.find_where(place => place.hold.name == name)
+}
 
 fn Line.is_clear(self, at: Int) -> Bool {
   not @places[..at].any(place => are_rivals(place.hold, @places[at].hold))

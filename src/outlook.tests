@@ -1,0 +1,65 @@
+import ./helpers { at, book_of, challenge, confirm, hold, in_march, release }
+
+fn out(name: Name, days: [Int]) -> Change {
+  Change { hold: name, days: in_march(days), standing: none }
+}
+
+fn stands(name: Name, days: [Int], status: Status, rank: Int) -> Change {
+  Change { hold: name, days: in_march(days), standing: Standing { status, rank } }
+}
+
+fn owes(name: Name, days: [Int], due: Str, challenger: Name) -> Deadline {
+  Deadline { hold: name, days: in_march(days), due: at(due), challenger }
+}
+
+fn accepted(book: Book, action: Action) -> Effects {
+  :accepted(found) = of_action(book, action) else panic("it was refused")
+  found
+}
+
+test "a day is owed by the soonest of its deadlines" {
+  var book =
+    book_of([hold("a", "A", [1, 2]), hold("b", "A", [1]), hold("c", "A", [1, 2]), challenge("b")])
+  book.advance_to(at("02-02T09:00"))
+  book.apply(challenge("c"))
+  expect deadlines(book) == [
+    owes("a", [1], "02-03T09:00", "b"),
+    owes("b", [1], "02-04T09:00", "c"),
+    owes("a", [2], "02-04T09:00", "c"),
+  ]
+  expect of_action(book, release("b")) is :refused(:challenging(_))
+}
+
+test "an answer's effects reach other stages" {
+  book = book_of([
+    hold("a", "A", [1, 2]),
+    hold("both", "A B", [1, 2]),
+    hold("b", "B", [2]),
+    challenge("both"),
+  ])
+  expect accepted(book, confirm("a")).changes
+    == [stands("a", [1, 2], :confirmed, 1), out("both", [1, 2]), stands("b", [2], :tentative, 1)]
+
+  released = accepted(book, release("a"))
+  expect released.changes
+    == [out("a", [1, 2]), stands("both", [1, 2], :confirmed, 1), out("b", [2])]
+  expect released.verdicts[0].is_binding()
+  expect of_silence(book, deadlines(book)[0]).changes == released.changes
+}
+
+test "passing a challenge on starts a new deadline" {
+  var book =
+    book_of([hold("a", "A", [1]), hold("both", "A B", [1]), hold("c", "B", [1]), challenge("c")])
+  book.advance_to(at("02-02T12:00"))
+  expect accepted(book, confirm("both")) == Effects {
+    changes: [stands("both", [1], :committed, 2)],
+    verdicts: [],
+    new_deadlines: [owes("a", [1], "02-04T12:00", "both")],
+  }
+}
+
+test "any action can be tried" {
+  book = book_of([hold("a", "A", [1])])
+  expect accepted(book, hold("b", "A B", [1, 2])).changes
+    == [stands("b", [1], :tentative, 2), stands("b", [2], :tentative, 1)]
+}
