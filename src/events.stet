@@ -1,7 +1,19 @@
 // What a production can do, and why the studio may refuse it.
+import format
+import json { Json }
 import time { Date }
-import ./days { Days }
+import ./days { Days, WallTime }
 import ./studio { Name }
+
+// One line of a history, as in {"at": "2027-02-01T09:00", "do": "challenge", "hold": "pilot"}.
+pub data Event { at: WallTime, action: format.Flat<Action> }
+
+pub Event is Json
+pub Action is Json { tag = :member("do") }
+
+pub fn Event.new(at: WallTime, take action: Action) -> Event {
+  Event { at, action: format.Flat(action) }
+}
 
 pub type Action =
   | hold(NewHold)         // Lines up for some days.
@@ -35,6 +47,8 @@ pub type Refusal =
   | too_late(Date)
   | owes_answer(Date)
   | challenging(Date)
+
+pub Refusal is Json
 
 pub Refusal is Shown {
   fn text(self) -> Text {
