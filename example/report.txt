@@ -1,0 +1,31 @@
+As of 2027-02-05T15:00
+
+Order
+  Stage A
+    2027-03-01: pilot (Night Shift) is hold 1
+    2027-03-02..2027-03-03: pilot (Night Shift) is hold 1; feature (Long Winter) is hold 2
+    2027-03-04: feature (Long Winter) is hold 1; pilot (Night Shift) is hold 2
+  Stage B
+    2027-03-02, 2027-03-04: feature (Long Winter) is hold 1
+    2027-03-03: feature (Long Winter) is hold 1; advert (Fizz Cola) is hold 2
+
+Running challenges
+  feature is challenging for 2027-03-02..2027-03-04, and is bound if it wins every day
+
+Deadlines
+  pilot must answer feature by 2027-02-09T15:00 for 2027-03-02..2027-03-03
+    If it confirms:
+      pilot is confirmed on 2027-03-02..2027-03-03
+      feature is out on 2027-03-02..2027-03-03
+      advert is hold 1 on 2027-03-03
+      feature wins only 2027-03-04 of 2027-03-02..2027-03-04, and isn't bound
+    If it releases:
+      pilot is out on 2027-03-02..2027-03-04
+      feature is confirmed on 2027-03-02..2027-03-04
+      advert is out on 2027-03-03
+      feature wins all of 2027-03-02..2027-03-04, and is bound
+    If nobody answers by then:
+      pilot is out on 2027-03-02..2027-03-04
+      feature is confirmed on 2027-03-02..2027-03-04
+      advert is out on 2027-03-03
+      feature wins all of 2027-03-02..2027-03-04, and is bound
