@@ -145,6 +145,8 @@ test "close to the day, a hold can commit only if all those ahead have been aske
   book.advance_to(at("02-27T09:00"))
   if is_asked {
     book.apply(confirm("both"))
+    book.advance_to(at("02-28T09:00"))
+    expect order(book, "A", 1) == "a both? d"
     book.advance_to(at("02-28T09:01"))
     expect order(book, "A", 1) == "both!"
   } else {

@@ -15,7 +15,7 @@ const all_stages: List<Name> = ["A", "B", "C"]
 const rules = Rules {
   stages: all_stages,
   answer_hours: 30,
-  short_notice: ShortNotice { within_days: 2, answer_hours: 18 },
+  short_notice: ShortNotice { within_days: 1, answer_hours: 18 },
   max_holds: 4,
 }
 
@@ -59,7 +59,7 @@ fn Model.due(self, name: Name, day: Int) -> Int? {
 }
 
 fn Model.new_due(self, day: Int) -> Int? {
-  due = @hour + if start_of(day) / 24 - @hour / 24 <= 2 { 18 } else { 30 }
+  due = @hour + if start_of(day) / 24 - @hour / 24 <= 1 { 18 } else { 30 }
   if due <= start_of(day) { due } else { none }
 }
 
@@ -208,26 +208,29 @@ fn action_for(step: Step) -> Action {
   }
 }
 
-// The first steps fill the lines, and the rest lean toward challenges, so that those overlap.
-fn random_step(edit rng: random.Rng, number: Int) -> Step {
-  verbs: List<Verb> = [
-    :hold,
-    :extend,
-    :extend,
-    :shift,
-    :release,
-    :confirm,
-    :confirm,
-    :challenge,
-    :challenge,
-    :challenge,
-  ]
+// Uniform steps would soon confirm every day. So the first steps fill the lines, and the rest lean
+// toward challenges, and toward answers from holds that aren't first.
+fn random_step(edit rng: random.Rng, model: Model) -> Step {
   stages = all_stages.filter(_ => rng.below(2) == 0)
-  Step {
-    verb: if number < 5 { :hold } else { verbs[rng.below(verbs.size)] },
-    name: Name("h{if number < 5 { number } else { rng.below(7) }}"),
+  step = Step {
+    verb: if rng.below(2) == 0 { :challenge } else { Verb.all[rng.below(Verb.all.size)] },
+    name: Name("h{rng.below(8)}"),
     stages: if stages.is_empty() { ["A"] } else { stages },
-    days: all_days.filter(_ => rng.below(4) < if number < 5 { 3 } else { 1 }),
+    days: all_days.filter(_ => rng.below(3) == 0),
+  }
+
+  if model.needs.size < 5 {
+    return Step { ..step, verb: :hold, days: all_days.filter(day => not step.days.has(day)) }
+  }
+
+  waiting = all_days.filter(day => {
+    model.due(step.name, day) is not none and not model.ahead(step.name, day).is_empty()
+  })
+
+  if waiting.is_empty() or rng.below(3) == 0 {
+    step
+  } else {
+    Step { ..step, verb: :confirm, days: waiting }
   }
 }
 
@@ -252,13 +255,13 @@ fn expect_same(book: Book, model: Model) {
 
 test "the book agrees with the model, and every challenge comes to an end" {
   set_time_limit(120s)
-  var rng = random.new(each(0..1000))
+  var rng = random.new(each(0..2000))
   var book = Book.new(rules, wall_time(0)), model = Model {}
-  for number in 0..50 {
-    for _ in 0..if rng.below(3) == 0 { 6 * rng.below(4) } else { 0 } { model.tick() }
+  for _ in 0..80 {
+    for _ in 0..if rng.below(6) == 0 { 6 * rng.below(5) } else { 0 } { model.tick() }
     book.advance_to(wall_time(model.hour))
 
-    step = random_step(edit rng, number)
+    step = random_step(edit rng, model)
     var next = copy model
     if next.allows(step) {
       while next.settle_one() {}
