@@ -17,8 +17,9 @@ pub type Book {
 }
 
 // `requested` is every day that the hold has ever lined up for, which saves searching the whole
-// calendar for it. Only the calendar says which of those it still has.
-type Entry { hold: Frozen<Hold>, requested: Set<Date> = Set() }
+// calendar for it. Only the calendar says which of those it still has. It's frozen because each
+// forecast copies the book.
+type Entry { hold: Frozen<Hold>, requested: Frozen<Days> }
 
 pub fn Book.new(take rules: Rules, now: WallTime) -> Book { Book { rules, now } }
 
@@ -67,7 +68,9 @@ fn Book.join(edit self, hold: Frozen<Hold>, days: Days) {
   if days.is_empty() { fail Refusal.no_days }
   for day in days.dates { @check_may_join(hold, day) }
   @calendar.join(hold, days)
-  @holds.get_or_insert(hold.name, Entry { hold }).requested.extend(days.dates)
+  var requested = copy days.dates
+  if @holds.get(hold.name) is some(entry) { requested.extend(entry.requested.dates) }
+  @holds[hold.name] = Entry { hold, requested: Frozen.of(Days.of(requested)) }
 }
 
 fn Book.shift(edit self, request: NewDates) {
@@ -187,8 +190,7 @@ fn Book.selected_days(self, selection: Selection) -> Days {
 
 // The days that a hold has, from today on.
 fn Book.upcoming_days(self, name: Name) -> Days {
-  requested = Days.of(@entry(name).requested.keys())
-  requested.filter(day => day >= @now.date and @calendar.on(day).has(name))
+  @entry(name).requested.filter(day => day >= @now.date and @calendar.on(day).has(name))
 }
 
 fn Book.entry(self, name: Name) -> read Entry { @holds.get(name) else fail Refusal.unknown_hold }
