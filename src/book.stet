@@ -28,7 +28,12 @@ pub fn Book.new(take rules: Rules, now: WallTime) -> Book { Book { rules, now } 
 pub fn Book.advance_to(edit self, later: WallTime) {
   require later >= @now
 
+  // Nobody gains a place or passes another hold, and nobody loses a confirmed day.
+  claim @calendar.is_thinned_from(old @calendar)
+
   while @next_to_expire(later) is some(at) {
+    invariant @calendar.is_thinned_from(old @calendar)
+
     @now = @challenges[at].deadline
     @challenges[at].has_expired = true
     @calendar.clear_the_way(@challenges[at].hold, @challenges[at].remaining)
@@ -41,6 +46,24 @@ pub fn Book.advance_to(edit self, later: WallTime) {
 
 // Takes an action at the book's present time.
 pub fn Book.apply(edit self, action: Action) fails Refusal {
+  // An action that's refused changes nothing.
+  claim if fails { identical(self, old self) }
+
+  // Nobody gets ahead of a hold that was already in line, and nobody loses a confirmed day.
+  claim @calendar.is_fair_after(old @calendar)
+
+  @act(action)
+  spec acted = @calendar
+  @settle()
+  proof calendar.thinning_stays_fair(old @calendar, acted, @calendar)
+}
+
+// What every action leaves alone.
+spec fn Book.follows(self, was: Book) -> Bool { @calendar.is_fair_after(was.calendar) }
+
+fn Book.act(edit self, action: Action) {
+  claim if fails { identical(self, old self) } else { @follows(old self) }
+
   match action {
     :hold(request) => @place(request)
     :extend(request) => @join(@entry(request.hold).hold, request.days)
@@ -49,11 +72,11 @@ pub fn Book.apply(edit self, action: Action) fails Refusal {
     :release(selection) => @release(selection.hold, @selected_days(selection))
     :challenge(selection) => @challenge(selection.hold, @selected_days(selection))
   }
-
-  @settle()
 }
 
 fn Book.place(edit self, request: NewHold) {
+  claim if fails { identical(self, old self) } else { @follows(old self) }
+
   if @holds.has(request.hold) { fail Refusal.name_in_use }
   for stage in request.stages {
     if not @rules.stages.has(stage) { fail Refusal.unknown_stage(stage) }
@@ -65,6 +88,8 @@ fn Book.place(edit self, request: NewHold) {
 
 // Puts a hold at the back of the line on each of these days that it doesn't have yet.
 fn Book.join(edit self, hold: Frozen<Hold>, days: Days) {
+  claim if fails { identical(self, old self) } else { @follows(old self) }
+
   if days.is_empty() { fail Refusal.no_days }
   for day in days.dates { @check_may_join(hold, day) }
   @calendar.join(hold, days)
@@ -74,13 +99,19 @@ fn Book.join(edit self, hold: Frozen<Hold>, days: Days) {
 }
 
 fn Book.shift(edit self, request: NewDates) {
+  claim if fails { identical(self, old self) } else { @follows(old self) }
+
   dropped = @upcoming_days(request.hold).without(request.days)
   for day in dropped.dates { @check_may_leave(request.hold, day) }
   @join(@entry(request.hold).hold, request.days)
+  spec joined = @calendar
   @calendar.leave(request.hold, dropped)
+  proof calendar.thinning_stays_fair(old @calendar, joined, @calendar)
 }
 
 fn Book.confirm(edit self, name: Name, days: Days) {
+  claim if fails { identical(self, old self) } else { @follows(old self) }
+
   waiting = days.dates.filter(day => {
     @calendar.on(day).status(name) == :tentative and not @calendar.on(day).is_first(name)
   })
@@ -112,11 +143,15 @@ fn Book.passed_on_deadline(self, name: Name, day: Date) -> WallTime {
 }
 
 fn Book.release(edit self, name: Name, days: Days) {
+  claim if fails { identical(self, old self) } else { @follows(old self) }
+
   for day in days.dates { @check_may_leave(name, day) }
   @calendar.leave(name, days)
 }
 
 fn Book.challenge(edit self, name: Name, days: Days) {
+  claim if fails { identical(self, old self) } else { @follows(old self) }
+
   for day in days.dates {
     if @challenges.any(own => own.is_pressing(name, day)) { fail Refusal.challenging(day) }
 
@@ -133,7 +168,11 @@ fn Book.challenge(edit self, name: Name, days: Days) {
 // Ends each challenge that has nobody left ahead of it. A win can knock out the holds behind the
 // winner, and so decide another challenge.
 fn Book.settle(edit self) {
+  claim @calendar.is_thinned_from(old @calendar)
+
   loop {
+    invariant @calendar.is_thinned_from(old @calendar)
+
     for edit running in @challenges { running.drop_lost_days(@calendar, @now.date) }
     at = @challenges.find_where(running => running.is_decided(@calendar)) else return
     ended = @challenges.remove(at)

@@ -25,6 +25,10 @@ pub Report is Json
 pub data Order { stage: Name, days: Days, holders: List<Holder> }
 pub data Holder { hold: Name, production: Name, status: Status }
 
+pub spec fn is_exclusive(holders: [Holder]) -> Bool {
+  every holder in holders { holder.status is not :confirmed or holders.size == 1 }
+}
+
 // A running deadline, and what comes of giving one answer for all of its days.
 pub data Choice { deadline: Deadline, confirm: Outcome, release: Outcome, silence: Effects }
 
@@ -37,6 +41,11 @@ pub data OutOfOrder { event: Int }
 
 // Reports how things stand at `now`. Events after that are left out.
 pub fn replay(rules: Rules, history: [Event], now: WallTime) -> Report fails OutOfOrder {
+  // No order in a report has anyone beside a confirmed hold.
+  claim if succeeds {
+    every order in result.orders { is_exclusive(order.holders) }
+  }
+
   for index in 1..history.size {
     if history[index].at < history[index - 1].at { fail OutOfOrder { event: index + 1 } }
   }
@@ -56,6 +65,8 @@ pub fn replay(rules: Rules, history: [Event], now: WallTime) -> Report fails Out
 }
 
 pub fn Report.of(book: Book) -> Report {
+  claim every order in result.orders { is_exclusive(order.holders) }
+
   Report {
     at: book.now,
     orders: book.rules.stages.flat_map(stage => orders(book, stage)),
@@ -72,6 +83,8 @@ pub fn Report.order(self, stage: Name, day: Date) -> List<Holder> {
 }
 
 fn orders(book: Book, stage: Name) -> List<Order> {
+  claim every order in result { order.stage == stage and is_exclusive(order.holders) }
+
   by_holders = book.calendar.days().dates.group_by(day => holders_of(book, stage, day))
   by_holders
     .map((holders, dates) => Order { stage, days: Days.of(dates), holders })
@@ -79,6 +92,8 @@ fn orders(book: Book, stage: Name) -> List<Order> {
 }
 
 fn holders_of(book: Book, stage: Name, day: Date) -> List<Holder> {
+  claim is_exclusive(result)
+
   book.calendar.on(day).order(stage).map(place => {
     Holder { hold: place.hold.name, production: place.hold.production, status: place.status }
   })

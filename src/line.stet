@@ -28,18 +28,48 @@ spec fn can_coexist(a: Place, b: Place) -> Bool {
   a.hold.name != b.hold.name and not (a.status is :confirmed and are_rivals(a.hold, b.hold))
 }
 
+pub spec fn Line.is_confirmed(self, name: Name) -> Bool {
+  any place in @places { place.hold.name == name and place.status is :confirmed }
+}
+
+// Whether both holds are in line, and `a` comes before `b`.
+pub spec fn Line.is_before(self, a: Name, b: Name) -> Bool {
+  any j in 0..@places.size {
+    @places[j].hold.name == b and any i in 0..j { @places[i].hold.name == a }
+  }
+}
+
+// Nobody has got ahead of a hold that was in line, and no confirmed hold has lost the day.
+pub spec fn Line.is_fair_after(self, was: Line) -> Bool {
+  (every name: Name { not was.is_confirmed(name) or @is_confirmed(name) }) and every a: Name {
+    every b: Name { not (was.has(b) and @is_before(a, b)) or was.is_before(a, b) }
+  }
+}
+
+// The same, and nobody has joined either. Unlike `is_fair_after`, this carries over several
+// changes.
+pub spec fn Line.is_thinned_from(self, was: Line) -> Bool {
+  @is_fair_after(was) and every name: Name { was.has(name) or not @has(name) }
+}
+
 pub fn Line.new() -> Line { Line {} }
 
-pub fn Line.status(self, name: Str) -> Status? { @places[try @position(name)].status }
+pub fn Line.status(self, name: Name) -> Status? { @places[try @position(name)].status }
 
-pub fn Line.has(self, name: Str) -> Bool { @places.any(place => place.hold.name == name) }
+pub fn Line.has(self, name: Name) -> Bool { @places.any(place => place.hold.name == name) }
 
 pub fn Line.order(self, stage: Name) -> List<Place> {
+  // A confirmed hold is alone on its stage.
+  claim every place in result { place.status is not :confirmed or result.size == 1 }
+
+  // A hold that's in line is in the order of each of its stages, with the same status.
+  claim every place in @places { result.has(place) == place.hold.stages.has(stage) }
+
   @places.filter(place => place.hold.stages.has(stage))
 }
 
 // The tentative holds ahead of this one on any of its stages. If it isn't in line, there are none.
-pub fn Line.undecided_ahead_of(self, name: Str) -> List<Name> {
+pub fn Line.undecided_ahead_of(self, name: Name) -> List<Name> {
   at = @position(name) else return []
   @places[..at]
     .filter(place => place.status is :tentative and are_rivals(place.hold, @places[at].hold))
@@ -47,7 +77,7 @@ pub fn Line.undecided_ahead_of(self, name: Str) -> List<Name> {
 }
 
 // Whether a hold is in line, with nobody ahead of it on any of its stages.
-pub fn Line.is_first(self, name: Str) -> Bool { @position(name) is some(at) and @is_clear(at) }
+pub fn Line.is_first(self, name: Name) -> Bool { @position(name) is some(at) and @is_clear(at) }
 
 // Whether another hold has confirmed one of this hold's stages.
 pub fn Line.is_closed_to(self, hold: Hold) -> Bool {
@@ -58,38 +88,61 @@ pub fn Line.is_closed_to(self, hold: Hold) -> Bool {
 // Puts a hold at the back, unless it's already in line.
 pub fn Line.join(edit self, hold: Frozen<Hold>) {
   proved require not @is_closed_to(hold)
+  claim @is_fair_after(old self) and @has(hold.name)
+  claim if (old self).has(hold.name) { identical(self, old self) }
 
   if not @has(hold.name) { @places.push(Place { hold, status: :tentative }) }
 }
 
 // Takes a tentative hold out of the line.
-pub fn Line.leave(edit self, name: Str) {
+pub fn Line.leave(edit self, name: Name) {
+  claim @is_thinned_from(old self)
+
   @places.retain(place => place.hold.name != name or place.status is not :tentative)
   @honor_commitments()
 }
 
 // Takes out every tentative hold that's ahead of this one.
-pub fn Line.clear_the_way(edit self, name: Str) {
+pub fn Line.clear_the_way(edit self, name: Name) {
+  claim @is_thinned_from(old self)
+
   silent = @undecided_ahead_of(name)
   @places.retain(place => not silent.has(place.hold.name))
   @honor_commitments()
 }
 
-// Commits a tentative hold to the day, which confirms it at once if it's first.
-pub fn Line.commit(edit self, name: Str) {
-  if @position(name) is some(at) and @places[at].status is :tentative {
-    @places[at].status = :committed
+// Commits a hold to the day, which confirms it at once if it's first.
+pub fn Line.commit(edit self, name: Name) {
+  claim @is_thinned_from(old self)
+  claim if (old self).is_first(name) { @is_confirmed(name) }
+
+  at = @position(name) else return
+  if @is_clear(at) {
+    @confirm(at)
     @honor_commitments()
+  } else {
+    @places[at].status = :committed
   }
 }
 
 // Confirms each committed hold that's first. Its rivals leave, which may clear the way for another.
 fn Line.honor_commitments(edit self) {
+  claim @is_thinned_from(old self)
+
   while @next_to_confirm() is some(at) {
-    winner = copy @places[at].hold
-    @places[at].status = :confirmed
-    @places.retain(place => place.hold.name == winner.name or not are_rivals(winner, place.hold))
+    invariant @is_thinned_from(old self)
+
+    @confirm(at)
   }
+}
+
+fn Line.confirm(edit self, at: Int) {
+  require 0 <= at < @places.size
+  claim @is_thinned_from(old self) and @is_confirmed((old @places)[at].hold.name)
+
+  winner = copy @places[at].hold
+  @places[at].status = :confirmed
+  @places.retain(place => place.hold.name == winner.name or not are_rivals(winner, place.hold))
 }
 
 fn Line.next_to_confirm(self) -> Int? {
@@ -100,7 +153,7 @@ fn Line.next_to_confirm(self) -> Int? {
   none
 }
 
-pub fn Line.position(self, name: Str) -> Int? {
+pub fn Line.position(self, name: Name) -> Int? {
   @places.find_where(place => place.hold.name == name)
 }
 
