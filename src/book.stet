@@ -1,4 +1,6 @@
 // The studio's book: who holds what at one time, and the actions that change that.
+part proofs/book
+
 import time { Date }
 import ./calendar { Calendar }
 import ./challenge { Challenge, Verdict }
@@ -21,6 +23,32 @@ pub type Book {
 // forecast copies the book.
 type Entry { hold: Frozen<Hold>, requested: Frozen<Days> }
 
+// Of the challengers that had lost no day in `was`, each that's now first on all of its days is
+// confirmed on them.
+pub spec fn Book.has_bound_winners_of(self, was: Book) -> Bool {
+  every earlier in was.challenges {
+    if earlier.would_bind() and earlier.has_won_all(@calendar, @now.date) {
+      @calendar.has_confirmed(earlier.hold, earlier.days)
+    }
+  }
+}
+
+// Those challengers are all still bound, unless they have lost a day.
+pub spec fn Book.keeps_bonds_of(self, was: Book, today: Date) -> Bool {
+  every earlier in was.challenges {
+    if earlier.would_bind() and earlier.is_in_the_running(@calendar, today) {
+      @binds(earlier.hold, earlier.days)
+    }
+  }
+}
+
+// Whether a hold has confirmed these days, or has a running challenge that would bind it to them.
+pub spec fn Book.binds(self, name: Name, days: Days) -> Bool {
+  @calendar.has_confirmed(name, days) or any running in @challenges {
+    running.hold == name and running.days == days and running.would_bind()
+  }
+}
+
 pub fn Book.new(take rules: Rules, now: WallTime) -> Book { Book { rules, now } }
 
 // Lets time pass, and enforces the deadlines on the way. One that falls exactly at `later` is left
@@ -31,17 +59,28 @@ pub fn Book.advance_to(edit self, later: WallTime) {
   // Nobody gains a place or passes another hold, and nobody loses a confirmed day.
   claim @calendar.is_thinned_from(old @calendar)
 
+  // A challenger that has won every day has taken them, and one that still may is still bound.
+  claim @has_bound_winners_of(old self) and @keeps_bonds_of(old self, @now.date)
+
   while @next_to_expire(later) is some(at) {
+    invariant @keeps_bonds_of(old self, later.date)
     invariant @calendar.is_thinned_from(old @calendar)
 
+    spec before = self
     @now = @challenges[at].deadline
     @challenges[at].has_expired = true
     @calendar.clear_the_way(@challenges[at].hold, @challenges[at].remaining)
+    spec cleared = self
+    proof bonds_carry_over(old self, before, cleared, later.date, later.date)
     @settle()
+    proof bonds_carry_over(old self, cleared, self, @now.date, later.date)
   }
 
   @now = later
+  spec unsettled = self
   @settle()
+  proof bonds_carry_over(old self, unsettled, self, later.date, later.date)
+  proof winners_are_bound(old self, self)
 }
 
 // Takes an action at the book's present time.
@@ -52,16 +91,33 @@ pub fn Book.apply(edit self, action: Action) fails Refusal {
   // Nobody gets ahead of a hold that was already in line, and nobody loses a confirmed day.
   claim @calendar.is_fair_after(old @calendar)
 
+  // A challenger that has won every day has taken them, and one that still may is still bound.
+  claim if succeeds {
+    @has_bound_winners_of(old self) and @keeps_bonds_of(old self, @now.date)
+  }
+
+  // A new challenge binds its challenger to the days that it names, as long as it holds them all.
+  claim if succeeds and action is :challenge(asked) and asked.days is some(days) {
+    @binds(asked.hold, days) or any day in days.dates { not @calendar.on(day).has(asked.hold) }
+  }
+
   @act(action)
-  spec acted = @calendar
+  spec acted = self
   @settle()
-  proof calendar.thinning_stays_fair(old @calendar, acted, @calendar)
+  proof calendar.thinning_stays_fair(old @calendar, acted.calendar, @calendar)
+  proof winners_are_bound(old self, self)
 }
 
 // What every action leaves alone.
-spec fn Book.follows(self, was: Book) -> Bool { @calendar.is_fair_after(was.calendar) }
+spec fn Book.follows(self, was: Book) -> Bool {
+  @calendar.is_fair_after(was.calendar) and was.challenges.is_prefix_of(@challenges)
+}
 
 fn Book.act(edit self, action: Action) {
+  claim if succeeds and action is :challenge(asked) and asked.days is some(days) {
+    @has_started(asked.hold, days) and every day in days.dates { day >= @now.date }
+  }
+
   claim if fails { identical(self, old self) } else { @follows(old self) }
 
   match action {
@@ -150,6 +206,7 @@ fn Book.release(edit self, name: Name, days: Days) {
 }
 
 fn Book.challenge(edit self, name: Name, days: Days) {
+  claim if succeeds { @has_started(name, days) }
   claim if fails { identical(self, old self) } else { @follows(old self) }
 
   for day in days.dates {
@@ -168,18 +225,39 @@ fn Book.challenge(edit self, name: Name, days: Days) {
 // Ends each challenge that has nobody left ahead of it. A win can knock out the holds behind the
 // winner, and so decide another challenge.
 fn Book.settle(edit self) {
-  claim @calendar.is_thinned_from(old @calendar)
+  claim @now == old @now and @calendar.is_thinned_from(old @calendar)
+  claim @keeps_bonds_of(old self, @now.date) and @is_settled()
 
   loop {
+    invariant @now == old @now and @keeps_bonds_of(old self, @now.date)
     invariant @calendar.is_thinned_from(old @calendar)
 
-    for edit running in @challenges { running.drop_lost_days(@calendar, @now.date) }
+    spec before = self
+    @drop_lost_days()
+    proof bonds_carry_over(old self, before, self, @now.date, @now.date)
     at = @challenges.find_where(running => running.is_decided(@calendar)) else return
-    ended = @challenges.remove(at)
-    if ended.kind is :passed_on { continue }  // It took each day as that came clear.
-    if ended.can_win_all() { @calendar.commit(ended.hold, ended.days) }
-    @verdicts.push(Verdict { hold: ended.hold, days: ended.days, won: ended.remaining, at: @now })
+    spec pruned = self
+    @end_challenge(at)
+    proof bonds_carry_over(old self, pruned, self, @now.date, @now.date)
   }
+}
+
+fn Book.drop_lost_days(edit self) {
+  claim identical(self, Book { ..old self, challenges: @challenges })
+  claim @keeps_bonds_of(old self, @now.date)
+
+  for edit running in @challenges { running.drop_lost_days(@calendar, @now.date) }
+}
+
+fn Book.end_challenge(edit self, at: Int) {
+  proved require 0 <= at < @challenges.size and @challenges[at].is_decided(@calendar)
+  claim @now == old @now and @calendar.is_thinned_from(old @calendar)
+  claim @keeps_bonds_of(old self, @now.date)
+
+  ended = @challenges.remove(at)
+  if ended.kind is :passed_on { return }  // It took each day as that came clear.
+  if ended.can_win_all() { @calendar.commit(ended.hold, ended.days) }
+  @verdicts.push(Verdict { hold: ended.hold, days: ended.days, won: ended.remaining, at: @now })
 }
 
 // The challenge with the earliest deadline before `limit`. In a tie, the older one goes first.

@@ -22,6 +22,10 @@ pub spec fn Calendar.is_thinned_from(self, was: Calendar) -> Bool {
   every day: Date { @on(day).is_thinned_from(was.on(day)) }
 }
 
+pub spec fn Calendar.has_confirmed(self, name: Name, days: Days) -> Bool {
+  every day in days.dates { @on(day).is_confirmed(name) }
+}
+
 pub proof fn thinning_stays_fair(first: Calendar, second: Calendar, third: Calendar) {
   require second.is_fair_after(first) and third.is_thinned_from(second)
   claim third.is_fair_after(first)

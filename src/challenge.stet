@@ -28,6 +28,20 @@ pub fn Verdict.is_binding(self) -> Bool { @won.dates == @days.dates }
 
 pub fn Challenge.can_win_all(self) -> Bool { @remaining.dates == @days.dates }
 
+pub spec fn Challenge.would_bind(self) -> Bool {
+  @kind is :direct and @remaining.dates == @days.dates
+}
+
+// Whether the challenger is still in line for every day that it asked for, and none has passed.
+pub spec fn Challenge.is_in_the_running(self, calendar: Calendar, today: Date) -> Bool {
+  every day in @days.dates { day >= today and calendar.on(day).has(@hold) }
+}
+
+// Whether it's first on every one of them, too.
+pub spec fn Challenge.has_won_all(self, calendar: Calendar, today: Date) -> Bool {
+  every day in @days.dates { day >= today and calendar.on(day).is_first(@hold) }
+}
+
 pub fn Challenge.is_pressing(self, name: Name, day: Date) -> Bool {
   @hold == name and @remaining.has(day)
 }
@@ -44,6 +58,9 @@ pub fn Challenge.is_decided(self, calendar: Calendar) -> Bool {
 // that were never asked. A day that has gone by unconfirmed is lost too, or a late verdict could
 // bind the challenger to a day that it can no longer use.
 pub fn Challenge.drop_lost_days(edit self, calendar: Calendar, today: Date) {
+  claim @hold == old @hold and @kind == old @kind and @days == old @days
+  claim if (old self).would_bind() and @is_in_the_running(calendar, today) { @would_bind() }
+
   @remaining = @remaining.filter(day => {
     calendar.on(day).status(@hold) is some(status) and (day >= today or status is :confirmed)
   })

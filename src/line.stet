@@ -77,7 +77,15 @@ pub fn Line.undecided_ahead_of(self, name: Name) -> List<Name> {
 }
 
 // Whether a hold is in line, with nobody ahead of it on any of its stages.
-pub fn Line.is_first(self, name: Name) -> Bool { @position(name) is some(at) and @is_clear(at) }
+pub fn Line.is_first(self, name: Name) -> Bool {
+  claim result == any index, place in @places {
+    place.hold.name == name and every earlier in @places[..index] {
+      every stage in earlier.hold.stages { not place.hold.stages.has(stage) }
+    }
+  }
+
+  @position(name) is some(at) and @is_clear(at)
+}
 
 // Whether another hold has confirmed one of this hold's stages.
 pub fn Line.is_closed_to(self, hold: Hold) -> Bool {

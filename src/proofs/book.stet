@@ -1,0 +1,26 @@
+// Why a challenger that wins all of its days is bound to take them.
+part of book
+
+spec fn Book.is_settled(self) -> Bool {
+  every running in @challenges { not running.is_decided(@calendar) }
+}
+
+spec fn Book.has_started(self, name: Name, days: Days) -> Bool {
+  @challenges.last() is some(newest)
+    and newest.hold == name
+    and newest.days == days
+    and newest.would_bind()
+}
+
+// A hold that's in the running at the end was in the running throughout, since nobody has joined.
+proof fn bonds_carry_over(first: Book, second: Book, third: Book, then: Date, today: Date) {
+  require second.keeps_bonds_of(first, today) and third.keeps_bonds_of(second, then)
+  require then <= today and third.calendar.is_thinned_from(second.calendar)
+  claim third.keeps_bonds_of(first, today)
+}
+
+// A winner's challenge is decided, so it can't be running, which leaves only the confirmation.
+proof fn winners_are_bound(was: Book, now: Book) {
+  require now.keeps_bonds_of(was, now.now.date) and now.is_settled()
+  claim now.has_bound_winners_of(was)
+}
