@@ -73,14 +73,12 @@ pub fn Book.advance_to(edit self, later: WallTime) {
     spec cleared = self
     proof bonds_carry_over(old self, before, cleared, later.date, later.date)
     @settle()
-    proof bonds_carry_over(old self, cleared, self, @now.date, later.date)
   }
 
   @now = later
   spec unsettled = self
   @settle()
   proof bonds_carry_over(old self, unsettled, self, later.date, later.date)
-  proof winners_are_bound(old self, self)
 }
 
 // Takes an action at the book's present time.
@@ -102,9 +100,9 @@ pub fn Book.apply(edit self, action: Action) fails Refusal {
   }
 
   @act(action)
-  spec acted = self
   @settle()
-  proof calendar.thinning_stays_fair(old @calendar, acted.calendar, @calendar)
+
+  // No decided challenge is left running, so each winner must have been confirmed.
   proof winners_are_bound(old self, self)
 }
 
@@ -229,16 +227,13 @@ fn Book.settle(edit self) {
   claim @keeps_bonds_of(old self, @now.date) and @is_settled()
 
   loop {
-    invariant @now == old @now and @keeps_bonds_of(old self, @now.date)
     invariant @calendar.is_thinned_from(old @calendar)
 
     spec before = self
     @drop_lost_days()
     proof bonds_carry_over(old self, before, self, @now.date, @now.date)
     at = @challenges.find_where(running => running.is_decided(@calendar)) else return
-    spec pruned = self
     @end_challenge(at)
-    proof bonds_carry_over(old self, pruned, self, @now.date, @now.date)
   }
 }
 

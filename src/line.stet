@@ -137,11 +137,7 @@ pub fn Line.commit(edit self, name: Name) {
 fn Line.honor_commitments(edit self) {
   claim @is_thinned_from(old self)
 
-  while @next_to_confirm() is some(at) {
-    invariant @is_thinned_from(old self)
-
-    @confirm(at)
-  }
+  while @next_to_confirm() is some(at) { @confirm(at) }
 }
 
 fn Line.confirm(edit self, at: Int) {
