@@ -208,7 +208,9 @@ fn Book.challenge(edit self, name: Name, days: Days) {
   claim if fails { identical(self, old self) } else { @follows(old self) }
 
   for day in days.dates {
-    if @challenges.any(own => own.is_pressing(name, day)) { fail Refusal.challenging(day) }
+    if @challenges.any(own => own.is_pressing(@calendar, name, day)) {
+      fail Refusal.challenging(day)
+    }
 
     // It could otherwise force those ahead to answer, and then escape its win by staying silent.
     if @owes_answer(name, day) { fail Refusal.owes_answer(day) }
@@ -282,7 +284,7 @@ fn Book.check_may_join(self, hold: Hold, day: Date) {
 
 fn Book.check_may_leave(self, name: Name, day: Date) {
   if @calendar.on(day).status(name) != :tentative { fail Refusal.binding(day) }
-  if @challenges.any(own => own.is_pressing(name, day) and own.can_win_all()) {
+  if @challenges.any(own => own.is_pressing(@calendar, name, day) and own.can_win_all()) {
     fail Refusal.challenging(day)
   }
 }

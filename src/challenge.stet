@@ -42,8 +42,11 @@ pub spec fn Challenge.has_won_all(self, calendar: Calendar, today: Date) -> Bool
   every day in @days.dates { day >= today and calendar.on(day).is_first(@hold) }
 }
 
-pub fn Challenge.is_pressing(self, name: Name, day: Date) -> Bool {
-  @hold == name and @remaining.has(day)
+// A challenge that was passed on is over for each day as soon as that's confirmed.
+pub fn Challenge.is_pressing(self, calendar: Calendar, name: Name, day: Date) -> Bool {
+  @hold == name
+    and @remaining.has(day)
+    and (@kind is :direct or calendar.on(day).status(name) != :confirmed)
 }
 
 pub fn Challenge.awaits_answer(self, calendar: Calendar, name: Name, day: Date) -> Bool {

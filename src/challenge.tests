@@ -110,6 +110,17 @@ test "a second hold that confirms gets the days that the first gives up" {
   expect book.challenges.is_empty() and book.verdicts.map(verdict => verdict.hold) == ["c"]
 }
 
+test "a day that a commitment has won doesn't stop a new challenge" {
+  var book = third_hold_challenges()
+  for action in [confirm("b"), release("a", [1]), extend("a", [3]), extend("b", [3])] {
+    book.apply(action)
+  }
+
+  expect first_three_days(book) == ["b!", "a b? c", "a b"]
+  expect book.apply(challenge("b", [2, 3])) fails :challenging(_)
+  book.apply(challenge("b", [1, 3]))
+}
+
 // c challenges `both` on stage B, which is behind a on stage A.
 fn across_stages(time: Str) -> Book {
   var book = book_of([hold("a", "A", [1]), hold("both", "A B", [1]), hold("c", "B", [1])])

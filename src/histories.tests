@@ -1,15 +1,21 @@
 // Compares the book with the model, on random histories.
 import random
 import ./book { Book }
-import ./events { Action }
+import ./days { Days }
+import ./events { Action, NewHold }
 import ./helpers
-import ./model { Model, Step, Verb, all_days, all_stages, rules, wall_time }
+import ./model { Model, Step, Verb, all_days, all_stages, date, start_of, wall_time }
 import ./outlook
-import ./studio { Name }
+import ./studio { Name, Rules, ShortNotice, Weekday }
 
 fn action_for(step: Step) -> Action {
   match step.verb {
-    :hold => helpers.hold(step.name, step.stages.map(stage => "{stage}").join(" "), step.days)
+    :hold => :hold(NewHold {
+      hold: step.name,
+      production: step.production,
+      stages: step.stages,
+      days: helpers.in_march(step.days),
+    })
     :extend => helpers.extend(step.name, step.days)
     :shift => helpers.shift(step.name, step.days)
     :confirm => helpers.confirm(step.name, step.days)
@@ -18,13 +24,35 @@ fn action_for(step: Step) -> Action {
   }
 }
 
+fn one_of<T: Copy>(edit rng: random.Rng, choices: [T]) -> T { choices[rng.below(choices.size)] }
+
+// Short notice may give more time as well as less, since nothing forbids that.
+fn random_rules(edit rng: random.Rng) -> Rules {
+  short_notice = ShortNotice {
+    within_days: rng.between(1, 4),
+    answer_hours: one_of(edit rng, [1, 6, 18, 24, 36]),
+  }
+
+  closed = one_of(edit rng, [0, 0, 1, 2, 3])
+  Rules {
+    stages: all_stages,
+    answer_hours: one_of(edit rng, [5, 24, 30, 48, 60]),
+    short_notice: if rng.chance(0.3) { none } else { short_notice },
+    closed_weekdays: rng.sample(Weekday.all, closed),
+    holidays: Days.of(List.filled_by(rng.below(3), _ => date(rng.between(-3, 7)))),
+    max_holds: if rng.chance(0.4) { none } else { one_of(edit rng, [1, 2, 3, 4, 4, 4]) },
+  }
+}
+
 // Uniform steps would soon confirm every day. So the first steps fill the lines, and the rest lean
 // toward challenges, and toward answers from holds that aren't first.
 fn random_step(edit rng: random.Rng, model: Model) -> Step {
   stages = all_stages.filter(_ => rng.below(2) == 0)
+  number = rng.below(8)
   step = Step {
     verb: if rng.below(2) == 0 { :challenge } else { Verb.all[rng.below(Verb.all.size)] },
-    name: Name("h{rng.below(8)}"),
+    name: Name("h{number}"),
+    production: Name("p{number % 6}"),  // Two of the productions have two holds each.
     stages: if stages.is_empty() { ["A"] } else { stages },
     days: all_days.filter(_ => rng.below(3) == 0),
   }
@@ -65,8 +93,9 @@ fn expect_same(book: Book, model: Model) {
 
 test "the book agrees with the model, and every challenge comes to an end" {
   set_time_limit(120s)
-  var rng = random.new(each(0..2000))
-  var book = Book.new(rules, wall_time(0)), model = Model {}
+  var rng = random.new(each(0..4000))
+  rules = random_rules(edit rng)
+  var book = Book.new(rules, wall_time(0)), model = Model { rules }
   for _ in 0..80 {
     for _ in 0..if rng.below(6) == 0 { 6 * rng.below(5) } else { 0 } { model.tick() }
     book.advance_to(wall_time(model.hour))
@@ -84,6 +113,12 @@ test "the book agrees with the model, and every challenge comes to an end" {
     expect_same(book, model)
   }
 
-  book.advance_to(wall_time(model.hour + 31))
+  while not model.demands.is_empty() {
+    expect model.hour <= start_of(8)
+    model.tick()
+  }
+
+  book.advance_to(wall_time(model.hour))
+  expect_same(book, model)
   expect book.challenges.is_empty()
 }

@@ -1,29 +1,34 @@
 // A slow model of the book that shares none of its code. It keeps a queue for each stage and day,
 // as a booker's wall chart would, and its clock ticks one hour at a time.
+import time { Date }
 import ./days { WallTime }
 import ./helpers
-import ./studio { Name, Rules, ShortNotice }
+import ./studio { Name, Rules, Weekday }
 
-// Days are in March, and hours count from the start of February 25.
-pub const all_days: List<Int> = [1, 2, 3, 4]
+// Days are numbered from Monday, March 1, and hours count from the start of February 25.
+pub const all_days: List<Int> = [1, 2, 3, 4, 8]
 pub const all_stages: List<Name> = ["A", "B", "C"]
 
-pub const rules = Rules {
-  stages: all_stages,
-  answer_hours: 30,
-  short_notice: ShortNotice { within_days: 1, answer_hours: 18 },
-  max_holds: 4,
+pub fn start_of(day: Int) -> Int { (day + 3) * 24 }
+fn day_at(hour: Int) -> Int { hour / 24 - 3 }
+
+pub fn date(day: Int) -> Date {
+  helpers.march(1).plus_days(day - 1) else panic("the day is near")
 }
 
-fn start_of(day: Int) -> Int { (day + 3) * 24 }
+pub fn wall_time(hour: Int) -> WallTime {
+  WallTime.read("{date(day_at(hour))}T{(hour % 24).zero_pad(2)}:00") else panic("that's a time")
+}
 
 pub type Verb = hold | extend | shift | confirm | release | challenge
-pub data Step { verb: Verb, name: Name, stages: List<Name>, days: List<Int> }
+pub data Step { verb: Verb, name: Name, production: Name, stages: List<Name>, days: List<Int> }
 
 pub data Demand { name: Name, days: List<Int>, due: Int, is_bound: Bool }
 
 pub data Model {
+  rules: Rules,
   hour: Int = 0,
+  productions: Map<Name, Name> = Map(),
   needs: Map<Name, List<Name>> = Map(),
   queues: Map<(Name, Int), List<Name>> = Map(),
   promised: Set<(Name, Int)> = Set(),
@@ -58,8 +63,23 @@ pub fn Model.due(self, name: Name, day: Int) -> Int? {
 }
 
 fn Model.new_due(self, day: Int) -> Int? {
-  due = @hour + if start_of(day) / 24 - @hour / 24 <= 1 { 18 } else { 30 }
-  if due <= start_of(day) { due } else { none }
+  var hours = @rules.answer_hours
+  if @rules.short_notice is some(short) and day - day_at(@hour) <= short.within_days {
+    hours = short.answer_hours
+  }
+
+  var counted = 0
+  for hour in @hour..start_of(day) {
+    if not @is_closed(day_at(hour)) { counted += 1 }
+    if counted == hours { return hour + 1 }
+  }
+
+  none
+}
+
+fn Model.is_closed(self, day: Int) -> Bool {
+  @rules.closed_weekdays.has(Weekday.all[(day - 1).floor_mod(7)])
+    or @rules.holidays.dates.has(date(day))
 }
 
 fn Model.remove(edit self, name: Name, day: Int) {
@@ -126,7 +146,11 @@ pub fn Model.tick(edit self) {
 pub fn Model.allows(edit self, step: Step) -> Bool {
   name = step.name
   if @needs.has(name) == (step.verb == :hold) { return false }
-  if step.verb == :hold { @needs[name] = step.stages }
+  if step.verb == :hold {
+    @needs[name] = step.stages
+    @productions[name] = step.production
+  }
+
   held = all_days.filter(day => @holds(name, day) and not @is_past(day))
   chosen = if step.days.is_empty() {
     held.filter(day => not @promised.has((name, day)))
@@ -149,7 +173,9 @@ fn Model.line_up(edit self, name: Name, days: [Int]) -> Bool {
   for day in days.filter(day => not @holds(name, day)) {
     for stage in copy @needs[name] {
       queue = @queue(stage, day)
-      if @is_past(day) or queue.size == 4 or queue.any(n => @booked.has((n, day))) { return false }
+      if @is_past(day) or queue.any(n => @booked.has((n, day))) { return false }
+      if @rules.max_holds == queue.size { return false }
+      if queue.any(n => @productions[n] == @productions[name]) { return false }
       @queues[(stage, day)] = queue + [name]
     }
   }
@@ -189,9 +215,4 @@ fn Model.demand(edit self, name: Name, days: [Int]) -> Bool {
   due = @new_due(days[0]) else return false
   @demands.push(Demand { name, days, due, is_bound: true })
   true
-}
-
-pub fn wall_time(hour: Int) -> WallTime {
-  date = helpers.march(1).plus_days(hour / 24 - 4) else panic("the hour is small")
-  WallTime.read("{date}T{(hour % 24).zero_pad(2)}:00") else panic("that's a time")
 }
