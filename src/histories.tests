@@ -1,10 +1,11 @@
 // Compares the book with the model, on random histories.
 import random
 import ./book { Book }
+import ./challenge { Verdict }
 import ./days { Days }
 import ./events { Action, NewHold }
 import ./helpers
-import ./model { Model, Step, Verb, all_days, all_stages, date, start_of, wall_time }
+import ./model { Ending, Model, Step, Verb, all_days, all_stages, date, start_of, wall_time }
 import ./outlook
 import ./studio { Name, Rules, ShortNotice, Weekday }
 
@@ -72,8 +73,74 @@ fn random_step(edit rng: random.Rng, model: Model) -> Step {
   }
 }
 
+// The clock often stops at a deadline or an hour from one, where a mistake is likeliest.
+fn random_wait(edit rng: random.Rng, model: Model) -> Int {
+  if rng.below(6) != 0 { return 0 }
+  due = rng.choice(model.demands.map(demand => demand.due)) else 0
+  if due > model.hour and rng.chance(0.5) {
+    due - model.hour + rng.between(-1, 1)
+  } else {
+    6 * rng.below(5)
+  }
+}
+
+// A book and a model that have been through the same history.
+type Trial { rng: random.Rng, book: Book, model: Model }
+
+fn Trial.new(seed: Int) -> Trial {
+  var rng = random.new(seed)
+  rules = random_rules(edit rng)
+  var trial = Trial { rng, book: Book.new(rules, wall_time(0)), model: Model { rules } }
+  if seed % 8 == 0 { trial.pass_a_challenge_on_late() }
+  trial
+}
+
+// A challenged day can only go by undecided after an opening like this, which is rare by chance.
+// The challenge is made at the last moment, and so is the commitment that takes it to stage A.
+fn Trial.pass_a_challenge_on_late(edit self) {
+  later = [one_of(edit @rng, [3, 4, 8])]
+  first = Step { verb: :hold, name: "h0", production: "p0", stages: ["A"], days: later }
+  second = Step { ..first, name: "h1", production: "p1", stages: ["A", "B"] }
+  third = Step { ..first, name: "h2", production: "p2", stages: ["B"], days: [1] + later }
+  for step in [first, second, third] { @take_step(step) }
+  while Model { ..@model, hour: @model.hour + 1 }.new_due(1) is not none { @wait(1) }
+  @take_step(Step { ..third, verb: :challenge })
+  due = @model.due("h1", later[0]) else return
+  @wait(due - @model.hour)
+  @take_step(Step { ..second, verb: :confirm })
+}
+
+fn Trial.wait(edit self, hours: Int) {
+  for _ in 0..hours { @model.tick() }
+  @book.advance_to(wall_time(@model.hour))
+}
+
+fn Trial.take_random_step(edit self) {
+  @wait(random_wait(edit @rng, @model))
+  @take_step(random_step(edit @rng, @model))
+}
+
+fn Trial.take_step(edit self, step: Step) {
+  if @model.after(step) is some(next) {
+    @model = next
+    @book.apply(action_for(step))
+  } else {
+    expect @book.apply(action_for(step)) fails _
+  }
+}
+
+fn verdict_for(ending: Ending) -> Verdict {
+  Verdict {
+    hold: ending.name,
+    days: helpers.in_march(ending.asked),
+    won: helpers.in_march(ending.won),
+    at: wall_time(ending.hour),
+  }
+}
+
 fn expect_same(book: Book, model: Model) {
   deadlines = outlook.deadlines(book)
+  expect deadlines.map(open => open.due).is_sorted()
   for day in all_days {
     for stage in all_stages {
       marked = model.queue(stage, day).map(name => {
@@ -85,40 +152,63 @@ fn expect_same(book: Book, model: Model) {
     }
 
     for name, _ in model.needs {
-      owed = deadlines.first_where(open => open.hold == name and open.days.has(helpers.march(day)))
-      expect owed?.due == model.due(name, day).map(wall_time)
+      listed = deadlines.filter(open => open.hold == name and open.days.has(date(day)))
+      expect listed.size <= 1
+      expect listed.first().map(open => (open.due, open.challenger))
+        == model.owed(name, day).map(demand => (wall_time(demand.due), demand.name))
     }
   }
+
+  expect book.verdicts == model.endings.map(verdict_for)
+  expect book.verdicts.map(verdict => verdict.is_binding())
+    == model.endings.map(ending => ending.is_bound)
+
+  running = book.challenges.filter(challenge => challenge.kind is :direct)
+  asking = model.demands.filter(demand => not demand.asked.is_empty())
+  expect running.map(challenge => (challenge.hold, challenge.days, challenge.remaining))
+    == asking.map(
+      demand => (demand.name, helpers.in_march(demand.asked), helpers.in_march(demand.days))
+    )
 }
 
 test "the book agrees with the model, and every challenge comes to an end" {
   set_time_limit(120s)
-  var rng = random.new(each(0..4000))
-  rules = random_rules(edit rng)
-  var book = Book.new(rules, wall_time(0)), model = Model { rules }
+  var trial = Trial(each(0..4000))
   for _ in 0..80 {
-    for _ in 0..if rng.below(6) == 0 { 6 * rng.below(5) } else { 0 } { model.tick() }
-    book.advance_to(wall_time(model.hour))
+    trial.take_random_step()
+    expect_same(trial.book, trial.model)
+  }
 
-    step = random_step(edit rng, model)
-    var next = copy model
-    if next.allows(step) {
-      while next.settle_one() {}
-      model = next
-      book.apply(action_for(step))
-    } else {
-      expect book.apply(action_for(step)) fails _
+  while not trial.model.demands.is_empty() {
+    expect trial.model.hour <= start_of(8)
+    trial.wait(1)
+  }
+
+  expect_same(trial.book, trial.model)
+  expect trial.book.challenges.is_empty()
+}
+
+// A change to how histories are drawn could otherwise leave the hard rules untried.
+test "the histories reach commitments, binding wins, and days that go by undecided" {
+  set_time_limit(120s)
+  var commitments = 0, binding_wins = 0, days_gone_by = 0
+  for seed in 0..500 {
+    var trial = Trial(seed)
+    for _ in 0..80 {
+      trial.take_random_step()
+      if trial.model.promised.size > trial.model.booked.size { commitments += 1 }
     }
 
-    expect_same(book, model)
+    model = trial.model
+    binding_wins += model.endings.count(ending => ending.is_bound)
+    days_gone_by += model.endings.count(ending => {
+      ending.asked.any(day => {
+        ending.hour >= start_of(day + 1)
+          and model.holds(ending.name, day)
+          and not ending.won.has(day)
+      })
+    })
   }
 
-  while not model.demands.is_empty() {
-    expect model.hour <= start_of(8)
-    model.tick()
-  }
-
-  book.advance_to(wall_time(model.hour))
-  expect_same(book, model)
-  expect book.challenges.is_empty()
+  expect commitments >= 1000 and binding_wins >= 200 and days_gone_by >= 20
 }

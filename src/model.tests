@@ -23,7 +23,10 @@ pub fn wall_time(hour: Int) -> WallTime {
 pub type Verb = hold | extend | shift | confirm | release | challenge
 pub data Step { verb: Verb, name: Name, production: Name, stages: List<Name>, days: List<Int> }
 
-pub data Demand { name: Name, days: List<Int>, due: Int, is_bound: Bool }
+// `asked` is empty for a demand that follows from a commitment, since that gets no verdict.
+pub data Demand { name: Name, asked: List<Int>, days: List<Int>, due: Int, is_bound: Bool }
+
+pub data Ending { name: Name, asked: List<Int>, won: List<Int>, hour: Int, is_bound: Bool }
 
 pub data Model {
   rules: Rules,
@@ -34,6 +37,7 @@ pub data Model {
   promised: Set<(Name, Int)> = Set(),
   booked: Set<(Name, Int)> = Set(),
   demands: List<Demand> = [],
+  endings: List<Ending> = [],
 }
 
 pub fn Model.queue(self, stage: Name, day: Int) -> List<Name> {
@@ -42,7 +46,7 @@ pub fn Model.queue(self, stage: Name, day: Int) -> List<Name> {
 
 fn Model.is_past(self, day: Int) -> Bool { @hour >= start_of(day + 1) }
 
-fn Model.holds(self, name: Name, day: Int) -> Bool {
+pub fn Model.holds(self, name: Name, day: Int) -> Bool {
   all_stages.any(stage => @queue(stage, day).has(name))
 }
 
@@ -56,13 +60,16 @@ pub fn Model.ahead(self, name: Name, day: Int) -> List<Name> {
   found
 }
 
-pub fn Model.due(self, name: Name, day: Int) -> Int? {
+// The demand that a hold has to answer soonest for this day. In a tie, it's the older one.
+pub fn Model.owed(self, name: Name, day: Int) -> Demand? {
   if @promised.has((name, day)) { return none }
   asking = @demands.filter(demand => demand.days.has(day) and @ahead(demand.name, day).has(name))
-  asking.map(demand => demand.due).min()
+  copy asking.min_by(demand => demand.due)
 }
 
-fn Model.new_due(self, day: Int) -> Int? {
+pub fn Model.due(self, name: Name, day: Int) -> Int? { @owed(name, day)?.due }
+
+pub fn Model.new_due(self, day: Int) -> Int? {
   var hours = @rules.answer_hours
   if @rules.short_notice is some(short) and day - day_at(@hour) <= short.within_days {
     hours = short.answer_hours
@@ -100,7 +107,7 @@ fn Model.lose(edit self, name: Name, day: Int) {
 }
 
 // Makes one change that's due, and returns whether there was one.
-pub fn Model.settle_one(edit self) -> Bool {
+fn Model.settle_one(edit self) -> Bool {
   for (name, day) in @promised.keys() {
     if @booked.has((name, day)) or not @ahead(name, day).is_empty() { continue }
     @booked.add((name, day))
@@ -113,9 +120,13 @@ pub fn Model.settle_one(edit self) -> Bool {
 
   at = @demands.find_where(demand => demand.days.all(day => @ahead(demand.name, day).is_empty()))
     else return false
-  ended = @demands.remove(at)
-  if ended.is_bound {
-    for day in ended.days { @promised.add((ended.name, day)) }
+  Demand { name, asked, days, is_bound, .. } = @demands.remove(at)
+  if not asked.is_empty() {
+    @endings.push(Ending { name, asked, won: days, hour: @hour, is_bound })
+  }
+
+  if is_bound {
+    for day in days { @promised.add((name, day)) }
   }
 
   true
@@ -142,8 +153,16 @@ pub fn Model.tick(edit self) {
   }
 }
 
-// Returns false if the step is refused, and then the caller discards this copy of the model.
-pub fn Model.allows(edit self, step: Step) -> Bool {
+// Returns none if the step is refused.
+pub fn Model.after(self, step: Step) -> Model? {
+  var next = copy self
+  if not next.allows(step) { return none }
+  while next.settle_one() {}
+  next
+}
+
+// Returns false if the step is refused, which may leave it half done.
+fn Model.allows(edit self, step: Step) -> Bool {
   name = step.name
   if @needs.has(name) == (step.verb == :hold) { return false }
   if step.verb == :hold {
@@ -194,15 +213,19 @@ fn Model.give_up(edit self, name: Name, days: [Int]) -> Bool {
 }
 
 fn Model.promise(edit self, name: Name, days: [Int]) -> Bool {
+  var waiting = Map<Int, List<Int>>()
   for day in days {
     if not @promised.has((name, day)) and not @ahead(name, day).is_empty() {
       all_know = @ahead(name, day).all(n => @promised.has((n, day)) or @due(n, day) is not none)
       if @due(name, day) is none or (@new_due(day) is none and not all_know) { return false }
-      due = @new_due(day) else start_of(day)
-      @demands.push(Demand { name, days: [day], due, is_bound: false })
+      waiting.get_or_insert(@new_due(day) else start_of(day), []).push(day)
     }
 
     @promised.add((name, day))
+  }
+
+  for due, together in waiting {
+    @demands.push(Demand { name, asked: [], days: together, due, is_bound: false })
   }
 
   true
@@ -211,8 +234,10 @@ fn Model.promise(edit self, name: Name, days: [Int]) -> Bool {
 fn Model.demand(edit self, name: Name, days: [Int]) -> Bool {
   if days.all(day => @ahead(name, day).is_empty()) { return false }
   if days.any(day => @due(name, day) is not none) { return false }
-  if @demands.any(own => own.name == name and own.days.any(day => days.has(day))) { return false }
+  if days.any(day => @promised.has((name, day)) and not @booked.has((name, day))) { return false }
+  asking = @demands.filter(own => own.name == name and not own.asked.is_empty())
+  if asking.any(own => own.days.any(day => days.has(day))) { return false }
   due = @new_due(days[0]) else return false
-  @demands.push(Demand { name, days, due, is_bound: true })
+  @demands.push(Demand { name, asked: days, days, due, is_bound: true })
   true
 }
