@@ -27,6 +27,8 @@
   enforced first.
 - Everyone ahead of a challenger is asked at once. A hold that several challenges ask for one day
   owes its answer by the soonest deadline.
+- A forecast's new deadlines are the days that a hold didn't already owe by that same time, whoever
+  was asking.
 - A challenge is refused if its time to answer wouldn't be over when its first day begins.
 - So is a commitment to a day, unless everyone ahead has committed or already owes an answer.
 - A hold can't challenge for a day on which it owes an answer, or is already challenging.

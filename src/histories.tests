@@ -3,13 +3,13 @@ import random
 import ./book { Book }
 import ./challenge { Verdict }
 import ./days { Days }
-import ./events { Action, NewHold }
+import ./events { Action, Event, NewHold }
 import ./helpers
 import ./model { Ending, Model, Step, Verb, all_days, all_stages, date, start_of, wall_time }
 import ./outlook
 import ./studio { Name, Rules, ShortNotice, Weekday }
 
-fn action_for(step: Step) -> Action {
+pub fn action_for(step: Step) -> Action {
   match step.verb {
     :hold => :hold(NewHold {
       hold: step.name,
@@ -47,7 +47,7 @@ fn random_rules(edit rng: random.Rng) -> Rules {
 
 // Uniform steps would soon confirm every day. So the first steps fill the lines, and the rest lean
 // toward challenges, and toward answers from holds that aren't first.
-fn random_step(edit rng: random.Rng, model: Model) -> Step {
+pub fn random_step(edit rng: random.Rng, model: Model) -> Step {
   stages = all_stages.filter(_ => rng.below(2) == 0)
   number = rng.below(8)
   step = Step {
@@ -85,9 +85,15 @@ fn random_wait(edit rng: random.Rng, model: Model) -> Int {
 }
 
 // A book and a model that have been through the same history.
-type Trial { rng: random.Rng, book: Book, model: Model }
+pub data Trial {
+  rng: random.Rng,
+  book: Book,
+  model: Model,
+  history: List<Event> = [],
+  refused: List<Int> = [],  // The numbers of the events that the model refused.
+}
 
-fn Trial.new(seed: Int) -> Trial {
+pub fn Trial.new(seed: Int) -> Trial {
   var rng = random.new(seed)
   rules = random_rules(edit rng)
   var trial = Trial { rng, book: Book.new(rules, wall_time(0)), model: Model { rules } }
@@ -110,26 +116,28 @@ fn Trial.pass_a_challenge_on_late(edit self) {
   @take_step(Step { ..second, verb: :confirm })
 }
 
-fn Trial.wait(edit self, hours: Int) {
+pub fn Trial.wait(edit self, hours: Int) {
   for _ in 0..hours { @model.tick() }
   @book.advance_to(wall_time(@model.hour))
 }
 
-fn Trial.take_random_step(edit self) {
+pub fn Trial.take_random_step(edit self) {
   @wait(random_wait(edit @rng, @model))
   @take_step(random_step(edit @rng, @model))
 }
 
-fn Trial.take_step(edit self, step: Step) {
+pub fn Trial.take_step(edit self, step: Step) {
+  @history.push(Event(wall_time(@model.hour), action_for(step)))
   if @model.after(step) is some(next) {
     @model = next
     @book.apply(action_for(step))
   } else {
     expect @book.apply(action_for(step)) fails _
+    @refused.push(@history.size)
   }
 }
 
-fn verdict_for(ending: Ending) -> Verdict {
+pub fn verdict_for(ending: Ending) -> Verdict {
   Verdict {
     hold: ending.name,
     days: helpers.in_march(ending.asked),

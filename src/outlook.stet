@@ -58,16 +58,24 @@ pub fn of_silence(book: Book, deadline: Deadline) -> Effects {
 }
 
 fn effects(before: Book, after: Book) -> Effects {
-  known = deadlines(before)
   Effects {
     changes: changes(before, after),
     verdicts: copy after.verdicts[before.verdicts.size..],
-    new_deadlines: deadlines(after).filter(deadline => not known.any(was => was.covers(deadline))),
+    new_deadlines: new_deadlines(before, after),
   }
 }
 
-fn Deadline.covers(self, other: Deadline) -> Bool {
-  @hold == other.hold and @due == other.due and other.days.without(@days).is_empty()
+// This goes day by day, since a challenger that leaves can regroup days that were already owed.
+fn new_deadlines(before: Book, after: Book) -> List<Deadline> {
+  var known = Map<(Name, Date), WallTime>()
+  for deadline in deadlines(before) {
+    for day in deadline.days.dates { known[(deadline.hold, day)] = deadline.due }
+  }
+
+  deadlines(after).filter_map(deadline => {
+    days = deadline.days.filter(day => known.get((deadline.hold, day)) != deadline.due)
+    if days.is_empty() { none } else { Deadline { ..deadline, days } }
+  })
 }
 
 fn changes(before: Book, after: Book) -> List<Change> {

@@ -58,6 +58,19 @@ test "passing a challenge on starts a new deadline" {
   }
 }
 
+test "a deadline that only changes its challenger isn't new" {
+  book = book_of([
+    hold("a", "A", [1, 2, 3]),
+    hold("b", "A", [1, 3]),
+    hold("c", "A", [1, 2]),
+    challenge("b"),
+    challenge("c"),
+    confirm("a", [3]),
+  ])
+  expect deadlines(book).has(owes("a", [1], "02-03T09:00", "b"))
+  expect accepted(book, release("b")).new_deadlines == []
+}
+
 test "any action can be tried" {
   book = book_of([hold("a", "A", [1])])
   expect accepted(book, hold("b", "A B", [1, 2])).changes

@@ -1,0 +1,83 @@
+// Compares what a report says, and what it forecasts, with what really happens in the model.
+import ./histories { Trial, action_for, random_step, verdict_for }
+import ./holds { Holder, Report }
+import ./line { Status }
+import ./model { Model, Step, all_days, all_stages, date, wall_time }
+import ./outlook { Deadline, Effects, Outcome, Standing }
+import ./studio { Name }
+
+fn status_in(model: Model, name: Name, day: Int) -> Status {
+  if model.booked.has((name, day)) { return :confirmed }
+  if model.promised.has((name, day)) { :committed } else { :tentative }
+}
+
+fn standing_in(model: Model, name: Name, day: Int) -> Standing? {
+  worst = try all_stages.filter_map(stage => model.queue(stage, day).find(name)).max()
+  Standing { status: status_in(model, name, day), rank: worst + 1 }
+}
+
+// A forecast has to list each thing that changes once, and nothing else.
+fn expect_effects(effects: Effects, before: Model, after: Model) {
+  var changes = 0, new_deadlines = 0
+  for name, _ in after.needs {
+    for day in all_days {
+      standing = standing_in(after, name, day)
+      if standing != standing_in(before, name, day) {
+        changes += 1
+        expect effects.changes.any(change => {
+          change.hold == name and change.days.has(date(day)) and change.standing == standing
+        })
+      }
+
+      if after.owed(name, day) is some(demand) and before.due(name, day) != demand.due {
+        new_deadlines += 1
+        expect effects.new_deadlines.any(open => {
+          (open.hold, open.due, open.challenger) == (name, wall_time(demand.due), demand.name)
+            and open.days.has(date(day))
+        })
+      }
+    }
+  }
+
+  expect effects.changes.sum(change => change.days.dates.size) == changes
+  expect effects.new_deadlines.sum(open => open.days.dates.size) == new_deadlines
+  expect effects.verdicts == after.endings[before.endings.size..].map(verdict_for)
+}
+
+fn expect_outcome(outcome: Outcome, model: Model, step: Step) {
+  next = model.after(step)
+  expect (outcome is :refused(_)) == (next is none)
+  if outcome is :accepted(effects) and next is some(after) { expect_effects(effects, model, after) }
+}
+
+test "each answer to a deadline has the effects that the report forecasts" {
+  set_time_limit(120s)
+  var trial = Trial(each(0..2000))
+  for _ in 0..40 {
+    trial.take_random_step()
+    model = trial.model
+    report = Report.of(trial.book)
+    expect report.choices.map(choice => choice.deadline) == outlook.deadlines(trial.book)
+    for choice in report.choices {
+      name = choice.deadline.hold
+      days = all_days.filter(day => choice.deadline.days.has(date(day)))
+      answer = Step { verb: :confirm, name, production: name, stages: [], days }
+      expect_outcome(choice.confirm, model, answer)
+      expect_outcome(choice.release, model, Step { ..answer, verb: :release })
+
+      var silent = copy model
+      while wall_time(silent.hour) <= choice.deadline.due { silent.tick() }
+      expect_effects(choice.silence, model, silent)
+    }
+  }
+}
+
+test "any action has the effects that were forecast for it" {
+  set_time_limit(120s)
+  var trial = Trial(each(0..2000))
+  for _ in 0..40 {
+    step = random_step(edit trial.rng, trial.model)
+    expect_outcome(outlook.of_action(trial.book, action_for(step)), trial.model, step)
+    trial.take_random_step()
+  }
+}
