@@ -81,3 +81,39 @@ test "any action has the effects that were forecast for it" {
     trial.take_random_step()
   }
 }
+
+fn expect_orders(report: Report, model: Model) {
+  var taken = 0
+  for stage in all_stages {
+    for day in all_days {
+      holders = model.queue(stage, day).map(name => {
+        Holder {
+          hold: name,
+          production: model.productions[name],
+          status: status_in(model, name, day),
+        }
+      })
+
+      expect report.order(stage, date(day)) == holders
+      if not holders.is_empty() { taken += 1 }
+    }
+  }
+
+  expect report.orders.sum(order => order.days.dates.size) == taken
+}
+
+test "a replay reports how the model stood at that time, whatever came later" {
+  set_time_limit(120s)
+  var trial = Trial(each(0..2000))
+  for _ in 0..trial.rng.below(60) { trial.take_random_step() }
+  trial.wait(trial.rng.below(72))
+  then = copy trial
+  trial.wait(1)
+  for _ in 0..10 { trial.take_random_step() }
+
+  report = holds.replay(then.model.rules, trial.history, wall_time(then.model.hour))
+  expect_orders(report, then.model)
+  expect report.refused.map(refused => refused.event) == then.refused
+  expect report.verdicts == then.model.endings.map(verdict_for)
+  expect report == Report { ..Report.of(then.book), refused: report.refused }
+}
