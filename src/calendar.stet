@@ -33,6 +33,8 @@ pub proof fn thinning_stays_fair(first: Calendar, second: Calendar, third: Calen
 
 // The days that have a hold.
 pub fn Calendar.days(self) -> Days {
+  claim every day: Date { result.dates.has(day) == not @on(day).places.is_empty() }
+
   Days.of(@lines.keys()).filter(day => not @on(day).places.is_empty())
 }
 

@@ -3,8 +3,13 @@ import time { Date, TimeOfDay }
 
 // Some days, in order and with no repeats. As text: "2027-03-01..2027-03-05, 2027-03-08".
 pub type Days { pub readonly dates: List<Date> }
+  claim every j in 0..@dates.size {
+    every i in 0..j { @dates[i] < @dates[j] }
+  }
 
 pub fn Days.of(take dates: List<Date>) -> Days {
+  claim every day: Date { result.dates.has(day) == (old dates).has(day) }
+
   dates.sort()
   dates.dedup()
   Days { dates }
@@ -13,6 +18,8 @@ pub fn Days.of(take dates: List<Date>) -> Days {
 pub fn Days.is_empty(self) -> Bool { @dates.is_empty() }
 
 pub fn Days.has(self, day: Date) -> Bool {
+  claim result == @dates.has(day)
+
   @dates.get(@dates.partition_point(date => date < day)) == day
 }
 

@@ -6,7 +6,7 @@ import ./book { Book }
 import ./challenge { Challenge, Verdict }
 import ./days { Days, WallTime }
 import ./events { Event, Refusal, Selection }
-import ./line { Status }
+import ./line { Line, Status }
 import ./outlook { Deadline, Effects, Outcome }
 import ./studio { Name, Rules }
 
@@ -27,6 +27,46 @@ pub data Holder { hold: Name, production: Name, status: Status }
 
 pub spec fn is_exclusive(holders: [Holder]) -> Bool {
   every holder in holders { holder.status is not :confirmed or holders.size == 1 }
+}
+
+// Whether these are the holds in line for the stage, with the same ranks and statuses.
+pub spec fn is_order_of(holders: [Holder], line: Line, stage: Name) -> Bool {
+  queue = line.places.filter(place => place.hold.stages.has(stage))
+  holders.size == queue.size and every rank, place in queue {
+    holders[rank].hold == place.hold.name
+      and holders[rank].production == place.hold.production
+      and holders[rank].status == place.status
+  }
+}
+
+// Whether an order is true of each of its days.
+pub spec fn Order.is_true_of(self, book: Book) -> Bool {
+  not @holders.is_empty()
+    and every day in @days.dates { is_order_of(@holders, book.calendar.on(day), @stage) }
+}
+
+// Whether no stage and day is in two of the orders.
+pub spec fn are_apart(orders: [Order]) -> Bool {
+  every i, a in orders {
+    every j, b in orders {
+      i == j or a.stage != b.stage or every day in a.days.dates { not b.days.dates.has(day) }
+    }
+  }
+}
+
+// Whether each day on which somebody holds the stage is in one of the orders.
+pub spec fn cover(orders: [Order], book: Book, stage: Name) -> Bool {
+  every day: Date {
+    is_order_of([], book.calendar.on(day), stage)
+      or any order in orders { order.stage == stage and order.days.dates.has(day) }
+  }
+}
+
+// Whether the report's orders are the book's lines, with nothing added, repeated or left out.
+pub spec fn Report.shows(self, book: Book) -> Bool {
+  (every order in @orders { order.is_true_of(book) })
+    and are_apart(@orders)
+    and every stage in book.rules.stages { cover(@orders, book, stage) }
 }
 
 // A running deadline, and what comes of giving one answer for all of its days.
@@ -66,10 +106,11 @@ pub fn replay(rules: Rules, history: [Event], now: WallTime) -> Report fails Out
 
 pub fn Report.of(book: Book) -> Report {
   claim every order in result.orders { is_exclusive(order.holders) }
+  claim result.shows(book)
 
   Report {
     at: book.now,
-    orders: book.rules.stages.flat_map(stage => orders(book, stage)),
+    orders: all_orders(book),
     challenges: book.challenges,
     choices: outlook.deadlines(book).map(deadline => choice(book, deadline)),
     verdicts: book.verdicts,
@@ -82,17 +123,61 @@ pub fn Report.order(self, stage: Name, day: Date) -> List<Holder> {
   copy found.holders
 }
 
+fn all_orders(book: Book) -> List<Order> {
+  claim every order in result { is_exclusive(order.holders) and order.is_true_of(book) }
+  claim are_apart(result) and every stage in book.rules.stages { cover(result, book, stage) }
+
+  var found = List<Order>()
+  for at, stage in book.rules.stages {
+    invariant every order in found { is_exclusive(order.holders) and order.is_true_of(book) }
+    invariant every order in found { book.rules.stages[..at].has(order.stage) }
+    invariant are_apart(found)
+    invariant every done in book.rules.stages[..at] { cover(found, book, done) }
+
+    prove not book.rules.stages[..at].has(stage)
+    found.append(orders(book, stage))
+  }
+
+  found
+}
+
 fn orders(book: Book, stage: Name) -> List<Order> {
   claim every order in result { order.stage == stage and is_exclusive(order.holders) }
+  claim every order in result { order.is_true_of(book) }
+  claim are_apart(result)
+  claim cover(result, book, stage)
 
   by_holders = book.calendar.days().dates.group_by(day => holders_of(book, stage, day))
-  by_holders
-    .map((holders, dates) => Order { stage, days: Days.of(dates), holders })
-    .filter(order => not order.holders.is_empty())
+  all = by_holders.map((holders, dates) => Order { stage, days: Days.of(dates), holders })
+  prove all.size == by_holders.size
+  prove every i, entry in by_holders.entry_list() {
+    all[i].holders == entry.key
+      and all[i].stage == stage
+      and every day: Date { all[i].days.dates.has(day) == entry.value.has(day) }
+  }
+
+  prove every i, a in all {
+    every j, b in all { i == j or a.holders != b.holders }
+  }
+
+  prove every order in all {
+    every day in order.days.dates { order.holders == holders_of(book, stage, day) }
+  }
+
+  prove are_apart(all)
+  prove every day in book.calendar.days().dates {
+    by_holders.get(holders_of(book, stage, day)) is some(dates) and dates.has(day)
+  }
+
+  prove every day in book.calendar.days().dates {
+    any order in all { order.days.dates.has(day) }
+  }
+
+  all.filter(order => not order.holders.is_empty())
 }
 
 fn holders_of(book: Book, stage: Name, day: Date) -> List<Holder> {
-  claim is_exclusive(result)
+  claim is_exclusive(result) and is_order_of(result, book.calendar.on(day), stage)
 
   book.calendar.on(day).order(stage).map(place => {
     Holder { hold: place.hold.name, production: place.hold.production, status: place.status }
