@@ -17,11 +17,22 @@ pub type Book {
   pub readonly verdicts: List<Verdict> = [],
   holds: Map<Name, Entry> = Map(),
 }
+  // A hold needs the same stages on each of its days, and its entry leaves none of those days out.
+  claim every name, entry in @holds {
+    entry.hold.name == name and @rules.has_all(entry.hold.stages)
+  }
+  claim every day: Date {
+    every place in @calendar.on(day).places { is_listed(@holds, place.hold, day) }
+  }
 
 // `requested` is every day that the hold has ever lined up for, which saves searching the whole
 // calendar for it. Only the calendar says which of those it still has. It's frozen because each
 // forecast copies the book.
 type Entry { hold: Frozen<Hold>, requested: Frozen<Days> }
+
+spec fn is_listed(holds: Map<Name, Entry>, hold: Hold, day: Date) -> Bool {
+  holds.get(hold.name) is some(entry) and entry.hold == hold and entry.requested.dates.has(day)
+}
 
 // Of the challengers that had lost no day in `was`, each that's now first on all of its days is
 // confirmed on them.
@@ -142,6 +153,8 @@ fn Book.place(edit self, request: NewHold) {
 
 // Puts a hold at the back of the line on each of these days that it doesn't have yet.
 fn Book.join(edit self, hold: Frozen<Hold>, days: Days) {
+  proved require @rules.has_all(hold.stages)
+  proved require if @holds.get(hold.name) is some(known) { known.hold == hold }
   claim if fails { identical(self, old self) } else { @follows(old self) }
 
   if days.is_empty() { fail Refusal.no_days }

@@ -22,6 +22,15 @@ pub spec fn Calendar.is_thinned_from(self, was: Calendar) -> Bool {
   every day: Date { @on(day).is_thinned_from(was.on(day)) }
 }
 
+// Nobody has joined but this hold, and only on these days.
+pub spec fn Calendar.adds_only(self, was: Calendar, hold: Hold, days: Days) -> Bool {
+  every day: Date {
+    every place in @on(day).places {
+      was.on(day).has_hold(place.hold) or (place.hold == hold and days.dates.has(day))
+    }
+  }
+}
+
 pub spec fn Calendar.has_confirmed(self, name: Name, days: Days) -> Bool {
   every day in days.dates { @on(day).is_confirmed(name) }
 }
@@ -42,6 +51,7 @@ pub fn Calendar.join(edit self, hold: Frozen<Hold>, days: Days) {
   proved require every day in days.dates { not @on(day).is_closed_to(hold) }
   claim @is_fair_after(old self)
   claim every day in days.dates { @on(day).has(hold.name) }
+  claim @adds_only(old self, hold, days)
 
   for at, day in days.dates {
     invariant every other: Date {
@@ -49,6 +59,7 @@ pub fn Calendar.join(edit self, hold: Frozen<Hold>, days: Days) {
     }
 
     invariant @is_fair_after(old self)
+    invariant @adds_only(old self, hold, days)
     invariant every done in days.dates[..at] { @on(done).has(hold.name) }
 
     @lines.get_or_insert(day, Line.new()).join(hold)

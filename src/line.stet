@@ -46,10 +46,14 @@ pub spec fn Line.is_fair_after(self, was: Line) -> Bool {
   }
 }
 
+pub spec fn Line.has_hold(self, hold: Hold) -> Bool {
+  any place in @places { place.hold == hold }
+}
+
 // The same, and nobody has joined either. Unlike `is_fair_after`, this carries over several
 // changes.
 pub spec fn Line.is_thinned_from(self, was: Line) -> Bool {
-  @is_fair_after(was) and every name: Name { was.has(name) or not @has(name) }
+  @is_fair_after(was) and every place in @places { was.has_hold(place.hold) }
 }
 
 pub fn Line.new() -> Line { Line {} }
@@ -97,6 +101,7 @@ pub fn Line.is_closed_to(self, hold: Hold) -> Bool {
 pub fn Line.join(edit self, hold: Frozen<Hold>) {
   proved require not @is_closed_to(hold)
   claim @is_fair_after(old self) and @has(hold.name)
+  claim every place in @places { place.hold == hold or (old self).has_hold(place.hold) }
   claim if (old self).has(hold.name) { identical(self, old self) }
 
   if not @has(hold.name) { @places.push(Place { hold, status: :tentative }) }

@@ -33,6 +33,10 @@ pub data ShortNotice { within_days: Positive, answer_hours: Positive }
 
 pub Rules is Json
 
+pub spec fn Rules.has_all(self, stages: [Name]) -> Bool {
+  every stage in stages { @stages.has(stage) }
+}
+
 // When answers are due to a challenge that's made now. Returns none if the time to answer wouldn't
 // be over by the start of `first_day`. Cutting it short would let a challenger win by surprise.
 pub fn Rules.deadline(self, now: WallTime, first_day: Date) -> WallTime? {
