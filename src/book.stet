@@ -60,6 +60,17 @@ pub spec fn Book.binds(self, name: Name, days: Days) -> Bool {
   }
 }
 
+// Whether a selection is about this day. With no `days`, it's about each day from today on that the
+// hold has tentatively.
+pub spec fn Book.is_selected(self, selection: Selection, day: Date) -> Bool {
+  if selection.days is some(named) { return named.dates.has(day) }
+  day >= @now.date and @calendar.on(day).is_tentative(selection.hold)
+}
+
+pub spec fn Book.selects(self, selection: Selection, days: Days) -> Bool {
+  every day: Date { days.dates.has(day) == @is_selected(selection, day) }
+}
+
 pub fn Book.new(take rules: Rules, now: WallTime) -> Book { Book { rules, now } }
 
 // Lets time pass, and enforces the deadlines on the way. One that falls exactly at `later` is left
@@ -105,9 +116,14 @@ pub fn Book.apply(edit self, action: Action) fails Refusal {
     @has_bound_winners_of(old self) and @keeps_bonds_of(old self, @now.date)
   }
 
-  // A new challenge binds its challenger to the days that it names, as long as it holds them all.
-  claim if succeeds and action is :challenge(asked) and asked.days is some(days) {
-    @binds(asked.hold, days) or any day in days.dates { not @calendar.on(day).has(asked.hold) }
+  // A new challenge binds its challenger to the days that it asks for, as long as it holds them
+  // all.
+  claim if succeeds and action is :challenge(asked) {
+    any days: Days {
+      (old self).selects(asked, days)
+        and (@binds(asked.hold, days)
+          or any day in days.dates { not @calendar.on(day).has(asked.hold) })
+    }
   }
 
   @act(action)
@@ -123,8 +139,11 @@ spec fn Book.follows(self, was: Book) -> Bool {
 }
 
 fn Book.act(edit self, action: Action) {
-  claim if succeeds and action is :challenge(asked) and asked.days is some(days) {
-    @has_started(asked.hold, days) and every day in days.dates { day >= @now.date }
+  claim if succeeds and action is :challenge(asked) {
+    @challenges.last() is some(newest)
+      and @has_started(asked.hold, newest.days)
+      and (old self).selects(asked, newest.days)
+      and every day in newest.days.dates { day >= @now.date }
   }
 
   claim if fails { identical(self, old self) } else { @follows(old self) }
@@ -303,6 +322,10 @@ fn Book.check_may_leave(self, name: Name, day: Date) {
 }
 
 fn Book.selected_days(self, selection: Selection) -> Days {
+  claim if succeeds {
+    @selects(selection, result) and every day in result.dates { day >= @now.date }
+  }
+
   name = selection.hold
   upcoming = @upcoming_days(name)
   days = selection.days else upcoming.filter(day => @calendar.on(day).status(name) == :tentative)
@@ -317,6 +340,12 @@ fn Book.selected_days(self, selection: Selection) -> Days {
 
 // The days that a hold has, from today on.
 fn Book.upcoming_days(self, name: Name) -> Days {
+  claim if succeeds {
+    every day: Date {
+      result.dates.has(day) == (day >= @now.date and @calendar.on(day).has(name))
+    }
+  }
+
   @entry(name).requested.filter(day => day >= @now.date and @calendar.on(day).has(name))
 }
 

@@ -66,7 +66,7 @@ pub spec fn cover(orders: [Order], book: Book, stage: Name) -> Bool {
 pub spec fn Report.shows(self, book: Book) -> Bool {
   (every order in @orders { order.is_true_of(book) })
     and are_apart(@orders)
-    and every stage in book.rules.stages { cover(@orders, book, stage) }
+    and every stage: Name { cover(@orders, book, stage) }
 }
 
 // A running deadline, and what comes of giving one answer for all of its days.
@@ -86,10 +86,21 @@ pub fn replay(rules: Rules, history: [Event], now: WallTime) -> Report fails Out
     every order in result.orders { is_exclusive(order.holders) }
   }
 
+  // Its orders are the lines of the book that the history leads to.
+  claim if succeeds { result.shows(play(rules, history, now).book) }
+
   for index in 1..history.size {
     if history[index].at < history[index - 1].at { fail OutOfOrder { event: index + 1 } }
   }
 
+  played = play(rules, history, now)
+  Report { ..Report.of(played.book), refused: played.refused }
+}
+
+data Played { book: Book, refused: List<Refused> }
+
+// The history has to be in order of time.
+fn play(rules: Rules, history: [Event], now: WallTime) -> Played {
   start = if history.first() is some(first) and first.at < now { first.at } else { now }
   var book = Book.new(rules, start), refused = List<Refused>()
   for index, event in history {
@@ -101,7 +112,7 @@ pub fn replay(rules: Rules, history: [Event], now: WallTime) -> Report fails Out
   }
 
   book.advance_to(now)
-  Report { ..Report.of(book), refused }
+  Played { book, refused }
 }
 
 pub fn Report.of(book: Book) -> Report {
@@ -119,6 +130,10 @@ pub fn Report.of(book: Book) -> Report {
 
 // A stage's order on one day. It's empty if the day is free.
 pub fn Report.order(self, stage: Name, day: Date) -> List<Holder> {
+  claim every book: Book {
+    if @shows(book) { is_order_of(result, book.calendar.on(day), stage) }
+  }
+
   found = @orders.first_where(order => order.stage == stage and order.days.has(day)) else return []
   copy found.holders
 }

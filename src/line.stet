@@ -32,6 +32,10 @@ pub spec fn Line.is_confirmed(self, name: Name) -> Bool {
   any place in @places { place.hold.name == name and place.status is :confirmed }
 }
 
+pub spec fn Line.is_tentative(self, name: Name) -> Bool {
+  any place in @places { place.hold.name == name and place.status is :tentative }
+}
+
 // Whether both holds are in line, and `a` comes before `b`.
 pub spec fn Line.is_before(self, a: Name, b: Name) -> Bool {
   any j in 0..@places.size {
