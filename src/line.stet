@@ -15,7 +15,11 @@ pub type Status =
 
 pub data Place { hold: Frozen<Hold>, status: Status }
 
-pub fn are_rivals(a: Hold, b: Hold) -> Bool { a.stages.any(stage => b.stages.has(stage)) }
+pub fn are_rivals(a: Hold, b: Hold) -> Bool {
+  claim result == any stage: Name { a.stages.has(stage) and b.stages.has(stage) }
+
+  a.stages.any(stage => b.stages.has(stage))
+}
 
 // The earliest arrival comes first.
 pub type Line { pub readonly places: List<Place> = [] }
@@ -43,15 +47,60 @@ pub spec fn Line.is_before(self, a: Name, b: Name) -> Bool {
   }
 }
 
-// Nobody has got ahead of a hold that was in line, and no confirmed hold has lost the day.
-pub spec fn Line.is_fair_after(self, was: Line) -> Bool {
-  (every name: Name { not was.is_confirmed(name) or @is_confirmed(name) }) and every a: Name {
-    every b: Name { not (was.has(b) and @is_before(a, b)) or was.is_before(a, b) }
+// The same, and they need one of the same stages.
+pub spec fn Line.is_ahead(self, a: Name, b: Name) -> Bool {
+  any j in 0..@places.size {
+    @places[j].hold.name == b and any i in 0..j {
+      @places[i].hold.name == a and are_rivals(@places[i].hold, @places[j].hold)
+    }
   }
 }
 
 pub spec fn Line.has_hold(self, hold: Hold) -> Bool {
   any place in @places { place.hold == hold }
+}
+
+// Whether a hold has committed to the day, or confirmed it.
+pub spec fn Line.is_promised(self, name: Name) -> Bool {
+  any place in @places { place.hold.name == name and place.status is not :tentative }
+}
+
+// Whether a hold that was ahead of this one has confirmed the day.
+pub spec fn Line.has_beaten(self, was: Line, name: Name) -> Bool {
+  any winner: Name { was.is_ahead(winner, name) and @is_confirmed(winner) }
+}
+
+// Whether a hold has left the line for any other reason.
+pub spec fn Line.has_dropped(self, was: Line, name: Name) -> Bool {
+  was.has(name) and not @has(name) and not @has_beaten(was, name)
+}
+
+pub spec fn Line.has_new_promise(self, was: Line, name: Name) -> Bool {
+  @is_promised(name) and not was.is_promised(name)
+}
+
+// Nobody has got ahead of a hold that was in line.
+pub spec fn Line.keeps_ranks_of(self, was: Line) -> Bool {
+  every a: Name {
+    every b: Name {
+      if was.has(b) {
+        (not @is_before(a, b) or was.is_before(a, b))
+          and (not @is_ahead(a, b) or was.is_ahead(a, b))
+      }
+    }
+  }
+}
+
+// No confirmed hold has lost the day, and a commitment stands unless a hold ahead has confirmed.
+pub spec fn Line.keeps_promises_of(self, was: Line) -> Bool {
+  every name: Name {
+    (not was.is_confirmed(name) or @is_confirmed(name))
+      and (not was.is_promised(name) or @is_promised(name) or @has_beaten(was, name))
+  }
+}
+
+pub spec fn Line.is_fair_after(self, was: Line) -> Bool {
+  @keeps_ranks_of(was) and @keeps_promises_of(was)
 }
 
 // The same, and nobody has joined either. Unlike `is_fair_after`, this carries over several
@@ -78,6 +127,10 @@ pub fn Line.order(self, stage: Name) -> List<Place> {
 
 // The tentative holds ahead of this one on any of its stages. If it isn't in line, there are none.
 pub fn Line.undecided_ahead_of(self, name: Name) -> List<Name> {
+  claim every other: Name {
+    result.has(other) == (@is_tentative(other) and @is_ahead(other, name))
+  }
+
   at = @position(name) else return []
   @places[..at]
     .filter(place => place.status is :tentative and are_rivals(place.hold, @places[at].hold))
@@ -106,6 +159,10 @@ pub fn Line.join(edit self, hold: Frozen<Hold>) {
   proved require not @is_closed_to(hold)
   claim @is_fair_after(old self) and @has(hold.name)
   claim every place in @places { place.hold == hold or (old self).has_hold(place.hold) }
+  claim every name: Name {
+    not @has_dropped(old self, name) and not @has_new_promise(old self, name)
+  }
+
   claim if (old self).has(hold.name) { identical(self, old self) }
 
   if not @has(hold.name) { @places.push(Place { hold, status: :tentative }) }
@@ -114,6 +171,8 @@ pub fn Line.join(edit self, hold: Frozen<Hold>) {
 // Takes a tentative hold out of the line.
 pub fn Line.leave(edit self, name: Name) {
   claim @is_thinned_from(old self)
+  claim every other: Name { not @has_new_promise(old self, other) }
+  claim every other: Name { other == name or not @has_dropped(old self, other) }
 
   @places.retain(place => place.hold.name != name or place.status is not :tentative)
   @honor_commitments()
@@ -122,6 +181,10 @@ pub fn Line.leave(edit self, name: Name) {
 // Takes out every tentative hold that's ahead of this one.
 pub fn Line.clear_the_way(edit self, name: Name) {
   claim @is_thinned_from(old self)
+  claim every other: Name { not @has_new_promise(old self, other) }
+  claim every other: Name {
+    (old self).is_ahead(other, name) or not @has_dropped(old self, other)
+  }
 
   silent = @undecided_ahead_of(name)
   @places.retain(place => not silent.has(place.hold.name))
@@ -132,6 +195,8 @@ pub fn Line.clear_the_way(edit self, name: Name) {
 pub fn Line.commit(edit self, name: Name) {
   claim @is_thinned_from(old self)
   claim if (old self).is_first(name) { @is_confirmed(name) }
+  claim every other: Name { other == name or not @has_new_promise(old self, other) }
+  claim every other: Name { not @has_dropped(old self, other) }
 
   at = @position(name) else return
   if @is_clear(at) {
@@ -145,13 +210,22 @@ pub fn Line.commit(edit self, name: Name) {
 // Confirms each committed hold that's first. Its rivals leave, which may clear the way for another.
 fn Line.honor_commitments(edit self) {
   claim @is_thinned_from(old self)
+  claim every name: Name {
+    not @has_dropped(old self, name) and not @has_new_promise(old self, name)
+  }
 
   while @next_to_confirm() is some(at) { @confirm(at) }
 }
 
 fn Line.confirm(edit self, at: Int) {
   require 0 <= at < @places.size
+  proved require @is_clear(at)
   claim @is_thinned_from(old self) and @is_confirmed((old @places)[at].hold.name)
+  claim every name: Name {
+    name == (old @places)[at].hold.name or not @has_new_promise(old self, name)
+  }
+
+  claim every name: Name { not @has_dropped(old self, name) }
 
   winner = copy @places[at].hold
   @places[at].status = :confirmed
