@@ -71,6 +71,52 @@ pub spec fn Book.selects(self, selection: Selection, days: Days) -> Bool {
   every day: Date { days.dates.has(day) == @is_selected(selection, day) }
 }
 
+// Whether an action asks to give up this hold's day.
+pub spec fn Book.gives_up(self, action: Action, name: Name, day: Date) -> Bool {
+  day >= @now.date and match action {
+    :release(asked) => asked.hold == name and @is_selected(asked, day)
+    :shift(asked) => asked.hold == name and not asked.days.dates.has(day)
+    else => false
+  }
+}
+
+// Whether a hold has asked for this day, in a challenge that it may still win in full.
+pub spec fn Book.is_tied_to(self, name: Name, day: Date) -> Bool {
+  any running in @challenges {
+    running.hold == name and running.would_bind() and running.days.dates.has(day)
+  }
+}
+
+// Whether a hold owes an answer for this day, and its deadline is before `time`.
+pub spec fn Book.is_late_at(self, time: WallTime, name: Name, day: Date) -> Bool {
+  any running in @challenges {
+    running.deadline < time
+      and running.remaining.dates.has(day)
+      and @calendar.on(day).is_undecided_ahead(name, running.hold)
+  }
+}
+
+// Each hold that has lost a day since `was`, other than to a confirmation ahead of it, missed a
+// deadline.
+pub spec fn Book.drops_only_the_late(self, was: Book, time: WallTime) -> Bool {
+  every name: Name {
+    every day: Date {
+      if @calendar.has_dropped(was.calendar, name, day) { was.is_late_at(time, name, day) }
+    }
+  }
+}
+
+// Or else it gave the day up by this action, and no challenge of its own tied it to the day.
+pub spec fn Book.drops_only_the_willing(self, was: Book, action: Action) -> Bool {
+  every name: Name {
+    every day: Date {
+      if @calendar.has_dropped(was.calendar, name, day) {
+        was.gives_up(action, name, day) and not was.is_tied_to(name, day)
+      }
+    }
+  }
+}
+
 pub fn Book.new(take rules: Rules, now: WallTime) -> Book { Book { rules, now } }
 
 // Lets time pass, and enforces the deadlines on the way. One that falls exactly at `later` is left
@@ -84,7 +130,11 @@ pub fn Book.advance_to(edit self, later: WallTime) {
   // A challenger that has won every day has taken them, and one that still may is still bound.
   claim @has_bound_winners_of(old self) and @keeps_bonds_of(old self, @now.date)
 
+  // A hold only loses a day by missing a deadline, or to a confirmation ahead of it.
+  claim @drops_only_the_late(old self, later)
+
   while @next_to_expire(later) is some(at) {
+    invariant @drops_only_the_late(old self, later) and @continues(old self)
     invariant @keeps_bonds_of(old self, later.date)
     invariant @calendar.is_thinned_from(old @calendar)
 
@@ -94,13 +144,18 @@ pub fn Book.advance_to(edit self, later: WallTime) {
     @calendar.clear_the_way(@challenges[at].hold, @challenges[at].remaining)
     spec cleared = self
     proof bonds_carry_over(old self, before, cleared, later.date, later.date)
+    prove before.challenges[at].deadline < later
+    prove cleared.drops_only_the_late(before, later) and cleared.continues(before)
+    proof lateness_carries_over(old self, before, cleared, later)
     @settle()
+    proof lateness_carries_over(old self, cleared, self, later)
   }
 
   @now = later
   spec unsettled = self
   @settle()
   proof bonds_carry_over(old self, unsettled, self, later.date, later.date)
+  proof lateness_carries_over(old self, unsettled, self, later)
 }
 
 // Takes an action at the book's present time.
@@ -126,8 +181,14 @@ pub fn Book.apply(edit self, action: Action) fails Refusal {
     }
   }
 
+  // A hold only loses a day by giving it up, or to a confirmation ahead of it. A challenger can't
+  // give one up while it may still win them all.
+  claim @drops_only_the_willing(old self, action)
+
   @act(action)
+  spec acted = self
   @settle()
+  proof calendar.drops_add_up(old @calendar, acted.calendar, @calendar)
 
   // No decided challenge is left running, so each winner must have been confirmed.
   proof winners_are_bound(old self, self)
@@ -148,6 +209,8 @@ fn Book.act(edit self, action: Action) {
 
   claim if fails { identical(self, old self) } else { @follows(old self) }
 
+  claim @drops_only_the_willing(old self, action)
+
   match action {
     :hold(request) => @place(request)
     :extend(request) => @join(@entry(request.hold).hold, request.days)
@@ -160,6 +223,7 @@ fn Book.act(edit self, action: Action) {
 
 fn Book.place(edit self, request: NewHold) {
   claim if fails { identical(self, old self) } else { @follows(old self) }
+  claim @calendar.drops_nobody(old @calendar)
 
   if @holds.has(request.hold) { fail Refusal.name_in_use }
   for stage in request.stages {
@@ -175,6 +239,7 @@ fn Book.join(edit self, hold: Frozen<Hold>, days: Days) {
   proved require @rules.has_all(hold.stages)
   proved require if @holds.get(hold.name) is some(known) { known.hold == hold }
   claim if fails { identical(self, old self) } else { @follows(old self) }
+  claim @calendar.drops_nobody(old @calendar)
 
   if days.is_empty() { fail Refusal.no_days }
   for day in days.dates { @check_may_join(hold, day) }
@@ -186,6 +251,7 @@ fn Book.join(edit self, hold: Frozen<Hold>, days: Days) {
 
 fn Book.shift(edit self, request: NewDates) {
   claim if fails { identical(self, old self) } else { @follows(old self) }
+  claim @drops_only_the_willing(old self, :shift(request))
 
   dropped = @upcoming_days(request.hold).without(request.days)
   for day in dropped.dates { @check_may_leave(request.hold, day) }
@@ -193,10 +259,12 @@ fn Book.shift(edit self, request: NewDates) {
   spec joined = @calendar
   @calendar.leave(request.hold, dropped)
   proof calendar.thinning_stays_fair(old @calendar, joined, @calendar)
+  proof calendar.drops_add_up(old @calendar, joined, @calendar)
 }
 
 fn Book.confirm(edit self, name: Name, days: Days) {
   claim if fails { identical(self, old self) } else { @follows(old self) }
+  claim @calendar.drops_nobody(old @calendar)
 
   waiting = days.dates.filter(day => {
     @calendar.on(day).status(name) == :tentative and not @calendar.on(day).is_first(name)
@@ -230,6 +298,10 @@ fn Book.passed_on_deadline(self, name: Name, day: Date) -> WallTime {
 
 fn Book.release(edit self, name: Name, days: Days) {
   claim if fails { identical(self, old self) } else { @follows(old self) }
+  claim @calendar.drops_only(old @calendar, name, days)
+  claim if succeeds {
+    every day in days.dates { not (old self).is_tied_to(name, day) }
+  }
 
   for day in days.dates { @check_may_leave(name, day) }
   @calendar.leave(name, days)
@@ -238,6 +310,7 @@ fn Book.release(edit self, name: Name, days: Days) {
 fn Book.challenge(edit self, name: Name, days: Days) {
   claim if succeeds { @has_started(name, days) }
   claim if fails { identical(self, old self) } else { @follows(old self) }
+  claim identical(@calendar, old @calendar)
 
   for day in days.dates {
     if @challenges.any(own => own.is_pressing(@calendar, name, day)) {
@@ -259,8 +332,10 @@ fn Book.challenge(edit self, name: Name, days: Days) {
 fn Book.settle(edit self) {
   claim @now == old @now and @calendar.is_thinned_from(old @calendar)
   claim @keeps_bonds_of(old self, @now.date) and @is_settled()
+  claim @calendar.drops_nobody(old @calendar) and @continues(old self)
 
   loop {
+    invariant @calendar.drops_nobody(old @calendar) and @continues(old self)
     invariant @calendar.is_thinned_from(old @calendar)
 
     spec before = self
@@ -268,12 +343,13 @@ fn Book.settle(edit self) {
     proof bonds_carry_over(old self, before, self, @now.date, @now.date)
     at = @challenges.find_where(running => running.is_decided(@calendar)) else return
     @end_challenge(at)
+    proof calendar.drops_add_up(old @calendar, before.calendar, @calendar)
   }
 }
 
 fn Book.drop_lost_days(edit self) {
   claim identical(self, Book { ..old self, challenges: @challenges })
-  claim @keeps_bonds_of(old self, @now.date)
+  claim @keeps_bonds_of(old self, @now.date) and @continues(old self)
 
   for edit running in @challenges { running.drop_lost_days(@calendar, @now.date) }
 }
@@ -282,6 +358,7 @@ fn Book.end_challenge(edit self, at: Int) {
   proved require 0 <= at < @challenges.size and @challenges[at].is_decided(@calendar)
   claim @now == old @now and @calendar.is_thinned_from(old @calendar)
   claim @keeps_bonds_of(old self, @now.date)
+  claim @calendar.drops_nobody(old @calendar) and @continues(old self)
 
   ended = @challenges.remove(at)
   if ended.kind is :passed_on { return }  // It took each day as that came clear.
@@ -315,6 +392,8 @@ fn Book.check_may_join(self, hold: Hold, day: Date) {
 }
 
 fn Book.check_may_leave(self, name: Name, day: Date) {
+  claim if succeeds { not @is_tied_to(name, day) }
+
   if @calendar.on(day).status(name) != :tentative { fail Refusal.binding(day) }
   if @challenges.any(own => own.is_pressing(@calendar, name, day) and own.can_win_all()) {
     fail Refusal.challenging(day)

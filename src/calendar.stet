@@ -35,6 +35,55 @@ pub spec fn Calendar.has_confirmed(self, name: Name, days: Days) -> Bool {
   every day in days.dates { @on(day).is_confirmed(name) }
 }
 
+// Whether a hold has lost a day, other than to a confirmation ahead of it.
+pub spec fn Calendar.has_dropped(self, was: Calendar, name: Name, day: Date) -> Bool {
+  opaque
+  @on(day).has_dropped(was.on(day), name)
+}
+
+pub spec fn Calendar.drops_nobody(self, was: Calendar) -> Bool {
+  every name: Name {
+    every day: Date { not @has_dropped(was, name, day) }
+  }
+}
+
+// Every hold that has been dropped from a day is this one, on one of these days.
+pub spec fn Calendar.drops_only(self, was: Calendar, leaver: Name, days: Days) -> Bool {
+  every name: Name {
+    every day: Date {
+      if @has_dropped(was, name, day) { name == leaver and days.dates.has(day) }
+    }
+  }
+}
+
+// Every hold that has been dropped from a day was tentative and ahead of the challenger, on one of
+// these days.
+pub spec fn Calendar.drops_only_ahead_of(
+  self,
+  was: Calendar,
+  challenger: Name,
+  days: Days,
+) -> Bool {
+  every name: Name {
+    every day: Date {
+      if @has_dropped(was, name, day) {
+        days.dates.has(day) and was.on(day).is_undecided_ahead(name, challenger)
+      }
+    }
+  }
+}
+
+pub proof fn drops_add_up(first: Calendar, second: Calendar, third: Calendar) {
+  require second.is_fair_after(first) and third.is_thinned_from(second)
+  claim every name: Name {
+    every day: Date {
+      if third.has_dropped(first, name, day) {
+        second.has_dropped(first, name, day) or third.has_dropped(second, name, day)
+      }
+    }
+  }
+}
+
 pub proof fn thinning_stays_fair(first: Calendar, second: Calendar, third: Calendar) {
   require second.is_fair_after(first) and third.is_thinned_from(second)
   claim third.is_fair_after(first)
@@ -51,7 +100,7 @@ pub fn Calendar.join(edit self, hold: Frozen<Hold>, days: Days) {
   proved require every day in days.dates { not @on(day).is_closed_to(hold) }
   claim @is_fair_after(old self)
   claim every day in days.dates { @on(day).has(hold.name) }
-  claim @adds_only(old self, hold, days)
+  claim @adds_only(old self, hold, days) and @drops_nobody(old self)
 
   for at, day in days.dates {
     invariant every other: Date {
@@ -60,6 +109,10 @@ pub fn Calendar.join(edit self, hold: Frozen<Hold>, days: Days) {
 
     invariant @is_fair_after(old self)
     invariant @adds_only(old self, hold, days)
+    invariant every other: Date {
+      every name: Name { not (old self).on(other).has(name) or @on(other).has(name) }
+    }
+
     invariant every done in days.dates[..at] { @on(done).has(hold.name) }
 
     @lines.get_or_insert(day, Line.new()).join(hold)
@@ -68,21 +121,29 @@ pub fn Calendar.join(edit self, hold: Frozen<Hold>, days: Days) {
 
 pub fn Calendar.leave(edit self, name: Name, days: Days) {
   claim @is_thinned_from(old self)
+  claim @drops_only(old self, name, days)
 
   for day in days.dates {
+    invariant @drops_only(old self, name, days)
     invariant @is_thinned_from(old self)
 
+    spec before = self
     @lines.get_or_insert(day, Line.new()).leave(name)
+    prove @is_thinned_from(before)
+    prove @drops_only(before, name, days)
+    proof drops_add_up(old self, before, self)
   }
 }
 
 pub fn Calendar.commit(edit self, name: Name, days: Days) {
   claim @is_thinned_from(old self)
+  claim @drops_nobody(old self)
   claim every day in days.dates {
     not (old self).on(day).is_first(name) or @on(day).is_confirmed(name)
   }
 
   for at, day in days.dates {
+    invariant @drops_nobody(old self)
     invariant @is_thinned_from(old self)
     invariant every other: Date {
       if days.dates[..at].has(other) {
@@ -92,17 +153,27 @@ pub fn Calendar.commit(edit self, name: Name, days: Days) {
       }
     }
 
+    spec before = self
     @lines.get_or_insert(day, Line.new()).commit(name)
+    prove @is_thinned_from(before)
+    prove @drops_nobody(before)
+    proof drops_add_up(old self, before, self)
   }
 }
 
 // Removes the holds ahead of a challenger that haven't answered it.
 pub fn Calendar.clear_the_way(edit self, challenger: Name, days: Days) {
   claim @is_thinned_from(old self)
+  claim @drops_only_ahead_of(old self, challenger, days)
 
   for day in days.dates {
+    invariant @drops_only_ahead_of(old self, challenger, days)
     invariant @is_thinned_from(old self)
 
+    spec before = self
     @lines.get_or_insert(day, Line.new()).clear_the_way(challenger)
+    prove @is_thinned_from(before)
+    prove @drops_only_ahead_of(before, challenger, days)
+    proof drops_add_up(old self, before, self)
   }
 }

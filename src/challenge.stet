@@ -42,6 +42,15 @@ pub spec fn Challenge.has_won_all(self, calendar: Calendar, today: Date) -> Bool
   every day in @days.dates { day >= today and calendar.on(day).is_first(@hold) }
 }
 
+// Whether this is what has become of an earlier challenge, which can only have lost days.
+pub spec fn Challenge.continues(self, earlier: Challenge) -> Bool {
+  @hold == earlier.hold
+    and @kind == earlier.kind
+    and @days == earlier.days
+    and @deadline == earlier.deadline
+    and every day in @remaining.dates { earlier.remaining.dates.has(day) }
+}
+
 // A challenge that was passed on is over for each day as soon as that's confirmed.
 pub fn Challenge.is_pressing(self, calendar: Calendar, name: Name, day: Date) -> Bool {
   @hold == name
@@ -61,7 +70,7 @@ pub fn Challenge.is_decided(self, calendar: Calendar) -> Bool {
 // that were never asked. A day that has gone by unconfirmed is lost too, or a late verdict could
 // bind the challenger to a day that it can no longer use.
 pub fn Challenge.drop_lost_days(edit self, calendar: Calendar, today: Date) {
-  claim @hold == old @hold and @kind == old @kind and @days == old @days
+  claim @continues(old self)
   claim if (old self).would_bind() and @is_in_the_running(calendar, today) { @would_bind() }
 
   @remaining = @remaining.filter(day => {

@@ -56,6 +56,11 @@ pub spec fn Line.is_ahead(self, a: Name, b: Name) -> Bool {
   }
 }
 
+// Whether a challenge from `challenger` would call for this hold's answer.
+pub spec fn Line.is_undecided_ahead(self, name: Name, challenger: Name) -> Bool {
+  @is_tentative(name) and @is_ahead(name, challenger)
+}
+
 pub spec fn Line.has_hold(self, hold: Hold) -> Bool {
   any place in @places { place.hold == hold }
 }
@@ -127,9 +132,7 @@ pub fn Line.order(self, stage: Name) -> List<Place> {
 
 // The tentative holds ahead of this one on any of its stages. If it isn't in line, there are none.
 pub fn Line.undecided_ahead_of(self, name: Name) -> List<Name> {
-  claim every other: Name {
-    result.has(other) == (@is_tentative(other) and @is_ahead(other, name))
-  }
+  claim every other: Name { result.has(other) == @is_undecided_ahead(other, name) }
 
   at = @position(name) else return []
   @places[..at]
@@ -159,10 +162,8 @@ pub fn Line.join(edit self, hold: Frozen<Hold>) {
   proved require not @is_closed_to(hold)
   claim @is_fair_after(old self) and @has(hold.name)
   claim every place in @places { place.hold == hold or (old self).has_hold(place.hold) }
-  claim every name: Name {
-    not @has_dropped(old self, name) and not @has_new_promise(old self, name)
-  }
-
+  claim every name: Name { @has(name) or not (old self).has(name) }
+  claim every name: Name { not @has_new_promise(old self, name) }
   claim if (old self).has(hold.name) { identical(self, old self) }
 
   if not @has(hold.name) { @places.push(Place { hold, status: :tentative }) }
@@ -183,7 +184,7 @@ pub fn Line.clear_the_way(edit self, name: Name) {
   claim @is_thinned_from(old self)
   claim every other: Name { not @has_new_promise(old self, other) }
   claim every other: Name {
-    (old self).is_ahead(other, name) or not @has_dropped(old self, other)
+    (old self).is_undecided_ahead(other, name) or not @has_dropped(old self, other)
   }
 
   silent = @undecided_ahead_of(name)

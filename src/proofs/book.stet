@@ -24,3 +24,20 @@ proof fn winners_are_bound(was: Book, now: Book) {
   require now.keeps_bonds_of(was, now.now.date) and now.is_settled()
   claim now.has_bound_winners_of(was)
 }
+
+// Whether each running challenge is what has become of one in `was`.
+spec fn Book.continues(self, was: Book) -> Bool {
+  every running in @challenges {
+    any earlier in was.challenges { running.continues(earlier) }
+  }
+}
+
+// A hold that's late for a deadline already owed that answer, since nobody has joined or moved up.
+proof fn lateness_carries_over(first: Book, second: Book, third: Book, time: WallTime) {
+  require second.calendar.is_thinned_from(first.calendar) and second.continues(first)
+  require third.calendar.is_thinned_from(second.calendar)
+  require second.drops_only_the_late(first, time) and third.drops_only_the_late(second, time)
+  claim third.drops_only_the_late(first, time)
+
+  calendar.drops_add_up(first.calendar, second.calendar, third.calendar)
+}
