@@ -90,9 +90,7 @@ pub spec fn Book.is_tied_to(self, name: Name, day: Date) -> Bool {
 // Whether a hold owes an answer for this day, and its deadline is before `time`.
 pub spec fn Book.is_late_at(self, time: WallTime, name: Name, day: Date) -> Bool {
   any running in @challenges {
-    running.deadline < time
-      and running.remaining.dates.has(day)
-      and @calendar.on(day).is_undecided_ahead(name, running.hold)
+    running.deadline < time and running.asks(@calendar, name, day)
   }
 }
 
@@ -117,6 +115,55 @@ pub spec fn Book.drops_only_the_willing(self, was: Book, action: Action) -> Bool
   }
 }
 
+// Whether an action confirms this hold's day, on which it's first or has been challenged.
+pub spec fn Book.may_take(self, action: Action, name: Name, day: Date) -> Bool {
+  action is :confirm(asked)
+    and asked.hold == name
+    and @is_selected(asked, day)
+    and (@calendar.on(day).is_first(name) or @is_asked(name, day))
+}
+
+pub spec fn Book.is_asked(self, name: Name, day: Date) -> Bool {
+  any running in @challenges { running.asks(@calendar, name, day) }
+}
+
+// Whether a hold has won every day of a challenge that was running in `was`, this one among them.
+pub spec fn Book.has_won(self, was: Book, name: Name, day: Date) -> Bool {
+  any earlier in was.challenges { earlier.has_won(@calendar, name, day) }
+}
+
+// The same, of a challenge that this action made.
+pub spec fn Book.has_won_at_once(self, was: Book, action: Action, name: Name, day: Date) -> Bool {
+  action is :challenge(asked)
+    and asked.hold == name
+    and was.is_selected(asked, day)
+    and every other: Date {
+      not was.is_selected(asked, other) or @calendar.on(other).is_confirmed(name)
+    }
+}
+
+// Each hold that has been promised a day since `was` has won it.
+pub spec fn Book.promises_only_to_winners(self, was: Book) -> Bool {
+  every name: Name {
+    every day: Date {
+      if @calendar.has_new_promise(was.calendar, name, day) { @has_won(was, name, day) }
+    }
+  }
+}
+
+// Or else it took the day by this action, or won the challenge that this action made.
+pub spec fn Book.promises_only_to_takers(self, was: Book, action: Action) -> Bool {
+  every name: Name {
+    every day: Date {
+      if @calendar.has_new_promise(was.calendar, name, day) {
+        was.may_take(action, name, day)
+          or @has_won(was, name, day)
+          or @has_won_at_once(was, action, name, day)
+      }
+    }
+  }
+}
+
 pub fn Book.new(take rules: Rules, now: WallTime) -> Book { Book { rules, now } }
 
 // Lets time pass, and enforces the deadlines on the way. One that falls exactly at `later` is left
@@ -133,7 +180,11 @@ pub fn Book.advance_to(edit self, later: WallTime) {
   // A hold only loses a day by missing a deadline, or to a confirmation ahead of it.
   claim @drops_only_the_late(old self, later)
 
+  // Time only confirms a hold that had committed, or that has won every day of its challenge.
+  claim @promises_only_to_winners(old self)
+
   while @next_to_expire(later) is some(at) {
+    invariant @promises_only_to_winners(old self)
     invariant @drops_only_the_late(old self, later) and @continues(old self)
     invariant @keeps_bonds_of(old self, later.date)
     invariant @calendar.is_thinned_from(old @calendar)
@@ -147,7 +198,9 @@ pub fn Book.advance_to(edit self, later: WallTime) {
     prove before.challenges[at].deadline < later
     prove cleared.drops_only_the_late(before, later) and cleared.continues(before)
     proof lateness_carries_over(old self, before, cleared, later)
+    proof wins_carry_over(old self, before, cleared)
     @settle()
+    proof wins_carry_over(old self, cleared, self)
     proof lateness_carries_over(old self, cleared, self, later)
   }
 
@@ -156,6 +209,7 @@ pub fn Book.advance_to(edit self, later: WallTime) {
   @settle()
   proof bonds_carry_over(old self, unsettled, self, later.date, later.date)
   proof lateness_carries_over(old self, unsettled, self, later)
+  proof wins_carry_over(old self, unsettled, self)
 }
 
 // Takes an action at the book's present time.
@@ -185,9 +239,13 @@ pub fn Book.apply(edit self, action: Action) fails Refusal {
   // give one up while it may still win them all.
   claim @drops_only_the_willing(old self, action)
 
+  // A hold only commits to a day, or is confirmed on it, by its own word or by winning a challenge.
+  claim @promises_only_to_takers(old self, action)
+
   @act(action)
   spec acted = self
   @settle()
+  proof calendar.thinning_stays_fair(old @calendar, acted.calendar, @calendar)
   proof calendar.drops_add_up(old @calendar, acted.calendar, @calendar)
 
   // No decided challenge is left running, so each winner must have been confirmed.
@@ -211,6 +269,22 @@ fn Book.act(edit self, action: Action) {
 
   claim @drops_only_the_willing(old self, action)
 
+  claim every name: Name {
+    every day: Date {
+      if @calendar.has_new_promise(old @calendar, name, day) {
+        (old self).may_take(action, name, day)
+      }
+    }
+  }
+
+  claim if succeeds {
+    every at, running in @challenges {
+      at < old @challenges.size
+        or running.kind is :passed_on
+        or (action is :challenge(_) and at == @challenges.size - 1)
+    }
+  }
+
   match action {
     :hold(request) => @place(request)
     :extend(request) => @join(@entry(request.hold).hold, request.days)
@@ -223,6 +297,7 @@ fn Book.act(edit self, action: Action) {
 
 fn Book.place(edit self, request: NewHold) {
   claim if fails { identical(self, old self) } else { @follows(old self) }
+  claim @calendar.promises_nothing(old @calendar) and @challenges == old @challenges
   claim @calendar.drops_nobody(old @calendar)
 
   if @holds.has(request.hold) { fail Refusal.name_in_use }
@@ -239,6 +314,7 @@ fn Book.join(edit self, hold: Frozen<Hold>, days: Days) {
   proved require @rules.has_all(hold.stages)
   proved require if @holds.get(hold.name) is some(known) { known.hold == hold }
   claim if fails { identical(self, old self) } else { @follows(old self) }
+  claim @calendar.promises_nothing(old @calendar) and @challenges == old @challenges
   claim @calendar.drops_nobody(old @calendar)
 
   if days.is_empty() { fail Refusal.no_days }
@@ -251,6 +327,7 @@ fn Book.join(edit self, hold: Frozen<Hold>, days: Days) {
 
 fn Book.shift(edit self, request: NewDates) {
   claim if fails { identical(self, old self) } else { @follows(old self) }
+  claim @calendar.promises_nothing(old @calendar) and @challenges == old @challenges
   claim @drops_only_the_willing(old self, :shift(request))
 
   dropped = @upcoming_days(request.hold).without(request.days)
@@ -264,6 +341,16 @@ fn Book.shift(edit self, request: NewDates) {
 
 fn Book.confirm(edit self, name: Name, days: Days) {
   claim if fails { identical(self, old self) } else { @follows(old self) }
+  claim @calendar.promises_only(old @calendar, name, days)
+  claim every at, running in @challenges { at < old @challenges.size or running.kind is :passed_on }
+  claim if succeeds {
+    every day in days.dates {
+      not (old @calendar).on(day).is_tentative(name)
+        or (old @calendar).on(day).is_first(name)
+        or (old self).is_asked(name, day)
+    }
+  }
+
   claim @calendar.drops_nobody(old @calendar)
 
   waiting = days.dates.filter(day => {
@@ -271,6 +358,8 @@ fn Book.confirm(edit self, name: Name, days: Days) {
   })
 
   by_deadline = waiting.group_by(day => @passed_on_deadline(name, day))
+  prove every day in waiting { @passed_on_deadline(name, day) succeeds }
+  prove every day in waiting { @is_asked(name, day) }
 
   @calendar.commit(name, days)
   for deadline, dates in by_deadline {
@@ -287,6 +376,8 @@ fn Book.confirm(edit self, name: Name, days: Days) {
 
 // When those ahead of a hold would have to answer, if it committed to this day now.
 fn Book.passed_on_deadline(self, name: Name, day: Date) -> WallTime {
+  claim if succeeds { @is_asked(name, day) }
+
   if not @owes_answer(name, day) { fail Refusal.not_first(day) }
   if @rules.deadline(@now, day) is some(deadline) { return deadline }
 
@@ -298,6 +389,7 @@ fn Book.passed_on_deadline(self, name: Name, day: Date) -> WallTime {
 
 fn Book.release(edit self, name: Name, days: Days) {
   claim if fails { identical(self, old self) } else { @follows(old self) }
+  claim @calendar.promises_nothing(old @calendar) and @challenges == old @challenges
   claim @calendar.drops_only(old @calendar, name, days)
   claim if succeeds {
     every day in days.dates { not (old self).is_tied_to(name, day) }
@@ -310,6 +402,7 @@ fn Book.release(edit self, name: Name, days: Days) {
 fn Book.challenge(edit self, name: Name, days: Days) {
   claim if succeeds { @has_started(name, days) }
   claim if fails { identical(self, old self) } else { @follows(old self) }
+  claim @challenges.size <= old @challenges.size + 1
   claim identical(@calendar, old @calendar)
 
   for day in days.dates {
@@ -333,8 +426,10 @@ fn Book.settle(edit self) {
   claim @now == old @now and @calendar.is_thinned_from(old @calendar)
   claim @keeps_bonds_of(old self, @now.date) and @is_settled()
   claim @calendar.drops_nobody(old @calendar) and @continues(old self)
+  claim @promises_only_to_winners(old self)
 
   loop {
+    invariant @promises_only_to_winners(old self)
     invariant @calendar.drops_nobody(old @calendar) and @continues(old self)
     invariant @calendar.is_thinned_from(old @calendar)
 
@@ -342,7 +437,9 @@ fn Book.settle(edit self) {
     @drop_lost_days()
     proof bonds_carry_over(old self, before, self, @now.date, @now.date)
     at = @challenges.find_where(running => running.is_decided(@calendar)) else return
+    spec dropped = self
     @end_challenge(at)
+    proof wins_carry_over(old self, dropped, self)
     proof calendar.drops_add_up(old @calendar, before.calendar, @calendar)
   }
 }
@@ -359,6 +456,7 @@ fn Book.end_challenge(edit self, at: Int) {
   claim @now == old @now and @calendar.is_thinned_from(old @calendar)
   claim @keeps_bonds_of(old self, @now.date)
   claim @calendar.drops_nobody(old @calendar) and @continues(old self)
+  claim @promises_only_to_winners(old self)
 
   ended = @challenges.remove(at)
   if ended.kind is :passed_on { return }  // It took each day as that came clear.

@@ -73,6 +73,26 @@ pub spec fn Calendar.drops_only_ahead_of(
   }
 }
 
+// Whether a hold has committed to a day or confirmed it, and hadn't in `was`.
+pub spec fn Calendar.has_new_promise(self, was: Calendar, name: Name, day: Date) -> Bool {
+  @on(day).has_new_promise(was.on(day), name)
+}
+
+pub spec fn Calendar.promises_nothing(self, was: Calendar) -> Bool {
+  every name: Name {
+    every day: Date { not @has_new_promise(was, name, day) }
+  }
+}
+
+// Every new promise is this hold's, for one of these days.
+pub spec fn Calendar.promises_only(self, was: Calendar, taker: Name, days: Days) -> Bool {
+  every name: Name {
+    every day: Date {
+      if @has_new_promise(was, name, day) { name == taker and days.dates.has(day) }
+    }
+  }
+}
+
 pub proof fn drops_add_up(first: Calendar, second: Calendar, third: Calendar) {
   require second.is_fair_after(first) and third.is_thinned_from(second)
   claim every name: Name {
@@ -100,7 +120,8 @@ pub fn Calendar.join(edit self, hold: Frozen<Hold>, days: Days) {
   proved require every day in days.dates { not @on(day).is_closed_to(hold) }
   claim @is_fair_after(old self)
   claim every day in days.dates { @on(day).has(hold.name) }
-  claim @adds_only(old self, hold, days) and @drops_nobody(old self)
+  claim @adds_only(old self, hold, days)
+  claim @drops_nobody(old self) and @promises_nothing(old self)
 
   for at, day in days.dates {
     invariant every other: Date {
@@ -108,7 +129,7 @@ pub fn Calendar.join(edit self, hold: Frozen<Hold>, days: Days) {
     }
 
     invariant @is_fair_after(old self)
-    invariant @adds_only(old self, hold, days)
+    invariant @adds_only(old self, hold, days) and @promises_nothing(old self)
     invariant every other: Date {
       every name: Name { not (old self).on(other).has(name) or @on(other).has(name) }
     }
@@ -121,10 +142,10 @@ pub fn Calendar.join(edit self, hold: Frozen<Hold>, days: Days) {
 
 pub fn Calendar.leave(edit self, name: Name, days: Days) {
   claim @is_thinned_from(old self)
-  claim @drops_only(old self, name, days)
+  claim @drops_only(old self, name, days) and @promises_nothing(old self)
 
   for day in days.dates {
-    invariant @drops_only(old self, name, days)
+    invariant @drops_only(old self, name, days) and @promises_nothing(old self)
     invariant @is_thinned_from(old self)
 
     spec before = self
@@ -137,13 +158,13 @@ pub fn Calendar.leave(edit self, name: Name, days: Days) {
 
 pub fn Calendar.commit(edit self, name: Name, days: Days) {
   claim @is_thinned_from(old self)
-  claim @drops_nobody(old self)
+  claim @drops_nobody(old self) and @promises_only(old self, name, days)
   claim every day in days.dates {
     not (old self).on(day).is_first(name) or @on(day).is_confirmed(name)
   }
 
   for at, day in days.dates {
-    invariant @drops_nobody(old self)
+    invariant @drops_nobody(old self) and @promises_only(old self, name, days)
     invariant @is_thinned_from(old self)
     invariant every other: Date {
       if days.dates[..at].has(other) {
@@ -164,10 +185,10 @@ pub fn Calendar.commit(edit self, name: Name, days: Days) {
 // Removes the holds ahead of a challenger that haven't answered it.
 pub fn Calendar.clear_the_way(edit self, challenger: Name, days: Days) {
   claim @is_thinned_from(old self)
-  claim @drops_only_ahead_of(old self, challenger, days)
+  claim @drops_only_ahead_of(old self, challenger, days) and @promises_nothing(old self)
 
   for day in days.dates {
-    invariant @drops_only_ahead_of(old self, challenger, days)
+    invariant @drops_only_ahead_of(old self, challenger, days) and @promises_nothing(old self)
     invariant @is_thinned_from(old self)
 
     spec before = self

@@ -42,6 +42,20 @@ pub spec fn Challenge.has_won_all(self, calendar: Calendar, today: Date) -> Bool
   every day in @days.dates { day >= today and calendar.on(day).is_first(@hold) }
 }
 
+// Whether it's waiting for this hold's answer about this day.
+pub spec fn Challenge.asks(self, calendar: Calendar, name: Name, day: Date) -> Bool {
+  @remaining.dates.has(day) and calendar.on(day).is_undecided_ahead(name, @hold)
+}
+
+// Whether it asked for this day and had lost none, and the challenger is now confirmed on them all.
+pub spec fn Challenge.has_won(self, calendar: Calendar, name: Name, day: Date) -> Bool {
+  @hold == name
+    and @kind is :direct
+    and @days.dates.has(day)
+    and (every asked in @days.dates { @remaining.dates.has(asked) })
+    and calendar.has_confirmed(name, @days)
+}
+
 // Whether this is what has become of an earlier challenge, which can only have lost days.
 pub spec fn Challenge.continues(self, earlier: Challenge) -> Bool {
   @hold == earlier.hold

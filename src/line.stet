@@ -105,13 +105,23 @@ pub spec fn Line.keeps_promises_of(self, was: Line) -> Bool {
 }
 
 pub spec fn Line.is_fair_after(self, was: Line) -> Bool {
-  @keeps_ranks_of(was) and @keeps_promises_of(was)
+  @keeps_ranks_of(was)
+    and @keeps_promises_of(was)
+    and every place in @places { was.has_hold(place.hold) or not was.has(place.hold.name) }
 }
 
 // The same, and nobody has joined either. Unlike `is_fair_after`, this carries over several
 // changes.
 pub spec fn Line.is_thinned_from(self, was: Line) -> Bool {
   @is_fair_after(was) and every place in @places { was.has_hold(place.hold) }
+}
+
+// Nobody is confirmed over the head of another hold: all that were ahead of it have left the line.
+pub proof fn only_the_first_is_confirmed(was: Line, now: Line, name: Name, other: Name) {
+  require now.is_fair_after(was)
+  claim if now.is_confirmed(name) and was.is_ahead(other, name) {
+    not now.has(other) and not was.is_ahead(name, other)
+  }
 }
 
 pub fn Line.new() -> Line { Line {} }

@@ -41,3 +41,10 @@ proof fn lateness_carries_over(first: Book, second: Book, third: Book, time: Wal
 
   calendar.drops_add_up(first.calendar, second.calendar, third.calendar)
 }
+
+// A challenge that has lost no day had lost none before, and a confirmed day stays confirmed.
+proof fn wins_carry_over(first: Book, second: Book, third: Book) {
+  require second.continues(first) and third.calendar.is_thinned_from(second.calendar)
+  require second.promises_only_to_winners(first) and third.promises_only_to_winners(second)
+  claim third.promises_only_to_winners(first)
+}
