@@ -1,5 +1,5 @@
 // The studio's book: who holds what at one time, and the actions that change that.
-part proofs/book
+part book_terms, proofs/book
 
 import time { Date }
 import ./calendar { Calendar }
@@ -32,136 +32,6 @@ type Entry { hold: Frozen<Hold>, requested: Frozen<Days> }
 
 spec fn is_listed(holds: Map<Name, Entry>, hold: Hold, day: Date) -> Bool {
   holds.get(hold.name) is some(entry) and entry.hold == hold and entry.requested.dates.has(day)
-}
-
-// Of the challengers that had lost no day in `was`, each that's now first on all of its days is
-// confirmed on them.
-pub spec fn Book.has_bound_winners_of(self, was: Book) -> Bool {
-  every earlier in was.challenges {
-    if earlier.would_bind() and earlier.has_won_all(@calendar, @now.date) {
-      @calendar.has_confirmed(earlier.hold, earlier.days)
-    }
-  }
-}
-
-// Those challengers are all still bound, unless they have lost a day.
-pub spec fn Book.keeps_bonds_of(self, was: Book, today: Date) -> Bool {
-  every earlier in was.challenges {
-    if earlier.would_bind() and earlier.is_in_the_running(@calendar, today) {
-      @binds(earlier.hold, earlier.days)
-    }
-  }
-}
-
-// Whether a hold has confirmed these days, or has a running challenge that would bind it to them.
-pub spec fn Book.binds(self, name: Name, days: Days) -> Bool {
-  @calendar.has_confirmed(name, days) or any running in @challenges {
-    running.hold == name and running.days == days and running.would_bind()
-  }
-}
-
-// Whether a selection is about this day. With no `days`, it's about each day from today on that the
-// hold has tentatively.
-pub spec fn Book.is_selected(self, selection: Selection, day: Date) -> Bool {
-  if selection.days is some(named) { return named.dates.has(day) }
-  day >= @now.date and @calendar.on(day).is_tentative(selection.hold)
-}
-
-pub spec fn Book.selects(self, selection: Selection, days: Days) -> Bool {
-  every day: Date { days.dates.has(day) == @is_selected(selection, day) }
-}
-
-// Whether an action asks to give up this hold's day.
-pub spec fn Book.gives_up(self, action: Action, name: Name, day: Date) -> Bool {
-  day >= @now.date and match action {
-    :release(asked) => asked.hold == name and @is_selected(asked, day)
-    :shift(asked) => asked.hold == name and not asked.days.dates.has(day)
-    else => false
-  }
-}
-
-// Whether a hold has asked for this day, in a challenge that it may still win in full.
-pub spec fn Book.is_tied_to(self, name: Name, day: Date) -> Bool {
-  any running in @challenges {
-    running.hold == name and running.would_bind() and running.days.dates.has(day)
-  }
-}
-
-// Whether a hold owes an answer for this day, and its deadline is before `time`.
-pub spec fn Book.is_late_at(self, time: WallTime, name: Name, day: Date) -> Bool {
-  any running in @challenges {
-    running.deadline < time and running.asks(@calendar, name, day)
-  }
-}
-
-// Each hold that has lost a day since `was`, other than to a confirmation ahead of it, missed a
-// deadline.
-pub spec fn Book.drops_only_the_late(self, was: Book, time: WallTime) -> Bool {
-  every name: Name {
-    every day: Date {
-      if @calendar.has_dropped(was.calendar, name, day) { was.is_late_at(time, name, day) }
-    }
-  }
-}
-
-// Or else it gave the day up by this action, and no challenge of its own tied it to the day.
-pub spec fn Book.drops_only_the_willing(self, was: Book, action: Action) -> Bool {
-  every name: Name {
-    every day: Date {
-      if @calendar.has_dropped(was.calendar, name, day) {
-        was.gives_up(action, name, day) and not was.is_tied_to(name, day)
-      }
-    }
-  }
-}
-
-// Whether an action confirms this hold's day, on which it's first or has been challenged.
-pub spec fn Book.may_take(self, action: Action, name: Name, day: Date) -> Bool {
-  action is :confirm(asked)
-    and asked.hold == name
-    and @is_selected(asked, day)
-    and (@calendar.on(day).is_first(name) or @is_asked(name, day))
-}
-
-pub spec fn Book.is_asked(self, name: Name, day: Date) -> Bool {
-  any running in @challenges { running.asks(@calendar, name, day) }
-}
-
-// Whether a hold has won every day of a challenge that was running in `was`, this one among them.
-pub spec fn Book.has_won(self, was: Book, name: Name, day: Date) -> Bool {
-  any earlier in was.challenges { earlier.has_won(@calendar, name, day) }
-}
-
-// The same, of a challenge that this action made.
-pub spec fn Book.has_won_at_once(self, was: Book, action: Action, name: Name, day: Date) -> Bool {
-  action is :challenge(asked)
-    and asked.hold == name
-    and was.is_selected(asked, day)
-    and every other: Date {
-      not was.is_selected(asked, other) or @calendar.on(other).is_confirmed(name)
-    }
-}
-
-// Each hold that has been promised a day since `was` has won it.
-pub spec fn Book.promises_only_to_winners(self, was: Book) -> Bool {
-  every name: Name {
-    every day: Date {
-      if @calendar.has_new_promise(was.calendar, name, day) { @has_won(was, name, day) }
-    }
-  }
-}
-
-// Or else it took the day by this action, or won the challenge that this action made.
-pub spec fn Book.promises_only_to_takers(self, was: Book, action: Action) -> Bool {
-  every name: Name {
-    every day: Date {
-      if @calendar.has_new_promise(was.calendar, name, day) {
-        was.may_take(action, name, day)
-          or @has_won(was, name, day)
-          or @has_won_at_once(was, action, name, day)
-      }
-    }
-  }
 }
 
 pub fn Book.new(take rules: Rules, now: WallTime) -> Book { Book { rules, now } }
