@@ -118,6 +118,9 @@ fn play(rules: Rules, history: [Event], now: WallTime) -> Played {
 pub fn Report.of(book: Book) -> Report {
   claim every order in result.orders { is_exclusive(order.holders) }
   claim result.shows(book)
+  claim every running in book.challenges {
+    outlook.is_announced(result.choices.map(open => open.deadline), book, running)
+  }
 
   Report {
     at: book.now,

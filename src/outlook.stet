@@ -2,7 +2,7 @@
 // so a forecast follows the same rules as the real thing.
 import time { Date }
 import ./book { Book }
-import ./challenge { Verdict }
+import ./challenge { Challenge, Verdict }
 import ./days { Days, WallTime }
 import ./events { Action, Refusal }
 import ./line { Line, Status }
@@ -21,22 +21,77 @@ pub data Change { hold: Name, days: Days, standing: Standing? }
 // The first hold has rank 1. A hold on several stages has the worst of its ranks on them.
 pub data Standing { status: Status, rank: Int }
 
+// Whether a hold is told to answer for this day, by `time` at the latest.
+pub spec fn lists(listed: [Deadline], name: Name, day: Date, time: WallTime) -> Bool {
+  any deadline in listed {
+    deadline.hold == name and deadline.days.dates.has(day) and deadline.due <= time
+  }
+}
+
+// Whether every answer that a challenge is waiting for is listed.
+pub spec fn is_announced(listed: [Deadline], book: Book, running: Challenge) -> Bool {
+  every name: Name {
+    every day: Date {
+      if running.asks(book.calendar, name, day) { lists(listed, name, day, running.deadline) }
+    }
+  }
+}
+
 // The running deadlines, soonest first. If several challenges ask a hold for the same day, that day
 // is only listed under the soonest.
 pub fn deadlines(book: Book) -> List<Deadline> {
+  // Nobody can miss a deadline that isn't listed.
+  claim every running in book.challenges { is_announced(result, book, running) }
+
   var found = List<Deadline>(), listed = Set<(Name, Date)>()
-  for challenge in book.challenges.sorted_by(running => running.deadline) {
+  in_order = book.challenges.sorted_by(running => running.deadline)
+  for at, challenge in in_order {
+    invariant every done in in_order[..at] { is_announced(found, book, done) }
+    invariant every key in listed {
+      at > 0 and lists(found, key.0, key.1, in_order[at - 1].deadline)
+    }
+
     var owed = Map<Name, List<Date>>()
-    for day in challenge.remaining.dates {
-      for hold in book.calendar.on(day).undecided_ahead_of(challenge.hold) {
+    spec was_listed = listed
+    for day_at, day in challenge.remaining.dates {
+      invariant every key in listed {
+        was_listed.has(key) or (owed.get(key.0) is some(dates) and dates.has(key.1))
+      }
+
+      invariant every done in challenge.remaining.dates[..day_at] {
+        every name: Name {
+          if book.calendar.on(done).is_undecided_ahead(name, challenge.hold) {
+            listed.has((name, done))
+          }
+        }
+      }
+
+      spec so_far = listed
+      ahead = book.calendar.on(day).undecided_ahead_of(challenge.hold)
+      for hold_at, hold in ahead {
+        invariant every key in so_far { listed.has(key) }
+        invariant every name in ahead[..hold_at] { listed.has((name, day)) }
+        invariant every key in listed {
+          was_listed.has(key) or (owed.get(key.0) is some(dates) and dates.has(key.1))
+        }
+
         if listed.add((hold, day)) { owed.get_or_insert(hold, []).push(day) }
       }
     }
 
     for hold, dates in owed {
+      invariant every done in in_order[..at] { is_announced(found, book, done) }
+      invariant every key in was_listed { lists(found, key.0, key.1, challenge.deadline) }
+      invariant every name, days in owed {
+        _rest.has(name) or every day in days { lists(found, name, day, challenge.deadline) }
+      }
+
       days = Days.of(dates)
       found.push(Deadline { hold, days, due: challenge.deadline, challenger: challenge.hold })
     }
+
+    prove every key in listed { lists(found, key.0, key.1, challenge.deadline) }
+    prove is_announced(found, book, challenge)
   }
 
   found

@@ -40,9 +40,15 @@ pub spec fn Rules.has_all(self, stages: [Name]) -> Bool {
 // When answers are due to a challenge that's made now. Returns none if the time to answer wouldn't
 // be over by the start of `first_day`. Cutting it short would let a challenger win by surprise.
 pub fn Rules.deadline(self, now: WallTime, first_day: Date) -> WallTime? {
+  // There's always some time to answer, and it's over before the day begins.
+  claim if result is some(due) { now < due and due <= WallTime.start_of(first_day) }
+
   var left_ms = i128(@hours_to_answer(now.date, first_day)) * hour_ms
   var day = now.date, start_ms = now.time.ms_since_midnight()
   while day < first_day {
+    invariant left_ms > 0 and day >= now.date and 0 <= start_ms < day_ms
+    invariant day > now.date or start_ms == now.time.ms_since_midnight()
+
     next_day = day.plus_days(1) else panic("first_day is later, so there's a next day")
     if @is_open(day) {
       end_ms = left_ms + start_ms
