@@ -3,7 +3,7 @@ part book_terms, proofs/book
 
 import time { Date }
 import ./calendar { Calendar }
-import ./challenge { Challenge, Verdict }
+import ./challenge { Challenge, Kind, Verdict }
 import ./days { Days, WallTime }
 import ./events { Action, NewDates, NewHold, Refusal, Selection }
 import ./line { Hold }
@@ -52,6 +52,9 @@ pub fn Book.advance_to(edit self, later: WallTime) {
 
   // Time only confirms a hold that had committed, or that has won every day of its challenge.
   claim @promises_only_to_winners(old self)
+
+  // No deadline moves, and no hold's stages change.
+  claim @continues(old self) and @keeps_needs_of(old self)
 
   while @next_to_expire(later) is some(at) {
     invariant @promises_only_to_winners(old self)
@@ -112,6 +115,10 @@ pub fn Book.apply(edit self, action: Action) fails Refusal {
   // A hold only commits to a day, or is confirmed on it, by its own word or by winning a challenge.
   claim @promises_only_to_takers(old self, action)
 
+  // No deadline moves, and no hold's stages change. New ones are as the rules and the request say.
+  claim @keeps_deadlines_of(old self) and @keeps_needs_of(old self)
+  claim if succeeds and action is :hold(request) { @needs(request.hold, request.stages) }
+
   @act(action)
   spec acted = self
   @settle()
@@ -147,6 +154,8 @@ fn Book.act(edit self, action: Action) {
     }
   }
 
+  claim @keeps_deadlines_of(old self) and @keeps_needs_of(old self)
+  claim if succeeds and action is :hold(request) { @needs(request.hold, request.stages) }
   claim if succeeds {
     every at, running in @challenges {
       at < old @challenges.size
@@ -167,6 +176,7 @@ fn Book.act(edit self, action: Action) {
 
 fn Book.place(edit self, request: NewHold) {
   claim if fails { identical(self, old self) } else { @follows(old self) }
+  claim @keeps_needs_of(old self) and (fails or @needs(request.hold, request.stages))
   claim @calendar.promises_nothing(old @calendar) and @challenges == old @challenges
   claim @calendar.drops_nobody(old @calendar)
 
@@ -184,6 +194,7 @@ fn Book.join(edit self, hold: Frozen<Hold>, days: Days) {
   proved require @rules.has_all(hold.stages)
   proved require if @holds.get(hold.name) is some(known) { known.hold == hold }
   claim if fails { identical(self, old self) } else { @follows(old self) }
+  claim @keeps_needs_of(old self) and (fails or @needs(hold.name, hold.stages))
   claim @calendar.promises_nothing(old @calendar) and @challenges == old @challenges
   claim @calendar.drops_nobody(old @calendar)
 
@@ -197,6 +208,7 @@ fn Book.join(edit self, hold: Frozen<Hold>, days: Days) {
 
 fn Book.shift(edit self, request: NewDates) {
   claim if fails { identical(self, old self) } else { @follows(old self) }
+  claim @keeps_needs_of(old self)
   claim @calendar.promises_nothing(old @calendar) and @challenges == old @challenges
   claim @drops_only_the_willing(old self, :shift(request))
 
@@ -211,14 +223,11 @@ fn Book.shift(edit self, request: NewDates) {
 
 fn Book.confirm(edit self, name: Name, days: Days) {
   claim if fails { identical(self, old self) } else { @follows(old self) }
+  claim @keeps_deadlines_of(old self)
   claim @calendar.promises_only(old @calendar, name, days)
   claim every at, running in @challenges { at < old @challenges.size or running.kind is :passed_on }
-  claim if succeeds {
-    every day in days.dates {
-      not (old @calendar).on(day).is_tentative(name)
-        or (old @calendar).on(day).is_first(name)
-        or (old self).is_asked(name, day)
-    }
+  claim every day: Date {
+    if @calendar.has_new_promise(old @calendar, name, day) { (old self).may_promise(name, day) }
   }
 
   claim @calendar.drops_nobody(old @calendar)
@@ -231,9 +240,18 @@ fn Book.confirm(edit self, name: Name, days: Days) {
   prove every day in waiting { @passed_on_deadline(name, day) succeeds }
   prove every day in waiting { @is_asked(name, day) }
 
+  prove every deadline, dates in by_deadline {
+    dates.size > 0 and every day in dates { @is_due_for(day, deadline, :passed_on) }
+  }
+
   @calendar.commit(name, days)
   for deadline, dates in by_deadline {
+    invariant @keeps_deadlines_of(old self)
+
     asked = Days.of(dates)
+    prove asked.dates.has(dates[0])
+    prove dates.has(asked.dates[0])
+    prove (old self).is_due_for(asked.dates[0], deadline, :passed_on)
     @challenges.push(Challenge {
       hold: name,
       kind: :passed_on,
@@ -246,7 +264,9 @@ fn Book.confirm(edit self, name: Name, days: Days) {
 
 // When those ahead of a hold would have to answer, if it committed to this day now.
 fn Book.passed_on_deadline(self, name: Name, day: Date) -> WallTime {
-  claim if succeeds { @is_asked(name, day) }
+  claim if succeeds {
+    @is_asked(name, day) and @is_due_for(day, result, :passed_on)
+  }
 
   if not @owes_answer(name, day) { fail Refusal.not_first(day) }
   if @rules.deadline(@now, day) is some(deadline) { return deadline }
@@ -272,6 +292,7 @@ fn Book.release(edit self, name: Name, days: Days) {
 fn Book.challenge(edit self, name: Name, days: Days) {
   claim if succeeds { @has_started(name, days) }
   claim if fails { identical(self, old self) } else { @follows(old self) }
+  claim @keeps_deadlines_of(old self)
   claim @challenges.size <= old @challenges.size + 1
   claim identical(@calendar, old @calendar)
 

@@ -88,7 +88,12 @@ pub spec fn Book.may_take(self, action: Action, name: Name, day: Date) -> Bool {
   action is :confirm(asked)
     and asked.hold == name
     and @is_selected(asked, day)
-    and (@calendar.on(day).is_first(name) or @is_asked(name, day))
+    and @may_promise(name, day)
+}
+
+pub spec fn Book.may_promise(self, name: Name, day: Date) -> Bool {
+  opaque
+  @calendar.on(day).is_first(name) or @is_asked(name, day)
 }
 
 pub spec fn Book.is_asked(self, name: Name, day: Date) -> Bool {
@@ -130,4 +135,39 @@ pub spec fn Book.promises_only_to_takers(self, was: Book, action: Action) -> Boo
       }
     }
   }
+}
+
+// Whether each running challenge is what has become of one in `was`.
+pub spec fn Book.continues(self, was: Book) -> Bool {
+  every running in @challenges {
+    any earlier in was.challenges { running.continues(earlier) }
+  }
+}
+
+// The same, or else it's new, and its deadline is the one that the rules give for its first day.
+// One that's passed on may have the start of that day instead.
+pub spec fn Book.keeps_deadlines_of(self, was: Book) -> Bool {
+  every running in @challenges {
+    (any earlier in was.challenges { running.continues(earlier) }) or was.may_start(running)
+  }
+}
+
+pub spec fn Book.may_start(self, running: Challenge) -> Bool {
+  running.days.dates.first() is some(day) and @is_due_for(day, running.deadline, running.kind)
+}
+
+pub spec fn Book.is_due_for(self, day: Date, deadline: WallTime, kind: Kind) -> Bool {
+  match @rules.deadline(@now, day) {
+    some(due) => deadline == due
+    none => kind is :passed_on and deadline == WallTime.start_of(day)
+  }
+}
+
+// Whether the book has a hold of this name, which needs just these stages.
+pub spec fn Book.needs(self, name: Name, stages: [Name]) -> Bool {
+  @holds.get(name) is some(entry) and entry.hold.stages == stages
+}
+
+pub spec fn Book.keeps_needs_of(self, was: Book) -> Bool {
+  every name, entry in was.holds { @needs(name, entry.hold.stages) }
 }

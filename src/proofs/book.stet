@@ -25,13 +25,6 @@ proof fn winners_are_bound(was: Book, now: Book) {
   claim now.has_bound_winners_of(was)
 }
 
-// Whether each running challenge is what has become of one in `was`.
-spec fn Book.continues(self, was: Book) -> Bool {
-  every running in @challenges {
-    any earlier in was.challenges { running.continues(earlier) }
-  }
-}
-
 // A hold that's late for a deadline already owed that answer, since nobody has joined or moved up.
 proof fn lateness_carries_over(first: Book, second: Book, third: Book, time: WallTime) {
   require second.calendar.is_thinned_from(first.calendar) and second.continues(first)
