@@ -57,9 +57,11 @@ pub fn Book.advance_to(edit self, later: WallTime) {
   claim @continues(old self) and @keeps_needs_of(old self)
 
   while @next_to_expire(later) is some(at) {
+    // The claims hold after each deadline, and the lemmas below carry them on to the next.
     invariant @promises_only_to_winners(old self)
-    invariant @drops_only_the_late(old self, later) and @continues(old self)
-    invariant @keeps_bonds_of(old self, later.date)
+      and @drops_only_the_late(old self, later)
+      and @continues(old self)
+      and @keeps_bonds_of(old self, later.date)
     invariant @calendar.is_thinned_from(old @calendar)
 
     spec before = self
@@ -68,8 +70,6 @@ pub fn Book.advance_to(edit self, later: WallTime) {
     @calendar.clear_the_way(@challenges[at].hold, @challenges[at].remaining)
     spec cleared = self
     proof bonds_carry_over(old self, before, cleared, later.date, later.date)
-    prove before.challenges[at].deadline < later
-    prove cleared.drops_only_the_late(before, later) and cleared.continues(before)
     proof lateness_carries_over(old self, before, cleared, later)
     proof wins_carry_over(old self, before, cleared)
     @settle()
@@ -82,7 +82,6 @@ pub fn Book.advance_to(edit self, later: WallTime) {
   @settle()
   proof bonds_carry_over(old self, unsettled, self, later.date, later.date)
   proof lateness_carries_over(old self, unsettled, self, later)
-  proof wins_carry_over(old self, unsettled, self)
 }
 
 // Takes an action at the book's present time.

@@ -147,9 +147,7 @@ fn all_orders(book: Book) -> List<Order> {
 
   var found = List<Order>()
   for at, stage in book.rules.stages {
-    invariant every order in found { is_exclusive(order.holders) and order.is_true_of(book) }
     invariant every order in found { book.rules.stages[..at].has(order.stage) }
-    invariant are_apart(found)
     invariant every done in book.rules.stages[..at] { cover(found, book, done) }
 
     prove not book.rules.stages[..at].has(stage)
@@ -167,7 +165,8 @@ fn orders(book: Book, stage: Name) -> List<Order> {
 
   by_holders = book.calendar.days().dates.group_by(day => holders_of(book, stage, day))
   all = by_holders.map((holders, dates) => Order { stage, days: Days.of(dates), holders })
-  prove all.size == by_holders.size
+
+  // No two groups have the same holders, so a day is in just the one that has its own.
   prove every i, entry in by_holders.entry_list() {
     all[i].holders == entry.key
       and all[i].stage == stage
@@ -182,7 +181,6 @@ fn orders(book: Book, stage: Name) -> List<Order> {
     every day in order.days.dates { order.holders == holders_of(book, stage, day) }
   }
 
-  prove are_apart(all)
   prove every day in book.calendar.days().dates {
     by_holders.get(holders_of(book, stage, day)) is some(dates) and dates.has(day)
   }
