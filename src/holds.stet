@@ -69,6 +69,13 @@ pub spec fn Report.shows(self, book: Book) -> Bool {
     and every stage: Name { cover(@orders, book, stage) }
 }
 
+// Whether the report lists every answer that the book's challenges are waiting for.
+pub spec fn Report.warns_all_in(self, book: Book) -> Bool {
+  every running in book.challenges {
+    outlook.is_announced(@choices.map(open => open.deadline), book, running)
+  }
+}
+
 // A running deadline, and what comes of giving one answer for all of its days.
 pub data Choice { deadline: Deadline, confirm: Outcome, release: Outcome, silence: Effects }
 
@@ -88,6 +95,9 @@ pub fn replay(rules: Rules, history: [Event], now: WallTime) -> Report fails Out
 
   // Its orders are the lines of the book that the history leads to.
   claim if succeeds { result.shows(play(rules, history, now).book) }
+
+  // It lists every answer that's owed in that book.
+  claim if succeeds { result.warns_all_in(play(rules, history, now).book) }
 
   for index in 1..history.size {
     if history[index].at < history[index - 1].at { fail OutOfOrder { event: index + 1 } }
@@ -117,10 +127,7 @@ fn play(rules: Rules, history: [Event], now: WallTime) -> Played {
 
 pub fn Report.of(book: Book) -> Report {
   claim every order in result.orders { is_exclusive(order.holders) }
-  claim result.shows(book)
-  claim every running in book.challenges {
-    outlook.is_announced(result.choices.map(open => open.deadline), book, running)
-  }
+  claim result.shows(book) and result.warns_all_in(book)
 
   Report {
     at: book.now,
