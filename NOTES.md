@@ -31,7 +31,8 @@
   was asking.
 - A challenge is refused if its time to answer wouldn't be over when its first day begins.
 - So is a commitment to a day, unless everyone ahead has committed or already owes an answer.
-- A hold can't challenge for a day on which it owes an answer, or is already challenging.
+- A hold can't challenge for a day on which it owes an answer, or is already challenging. A day
+  that it committed to stops counting as challenged once it's confirmed.
 - A challenger can't release or shift off its days while it may still win them all. It still has to
   answer a challenge from behind, and loses the day if it misses that deadline.
 - Once a challenger has lost a day, its challenge runs on for the rest, but it may give those up.

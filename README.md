@@ -85,22 +85,48 @@ copies the book, so with 20,000 holds a report takes about 0.1 s for each runnin
 
 ## What's proved, and what's tested
 
-Proved, for every input:
-- A stage has at most one confirmed hold on a day, both in the book and in each order that `replay`
-  returns.
-- No action and no passing of time puts a hold ahead of one that was already in that day's line. So
-  an extension or a shift carries no rank onto its new dates.
-- A challenger that has lost none of the days it named, and is first on all of them before any has
-  passed, is confirmed on all of them.
-- A confirmed day is never lost.
-- On each day, a hold is in line for all of its stages, with one status, or for none.
+**Proved of the book,** for every action and every passing of time:
+- A stage has at most one confirmed hold on a day, and a confirmed day is never lost.
+- Nobody gets ahead of a hold that was already in that day's line. So an extension or a shift
+  carries no rank onto its new dates.
+- A challenge binds its challenger to the days that it names. If it names none, those are all of its
+  tentative days from today on. If it has lost none of them, and is first on them all before any has
+  passed, it's confirmed on them all. While it may still win them all, it can't release or shift off
+  any of them.
+- A hold only loses a day by releasing it or shifting off it, by missing a deadline for that day, or
+  because a hold ahead of it on one of its stages is confirmed. An answer at the deadline isn't
+  late. A hold that has committed can only lose the day in the last way, and never turns tentative.
+- A hold only commits to a day or is confirmed on it if it has won every day of its challenge, or
+  has confirmed the day itself, while it was first or owed an answer. Nobody is confirmed while a
+  hold that was ahead of it is still in line.
+- A challenge's deadline never moves. It's later than the challenge, and no later than the start of
+  its first day. One that's passed on too late for a full time to answer has the start of that day.
+- On each day, a hold is in line for all of the stages that it asked for, with one status, or for
+  none.
 - An action that's refused changes nothing.
 
-Only tested, by examples and against a separate slow model on 2,000 random histories:
-- Which actions are accepted, that each then does what the table says, and which days an event with
-  no `days` is about.
-- Who owes an answer and by when, and that every challenge comes to an end.
-- That a hold loses a day only by giving it up, missing a deadline, or a confirmation ahead of it.
+**Proved of the report** that `replay` or `Report.of` returns:
+- Its orders are the book's lines, with the same holds, productions, ranks and statuses. Each stage
+  and day that somebody holds is in just one order, and `Report.order` finds that one. No order has
+  anyone beside a confirmed hold.
+- Every answer that's owed is listed, with a time that's no later than its deadline.
 
-Only tested by examples: closed days and holidays, the verdicts and forecasts in a report, copying
-the book's lines into it, and reading and printing.
+**Where the proofs stop.** They say what may happen, and mostly not what must: a book that refused
+every action, or enforced no deadline, would meet them. They cover calls that return, so they don't
+rule out a panic or an endless loop. And they don't say that `replay` gives the book the right
+events.
+
+**Only tested,** by examples and against a separate slow model, on thousands of random histories
+with random rules, closed days, holidays, and productions that have two holds:
+- Which actions are accepted, and that each then does what the table says.
+- How a deadline's hours are counted, that it's enforced, and that every challenge comes to an end.
+- That a report lists no other deadlines, and has the exact time and challenger for each.
+- Verdicts, including that a day which goes by undecided counts as lost.
+- That confirming, releasing, silence or any other action has just the effects that were forecast.
+- That `replay` takes the events in order up to its time, and lists those that were refused.
+
+**Only tested by examples:** the reason for a refusal, reading, printing and the exit codes, and ten
+years of a large studio's history. The model has only whole hours, three stages and five days.
+
+**Checked on every call:** `replay` rejects a history that's out of order, and `Book.advance_to`
+panics if it's asked to go back in time.
