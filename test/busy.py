@@ -43,7 +43,14 @@ def check(stage_count, runs, length):
     _, replay = timed_report("--at", "2027-01-31T00:00")  # By then there's nothing to forecast.
     report, total = timed_report()
     assert report.count(b"If it confirms") == 2 * stage_count * runs
-    assert total <= MOST_REPLAYS * replay, f"{total:.1f} s, against {replay:.1f} s for the replay"
+    print(f"{stage_count} stages, {runs} runs: {total:.2f} s, and {replay:.2f} s for the replay")
+    return total <= MOST_REPLAYS * replay
 
 
-check(stage_count=60, runs=1, length=45)
+# The challenges may be on many stages at once, one after another on one stage, or both.
+results = [
+    check(stage_count=60, runs=1, length=45),
+    check(stage_count=1, runs=150, length=30),
+    check(stage_count=20, runs=6, length=15),
+]
+assert all(results)
