@@ -129,11 +129,13 @@ pub fn Report.of(book: Book) -> Report {
   claim every order in result.orders { is_exclusive(order.holders) }
   claim result.shows(book) and result.warns_all_in(book)
 
+  deadlines = outlook.deadlines(book)
+  silences = outlook.of_silences(book, deadlines.map(deadline => deadline.due))
   Report {
     at: book.now,
     orders: all_orders(book),
     challenges: book.challenges,
-    choices: outlook.deadlines(book).map(deadline => choice(book, deadline)),
+    choices: deadlines.map(deadline => choice(book, deadline, silences[deadline.due])),
     verdicts: book.verdicts,
   }
 }
@@ -207,12 +209,12 @@ fn holders_of(book: Book, stage: Name, day: Date) -> List<Holder> {
   })
 }
 
-fn choice(book: Book, deadline: Deadline) -> Choice {
+fn choice(book: Book, deadline: Deadline, silence: Effects) -> Choice {
   asked = Selection { hold: deadline.hold, days: deadline.days }
   Choice {
     deadline,
     confirm: outlook.of_action(book, :confirm(asked)),
     release: outlook.of_action(book, :release(asked)),
-    silence: outlook.of_silence(book, deadline),
+    silence,
   }
 }

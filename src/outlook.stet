@@ -106,10 +106,25 @@ pub fn of_action(book: Book, action: Action) -> Outcome {
 
 // What would happen if this deadline passed with no word from anybody.
 pub fn of_silence(book: Book, deadline: Deadline) -> Effects {
-  just_late = deadline.due.date.at(deadline.due.time) + 1ms
-  var after = copy book
-  after.advance_to(WallTime { date: time.date(just_late), time: time.time_of_day(just_late) })
-  effects(book, after)
+  copy of_silences(book, [deadline.due])[deadline.due]
+}
+
+// The same for each of these times. One copy of the book goes through them all, since starting
+// afresh for each would enforce all of the earlier deadlines again.
+pub fn of_silences(book: Book, times: [WallTime]) -> Map<WallTime, Effects> {
+  var after = copy book, found = Map<WallTime, Effects>()
+  for due in times.sorted() {
+    if found.has(due) { continue }
+    after.advance_to(just_after(due))
+    found[due] = effects(book, after)
+  }
+
+  found
+}
+
+fn just_after(due: WallTime) -> WallTime {
+  moment = due.date.at(due.time) + 1ms
+  WallTime { date: time.date(moment), time: time.time_of_day(moment) }
 }
 
 fn effects(before: Book, after: Book) -> Effects {
