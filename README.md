@@ -80,8 +80,8 @@ fn main() {
 ```
 
 To take one event at a time, keep a `Book` (src/book.stet), and call its `advance_to` and `apply`.
-`outlook.of_action` forecasts any action, such as an answer for only some of the days. Each forecast
-copies the book, so with 20,000 holds a report takes about 0.1 s for each running deadline.
+`outlook.of_action` forecasts any action, such as an answer for only some of the days. It copies the book,
+so to try many answers in a large one, give it the book's `excerpt` for those days, as a report does.
 
 ## What's proved, and what's tested
 

@@ -1,5 +1,5 @@
 // The studio's book: who holds what at one time, and the actions that change that.
-part book_terms, proofs/book
+part book_excerpt, book_terms, proofs/book
 
 import time { Date }
 import ./calendar { Calendar }

@@ -116,6 +116,24 @@ pub fn Calendar.days(self) -> Days {
   Days.of(@lines.keys()).filter(day => not @on(day).places.is_empty())
 }
 
+// A calendar with just these days, and just these holds on each.
+pub fn Calendar.only(self, kept: Map<Date, Set<Name>>) -> Calendar {
+  claim every day: Date {
+    every place in result.on(day).places { @on(day).places.has(place) }
+  }
+
+  var lines = Map<Date, Line>()
+  for day, names in kept {
+    invariant every done, line in lines {
+      every place in line.places { @on(done).places.has(place) }
+    }
+
+    lines[day] = @on(day).only(names)
+  }
+
+  Calendar { lines }
+}
+
 pub fn Calendar.join(edit self, hold: Frozen<Hold>, days: Days) {
   proved require every day in days.dates { not @on(day).is_closed_to(hold) }
   claim @is_fair_after(old self)

@@ -211,10 +211,11 @@ fn holders_of(book: Book, stage: Name, day: Date) -> List<Holder> {
 
 fn choice(book: Book, deadline: Deadline, silence: Effects) -> Choice {
   asked = Selection { hold: deadline.hold, days: deadline.days }
+  affected = book.excerpt(deadline.hold, deadline.days)
   Choice {
     deadline,
-    confirm: outlook.of_action(book, :confirm(asked)),
-    release: outlook.of_action(book, :release(asked)),
+    confirm: outlook.of_action(affected, :confirm(asked)),
+    release: outlook.of_action(affected, :release(asked)),
     silence,
   }
 }

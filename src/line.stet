@@ -150,6 +150,21 @@ pub fn Line.undecided_ahead_of(self, name: Name) -> List<Name> {
     .map(place => place.hold.name)
 }
 
+// The holds that need any of this one's stages, whether they're ahead of it or behind.
+pub fn Line.rivals_of(self, name: Name) -> List<Name> {
+  at = @position(name) else return []
+  @places
+    .filter(place => place.hold.name != name and are_rivals(place.hold, @places[at].hold))
+    .map(place => place.hold.name)
+}
+
+// The line with just these holds in it.
+pub fn Line.only(self, names: Set<Name>) -> Line {
+  claim every place in result.places { @places.has(place) }
+
+  Line { places: @places.filter(place => names.has(place.hold.name)) }
+}
+
 // Whether a hold is in line, with nobody ahead of it on any of its stages.
 pub fn Line.is_first(self, name: Name) -> Bool {
   claim result == any index, place in @places {

@@ -1,4 +1,5 @@
 // Compares what a report says, and what it forecasts, with what really happens in the model.
+import ./helpers
 import ./histories { Trial, action_for, random_step, verdict_for }
 import ./holds { Holder, Report }
 import ./line { Status }
@@ -79,6 +80,21 @@ test "any action has the effects that were forecast for it" {
     step = random_step(edit trial.rng, trial.model)
     expect_outcome(outlook.of_action(trial.book, action_for(step)), trial.model, step)
     trial.take_random_step()
+  }
+}
+
+test "an answer for any days has the same effects in an excerpt as in the whole book" {
+  set_time_limit(120s)
+  var trial = Trial(each(0..1000))
+  for _ in 0..40 {
+    trial.take_random_step()
+    step = random_step(edit trial.rng, trial.model)
+    if step.days.is_empty() { continue }
+    excerpt = trial.book.excerpt(step.name, helpers.in_march(step.days))
+    for answer in [helpers.confirm(step.name, step.days), helpers.release(step.name, step.days)] {
+      outcome = outlook.of_action(excerpt, answer)
+      expect outcome == outlook.of_action(trial.book, answer)
+    }
   }
 }
 
