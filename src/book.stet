@@ -296,9 +296,7 @@ fn Book.challenge(edit self, name: Name, days: Days) {
   claim identical(@calendar, old @calendar)
 
   for day in days.dates {
-    if @challenges.any(own => own.is_pressing(@calendar, name, day)) {
-      fail Refusal.challenging(day)
-    }
+    if @challenges.any(own => own.is_pressing(name, day)) { fail Refusal.challenging(day) }
 
     // It could otherwise force those ahead to answer, and then escape its win by staying silent.
     if @owes_answer(name, day) { fail Refusal.owes_answer(day) }
@@ -324,7 +322,7 @@ fn Book.settle(edit self) {
     invariant @calendar.is_thinned_from(old @calendar)
 
     spec before = self
-    @drop_lost_days()
+    @drop_finished_days()
     proof bonds_carry_over(old self, before, self, @now.date, @now.date)
     at = @challenges.find_where(running => running.is_decided(@calendar)) else return
     spec dropped = self
@@ -334,11 +332,11 @@ fn Book.settle(edit self) {
   }
 }
 
-fn Book.drop_lost_days(edit self) {
+fn Book.drop_finished_days(edit self) {
   claim identical(self, Book { ..old self, challenges: @challenges })
   claim @keeps_bonds_of(old self, @now.date) and @continues(old self)
 
-  for edit running in @challenges { running.drop_lost_days(@calendar, @now.date) }
+  for edit running in @challenges { running.drop_finished_days(@calendar, @now.date) }
 }
 
 fn Book.end_challenge(edit self, at: Int) {
@@ -383,7 +381,7 @@ fn Book.check_may_leave(self, name: Name, day: Date) {
   claim if succeeds { not @is_tied_to(name, day) }
 
   if @calendar.on(day).status(name) != :tentative { fail Refusal.binding(day) }
-  if @challenges.any(own => own.is_pressing(@calendar, name, day) and own.can_win_all()) {
+  if @challenges.any(own => own.is_pressing(name, day) and own.can_win_all()) {
     fail Refusal.challenging(day)
   }
 }

@@ -16,7 +16,7 @@ pub data Challenge {
   hold: Name,
   kind: Kind,
   days: Days,       // What it asked for.
-  remaining: Days,  // Those that it has won, or may yet win.
+  remaining: Days,  // Those that it may yet win, and if it's direct, those that it has won.
   deadline: WallTime,
   has_expired: Bool = false,
 }
@@ -65,11 +65,8 @@ pub spec fn Challenge.continues(self, earlier: Challenge) -> Bool {
     and every day in @remaining.dates { earlier.remaining.dates.has(day) }
 }
 
-// A challenge that was passed on is over for each day as soon as that's confirmed.
-pub fn Challenge.is_pressing(self, calendar: Calendar, name: Name, day: Date) -> Bool {
-  @hold == name
-    and @remaining.has(day)
-    and (@kind is :direct or calendar.on(day).status(name) != :confirmed)
+pub fn Challenge.is_pressing(self, name: Name, day: Date) -> Bool {
+  @hold == name and @remaining.has(day)
 }
 
 pub fn Challenge.awaits_answer(self, calendar: Calendar, name: Name, day: Date) -> Bool {
@@ -82,12 +79,14 @@ pub fn Challenge.is_decided(self, calendar: Calendar) -> Bool {
 
 // A lost day stays lost even if the challenger lines up for it again, since it's then behind holds
 // that were never asked. A day that has gone by unconfirmed is lost too, or a late verdict could
-// bind the challenger to a day that it can no longer use.
-pub fn Challenge.drop_lost_days(edit self, calendar: Calendar, today: Date) {
+// bind the challenger to a day that it can no longer use. A challenge that was passed on is also
+// over for each day as soon as that's confirmed.
+pub fn Challenge.drop_finished_days(edit self, calendar: Calendar, today: Date) {
   claim @continues(old self)
   claim if (old self).would_bind() and @is_in_the_running(calendar, today) { @would_bind() }
 
   @remaining = @remaining.filter(day => {
-    calendar.on(day).status(@hold) is some(status) and (day >= today or status is :confirmed)
+    status = calendar.on(day).status(@hold) else return false
+    if status is :confirmed { @kind is :direct } else { day >= today }
   })
 }

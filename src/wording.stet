@@ -48,13 +48,14 @@ fn standing(status: Status, rank: Int) -> Text {
 }
 
 fn challenge_line(challenge: Challenge) -> Text {
+  days = if challenge.kind is :direct { challenge.days } else { challenge.remaining }
   terms = match challenge.kind {
     :passed_on => "has committed to any day that it wins"
     :direct if challenge.can_win_all() => "is bound if it wins every day"
     :direct => "has lost {challenge.days.without(challenge.remaining)}, so it won't be bound"
   }
 
-  "{challenge.hold} is challenging for {challenge.days}, and {terms}"
+  "{challenge.hold} is challenging for {days}, and {terms}"
 }
 
 fn verdict_line(verdict: Verdict) -> Text {
