@@ -71,6 +71,13 @@ test "a deadline that only changes its challenger isn't new" {
   expect accepted(book, release("b")).new_deadlines == []
 }
 
+test "a deadline that has already passed has no more effects" {
+  var book = book_of([hold("a", "A", [1]), hold("b", "A", [1]), challenge("b")])
+  deadline = deadlines(book)[0]
+  book.advance_to(at("02-10T00:00"))
+  expect of_silence(book, deadline) == Effects { changes: [], verdicts: [], new_deadlines: [] }
+}
+
 test "any action can be tried" {
   book = book_of([hold("a", "A", [1])])
   expect accepted(book, hold("b", "A B", [1, 2])).changes
