@@ -73,6 +73,19 @@ test "each answer to a deadline has the effects that the report forecasts" {
   }
 }
 
+test "silence can be forecast until any time, whether it's past or still to come" {
+  set_time_limit(120s)
+  var trial = Trial(each(0..500))
+  for _ in 0..trial.rng.below(40) { trial.take_random_step() }
+  hours = List.filled_by(6, _ => trial.rng.below(trial.model.hour + 72))
+  forecasts = outlook.of_silences(trial.book, hours.map(wall_time))
+  for hour in hours {
+    var silent = copy trial.model
+    while silent.hour <= hour { silent.tick() }
+    expect_effects(forecasts[wall_time(hour)], trial.model, silent)
+  }
+}
+
 test "any action has the effects that were forecast for it" {
   set_time_limit(120s)
   var trial = Trial(each(0..2000))
