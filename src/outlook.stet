@@ -104,7 +104,8 @@ pub fn of_action(book: Book, action: Action) -> Outcome {
   :accepted(effects(book, after))
 }
 
-// What would happen if this deadline passed with no word from anybody.
+// What would happen if this deadline passed with no word from anybody. If it has already passed,
+// nothing more would.
 pub fn of_silence(book: Book, deadline: Deadline) -> Effects {
   copy of_silences(book, [deadline.due])[deadline.due]
 }
@@ -115,7 +116,7 @@ pub fn of_silences(book: Book, times: [WallTime]) -> Map<WallTime, Effects> {
   var after = copy book, found = Map<WallTime, Effects>()
   for due in times.sorted() {
     if found.has(due) { continue }
-    after.advance_to(just_after(due))
+    if due >= after.now { after.advance_to(just_after(due)) }
     found[due] = effects(book, after)
   }
 
