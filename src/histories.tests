@@ -196,6 +196,16 @@ test "the book agrees with the model, and every challenge comes to an end" {
   expect trial.book.challenges.is_empty()
 }
 
+// The claims on winners only cover a step of time that ends by their first day. A replay often
+// takes a longer one, as when it's asked for a report some weeks after the last event.
+test "a challenger is still bound if time jumps past its days" {
+  set_time_limit(120s)
+  var trial = Trial(each(0..1000))
+  for _ in 0..trial.rng.below(30) { trial.take_random_step() }
+  trial.wait(start_of(10))
+  expect_same(trial.book, trial.model)
+}
+
 // A change to how histories are drawn could otherwise leave the hard rules untried.
 test "the histories reach commitments, binding wins, and days that go by undecided" {
   set_time_limit(120s)
