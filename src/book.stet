@@ -118,6 +118,9 @@ pub fn Book.apply(edit self, action: Action) fails Refusal {
   claim @keeps_deadlines_of(old self) and @keeps_needs_of(old self)
   claim if succeeds and action is :hold(request) { @needs(request.hold, request.stages) }
 
+  // Only a hold's own challenge or confirmation starts a clock for it, so no other restarts one.
+  claim @starts_only_for(old self, action)
+
   @act(action)
   spec acted = self
   @settle()
@@ -154,6 +157,7 @@ fn Book.act(edit self, action: Action) {
   }
 
   claim @keeps_deadlines_of(old self) and @keeps_needs_of(old self)
+  claim every at, running in @challenges { at < old @challenges.size or can_start(action, running) }
   claim if succeeds and action is :hold(request) { @needs(request.hold, request.stages) }
   claim if succeeds {
     every at, running in @challenges {
@@ -224,7 +228,10 @@ fn Book.confirm(edit self, name: Name, days: Days) {
   claim if fails { identical(self, old self) } else { @follows(old self) }
   claim @keeps_deadlines_of(old self)
   claim @calendar.promises_only(old @calendar, name, days)
-  claim every at, running in @challenges { at < old @challenges.size or running.kind is :passed_on }
+  claim every at, running in @challenges {
+    at < old @challenges.size or (running.kind is :passed_on and running.hold == name)
+  }
+
   claim every day: Date {
     if @calendar.has_new_promise(old @calendar, name, day) { (old self).may_promise(name, day) }
   }

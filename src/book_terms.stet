@@ -152,6 +152,21 @@ pub spec fn Book.keeps_deadlines_of(self, was: Book) -> Bool {
   }
 }
 
+// Whether each running challenge is what has become of one in `was`, or this action can start it.
+pub spec fn Book.starts_only_for(self, was: Book, action: Action) -> Bool {
+  every running in @challenges {
+    (any earlier in was.challenges { running.continues(earlier) }) or can_start(action, running)
+  }
+}
+
+pub spec fn can_start(action: Action, running: Challenge) -> Bool {
+  match action {
+    :challenge(asked) => running.kind is :direct and running.hold == asked.hold
+    :confirm(asked) => running.kind is :passed_on and running.hold == asked.hold
+    else => false
+  }
+}
+
 pub spec fn Book.may_start(self, running: Challenge) -> Bool {
   running.days.dates.first() is some(day) and @is_due_for(day, running.deadline, running.kind)
 }
