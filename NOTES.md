@@ -11,6 +11,28 @@
 - **What does silence mean?** Here, a hold that misses its deadline loses the challenged days.
 - **Is a hold on several stages all or nothing across its dates too?** Here, only across its stages.
   It wins or loses each day by itself.
+- **Should a near day shorten the time to answer for a far one?** Here the challenge's first day
+  sets it, even if nobody is ahead on that day. So a challenger can add a free day this week, and
+  give September's first hold only short notice. The first contested day could set it instead, or
+  each day could have its own deadline.
+- **Should a hold always be able to confirm until its deadline?** Here it can't if it's behind on
+  another stage, and the hold there would no longer have a full time to answer. A challenge at the
+  last moment then wins whatever it says, and no report warns when confirming will stop being
+  possible. That hold could be given less time, or such a challenge be refused.
+- **May a challenger get free by ignoring a challenge from behind?** Here it loses that day, so it
+  isn't bound, and yet those that it challenged still lose theirs by silence. Its challenge could
+  count as its answer instead.
+- **Should an answer with no `days` be about just the challenged days?** Here it's about all of the
+  tentative ones, as it is with `"days": null`. So a bare `release` gives up everything. A bare
+  `confirm` is refused whole if the hold is second on an unchallenged day, and it may then miss its
+  deadline.
+- **Should "if nobody answers" cover the whole studio?** Here it has every deadline up to that time,
+  on any stage. So the report grows with the square of the running challenges, to 20 MB for 300. It
+  could have only what's linked to that deadline.
+- **How far ahead may a hold go?** Here there's no limit, and each day is stored. Two holds "until
+  9999" and a challenge take over 10 s and gigabytes of memory.
+- **Should other projects be able to install the library?** Here it's imported by path, within this
+  project. A package would need a public interface chosen, and the command moved.
 
 ## Rules that must always hold
 1. A stage has at most one confirmed production per day.
@@ -42,4 +64,6 @@
 - Days before today can't be changed, and stay in the report as they last stood.
 - A production can't hold one stage twice on a day. Names are compared exactly as they're spelled.
 - A hold's stages can't change, and its name can't be used again.
-- Hours are counted on the wall clock, with no allowance for daylight saving.
+- Hours are counted on the wall clock, with no allowance for daylight saving. A history is rejected
+  as out of order if its times go back with the clocks.
+- Events are numbered from 1, and blank lines don't count.

@@ -57,7 +57,8 @@ challenges those ahead of it in turn, and takes each day that they give up.
 
 ## The library
 
-Import the modules in src/ by their paths. This program would go in example/:
+Import the modules in src/ by their paths. That only works inside this project, since it isn't a
+package that `stet add` can install. This program would go in example/:
 
 ```stet
 import json
@@ -80,8 +81,8 @@ fn main() {
 ```
 
 To take one event at a time, keep a `Book` (src/book.stet), and call its `advance_to` and `apply`.
-`outlook.of_action` forecasts any action, such as an answer for only some of the days. It copies the book,
-so to try many answers in a large one, give it the book's `excerpt` for those days, as a report does.
+`outlook.of_action` forecasts any action, such as an answer for only some of the days. It copies the
+book, so to try many confirmations or releases in a large one, give it `book.excerpt(hold, days)`.
 
 ## What's proved, and what's tested
 
@@ -90,17 +91,19 @@ so to try many answers in a large one, give it the book's `excerpt` for those da
 - Nobody gets ahead of a hold that was already in that day's line. So an extension or a shift
   carries no rank onto its new dates.
 - A challenge binds its challenger to the days that it names. If it names none, those are all of its
-  tentative days from today on. If it has lost none of them, and is first on them all before any has
-  passed, it's confirmed on them all. While it may still win them all, it can't release or shift off
-  any of them.
+  tentative days from today on. If it has lost none of them, and is first on them all, it's
+  confirmed on them all. That's proved until its first day is over. If time jumps beyond that in one
+  step, as for a report weeks after the last event, it's only tested. While it may still win them
+  all, it can't release or shift off any of them.
 - A hold only loses a day by releasing it or shifting off it, by missing a deadline for that day, or
   because a hold ahead of it on one of its stages is confirmed. An answer at the deadline isn't
   late. A hold that has committed can only lose the day in the last way, and never turns tentative.
 - A hold only commits to a day or is confirmed on it if it has won every day of its challenge, or
   has confirmed the day itself, while it was first or owed an answer. Nobody is confirmed while a
   hold that was ahead of it is still in line.
-- A challenge's deadline never moves. It's later than the challenge, and no later than the start of
-  its first day. One that's passed on too late for a full time to answer has the start of that day.
+- Only a hold's own challenge or confirmation sets a deadline for those ahead of it. No other action
+  moves one, and nor does time. It's later than the challenge, and no later than the start of its
+  first day. But one that's passed on too late for a full time to answer has the start of that day.
 - On each day, a hold is in line for all of the stages that it asked for, with one status, or for
   none.
 - An action that's refused changes nothing.
@@ -121,12 +124,14 @@ with random rules, closed days, holidays, and productions that have two holds:
 - Which actions are accepted, and that each then does what the table says.
 - How a deadline's hours are counted, that it's enforced, and that every challenge comes to an end.
 - That a report lists no other deadlines, and has the exact time and challenger for each.
+- That a commitment is reported for just the days that are still undecided.
 - Verdicts, including that a day which goes by undecided counts as lost.
 - That confirming, releasing, silence or any other action has just the effects that were forecast.
 - That `replay` takes the events in order up to its time, and lists those that were refused.
 
-**Only tested by examples:** the reason for a refusal, reading, printing and the exit codes, and ten
-years of a large studio's history. The model has only whole hours, three stages and five days.
+**Only tested by examples:** the reason for a refusal, reading, printing and the exit codes, ten
+years of a large studio's history, and the time that a busy studio's forecasts take. The model has
+only whole hours, three stages and five days.
 
 **Checked on every call:** `replay` rejects a history that's out of order, and `Book.advance_to`
 panics if it's asked to go back in time.
