@@ -49,6 +49,8 @@ time in `at`, a hold's name in `hold`, and one of these in `do`.
 | `confirm` | `days`, optional | Takes the days, and the holds behind it drop out |
 | `release` | `days`, optional | Gives the days up |
 
+A `hold`, `extend` or `shift` can't line up for a day more than 3,660 days after the event's date.
+
 With no `days`, an event is about **all** of the hold's tentative days from today on, and not just
 the challenged ones.
 

@@ -9,6 +9,9 @@ import ./events { Action, NewDates, NewHold, Refusal, Selection }
 import ./line { Hold }
 import ./studio { Name, Rules }
 
+// About ten years. A day beyond that is likely to be a mistyped year.
+const max_days_ahead = 3660
+
 pub type Book {
   pub readonly rules: Rules,
   pub readonly now: WallTime,
@@ -373,6 +376,7 @@ fn Book.check_may_join(self, hold: Hold, day: Date) {
   line = @calendar.on(day)
   if line.has(hold.name) { return }
   if day < @now.date { fail Refusal.past(day) }
+  if time.days_between(@now.date, day) > max_days_ahead { fail Refusal.too_far(day) }
   if line.is_closed_to(hold) { fail Refusal.taken(day) }
   for stage in hold.stages {
     order = line.order(stage)

@@ -57,3 +57,22 @@ test "today can still change, and earlier days can't" {
   book.apply(shift("a", [3]))
   expect [1, 2, 3].map(day => order(book, "A", day)) == ["a", "", "a"]
 }
+
+test "a hold can line up for 3,660 days ahead, and the first day beyond refuses the event" {
+  var book = book_of([hold("a", "A", [1])])
+  last = Date.of(2037, 2, 8) else panic("that's a date")
+  expect time.days_between(book.now.date, last) == 3660
+
+  days = Days.read("2037-02-08..2037-02-11") else panic("those are days")
+  action: Action = each(
+    Action.hold(NewHold { hold: "b", production: "b", stages: ["A"], days }),
+    Action.extend(NewDates { hold: "a", days }),
+    Action.shift(NewDates { hold: "a", days }),
+  )
+  expect book.apply(action) fails :too_far(Date { year: 2037, month: 2, day: 9 })
+  expect book.calendar.days() == in_march([1])
+
+  book.advance_to(at("02-04T00:00"))
+  book.apply(action)
+  expect book.calendar.days().without(in_march([1])) == days
+}

@@ -27,10 +27,7 @@ pub fn Days.filter(self, keep: pure fn(Date) -> Bool) -> Days {
   Days { dates: @dates.filter(keep) }
 }
 
-pub fn Days.without(self, other: Days) -> Days {
-  excluded = Set.of(other.dates)
-  @filter(day => not excluded.has(day))
-}
+pub fn Days.without(self, other: Days) -> Days { @filter(day => not other.has(day)) }
 
 pub Days is Shown, FromText {
   misfit = "must be dates or ranges, as in 2027-03-01..2027-03-05, 2027-03-08"

@@ -37,6 +37,7 @@ pub type Refusal =
   | unknown_stage(Name)
   | no_days
   | past(Date)
+  | too_far(Date)
   | taken(Date)
   | full(Name, Date)
   | held_twice(Name, Date)
@@ -58,6 +59,7 @@ pub Refusal is Shown {
       :unknown_stage(stage) => "the studio has no stage {stage}"
       :no_days => "there are no days to act on"
       :past(day) => "{day} has passed"
+      :too_far(day) => "{day} is too far ahead"
       :taken(day) => "another hold has confirmed {day}"
       :full(stage, day) => "stage {stage} has no room for another hold on {day}"
       :held_twice(stage, day) => "the production already holds stage {stage} on {day}"

@@ -5,6 +5,9 @@ const example_rules: Str = embed "../example/rules.json"
 const example_history: Str = embed "../example/history.jsonl"
 const example_report: Str = embed "../example/report.txt"
 
+// Each case has its rules in NAME.json, its history in NAME.jsonl and its report in NAME.txt.
+const cases = embed "../cases/"
+
 fn with_tool(scene: fn()) {
   scenarios.run(
     main,
@@ -21,6 +24,16 @@ test "the example prints its report" with scenarios {
       == CommandResult { stdout: example_report }
   })
 }
+
+fn expect_case(name: Str, options: Str = "", exit_code: u8 = 0) {
+  (_, report) = cases.first_where(((file, _)) => file == "{name}.txt") else panic("no such case")
+  scenarios.run(main, autostart: false, files: cases, () => {
+    expect run_command("{name}.json {name}.jsonl {options}")
+      == CommandResult { exit_code, stdout: report.utf8_lossy() }
+  })
+}
+
+test "each case prints its report" with scenarios { expect_case("slipped-year", exit_code: 1) }
 
 test "--at lets a deadline pass" with scenarios {
   with_tool(() => {
