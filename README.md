@@ -33,7 +33,7 @@ Times are on the studio's own clock, as in `2027-02-01T09:00`. Days are dates an
 |-|-|
 | `stages` | The stages' names |
 | `answer_hours` | How long a challenged hold has to answer |
-| `short_notice` | Other `answer_hours`, for a challenge whose first day is at most `within_days` away |
+| `short_notice` | Other `answer_hours`, if the first challenged day with somebody ahead is at most `within_days` away |
 | `closed_weekdays`, `holidays` | Days whose hours don't count toward a deadline. They can still be held |
 | `max_holds` | How many holds may line up for one stage on one day |
 

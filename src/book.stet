@@ -312,9 +312,12 @@ fn Book.challenge(edit self, name: Name, days: Days) {
     if @owes_answer(name, day) { fail Refusal.owes_answer(day) }
   }
 
-  if days.dates.all(day => @calendar.on(day).is_first(name)) { fail Refusal.nobody_ahead }
+  // A free day doesn't choose the hours, or adding one could force short notice on a far day.
+  contested = days.dates.first_where(day => not @calendar.on(day).is_first(name))
+    else fail Refusal.nobody_ahead
   first_day = days.dates[0]
-  deadline = @rules.deadline(@now, first_day) else fail Refusal.too_late(first_day)
+  deadline = @rules.deadline(@now, contested) else fail Refusal.too_late(first_day)
+  if deadline > WallTime.start_of(first_day) { fail Refusal.too_late(first_day) }
   @challenges.push(Challenge { hold: name, kind: :direct, days, remaining: days, deadline })
 }
 

@@ -95,6 +95,31 @@ test "a challenge needs someone ahead, time for an answer, and no answer owed" {
   expect book.apply(challenge("b")) fails :too_late(_)
 }
 
+// On February 1, a challenge gets one hour for March 1, and 48 for any later day.
+fn short_for_the_first() -> Rules {
+  Rules { ..plain_rules, short_notice: ShortNotice { within_days: 28, answer_hours: 1 } }
+}
+
+test "a near day only brings short notice if somebody is ahead on it" {
+  is_contested = each(true, false)
+  near = hold("x", if is_contested { "A" } else { "B" }, [1])
+  book = book_of(
+    [hold("a", "A", [9]), near, hold("b", "A", [1, 9]), challenge("b")],
+    short_for_the_first(),
+  )
+  expect book.challenges[0].deadline == at(if is_contested { "02-01T10:00" } else { "02-03T09:00" })
+}
+
+test "the time to answer has to be over when even a free day begins" {
+  var book = book_of([hold("a", "A", [9]), hold("b", "A", [1, 9])])
+  book.advance_to(at("02-27T00:00"))
+  var late = copy book
+  book.apply(challenge("b"))
+  expect book.challenges[0].deadline == at("03-01T00:00")
+  late.advance_to(at(each("02-27T00:01", "03-01T00:00")))
+  expect late.apply(challenge("b")) fails :too_late(Date { year: 2027, month: 3, day: 1 })
+}
+
 fn third_hold_challenges() -> Book {
   book_of([hold("a", "A", [1, 2]), hold("b", "A", [1, 2]), hold("c", "A", [1, 2]), challenge("c")])
 }

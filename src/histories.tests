@@ -109,7 +109,7 @@ fn Trial.pass_a_challenge_on_late(edit self) {
   second = Step { ..first, name: "h1", production: "p1", stages: ["A", "B"] }
   third = Step { ..first, name: "h2", production: "p2", stages: ["B"], days: [1] + later }
   for step in [first, second, third] { @take_step(step) }
-  while Model { ..@model, hour: @model.hour + 1 }.new_due(1) is not none { @wait(1) }
+  while Model { ..@model, hour: @model.hour + 1 }.new_due(later[0], 1) is not none { @wait(1) }
   @take_step(Step { ..third, verb: :challenge })
   due = @model.due("h1", later[0]) else return
   @wait(due - @model.hour)
@@ -204,6 +204,21 @@ test "a challenger is still bound if time jumps past its days" {
   for _ in 0..trial.rng.below(30) { trial.take_random_step() }
   trial.wait(start_of(10))
   expect_same(trial.book, trial.model)
+}
+
+test "adding free days to a challenge never changes the time to answer" {
+  set_time_limit(120s)
+  var trial = Trial(each(0..1000))
+  for _ in 0..30 {
+    trial.take_random_step()
+    name = Name("h{trial.rng.below(8)}")
+    held = all_days.filter(day => trial.model.holds(name, day))
+    contested = held.filter(day => not trial.model.ahead(name, day).is_empty())
+    var padded = copy trial.book, plain = copy trial.book
+    padded.apply(helpers.challenge(name, held)) catch _ { continue }
+    plain.apply(helpers.challenge(name, contested))
+    expect outlook.deadlines(padded) == outlook.deadlines(plain)
+  }
 }
 
 // A change to how histories are drawn could otherwise leave the hard rules untried.

@@ -33,7 +33,10 @@ fn expect_case(name: Str, options: Str = "", exit_code: u8 = 0) {
   })
 }
 
-test "each case prints its report" with scenarios { expect_case("slipped-year", exit_code: 1) }
+test "each case prints its report" with scenarios {
+  expect_case("short-notice", exit_code: 1)
+  expect_case("slipped-year", exit_code: 1)
+}
 
 test "--at lets a deadline pass" with scenarios {
   with_tool(() => {

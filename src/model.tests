@@ -69,14 +69,15 @@ pub fn Model.owed(self, name: Name, day: Int) -> Demand? {
 
 pub fn Model.due(self, name: Name, day: Int) -> Int? { @owed(name, day)?.due }
 
-pub fn Model.new_due(self, day: Int) -> Int? {
+// The hours are chosen by `contested`, and have to be over when `first_day` begins.
+pub fn Model.new_due(self, contested: Int, first_day: Int) -> Int? {
   var hours = @rules.answer_hours
-  if @rules.short_notice is some(short) and day - day_at(@hour) <= short.within_days {
+  if @rules.short_notice is some(short) and contested - day_at(@hour) <= short.within_days {
     hours = short.answer_hours
   }
 
   var counted = 0
-  for hour in @hour..start_of(day) {
+  for hour in @hour..start_of(first_day) {
     if not @is_closed(day_at(hour)) { counted += 1 }
     if counted == hours { return hour + 1 }
   }
@@ -217,8 +218,9 @@ fn Model.promise(edit self, name: Name, days: [Int]) -> Bool {
   for day in days {
     if not @promised.has((name, day)) and not @ahead(name, day).is_empty() {
       all_know = @ahead(name, day).all(n => @promised.has((n, day)) or @due(n, day) is not none)
-      if @due(name, day) is none or (@new_due(day) is none and not all_know) { return false }
-      waiting.get_or_insert(@new_due(day) else start_of(day), []).push(day)
+      usual = @new_due(day, day)
+      if @due(name, day) is none or (usual is none and not all_know) { return false }
+      waiting.get_or_insert(usual else start_of(day), []).push(day)
     }
 
     @promised.add((name, day))
@@ -232,12 +234,12 @@ fn Model.promise(edit self, name: Name, days: [Int]) -> Bool {
 }
 
 fn Model.demand(edit self, name: Name, days: [Int]) -> Bool {
-  if days.all(day => @ahead(name, day).is_empty()) { return false }
+  contested = days.filter(day => not @ahead(name, day).is_empty()).min() else return false
   if days.any(day => @due(name, day) is not none) { return false }
   if days.any(day => @promised.has((name, day)) and not @booked.has((name, day))) { return false }
   asking = @demands.filter(own => own.name == name and not own.asked.is_empty())
   if asking.any(own => own.days.any(day => days.has(day))) { return false }
-  due = @new_due(days[0]) else return false
+  due = @new_due(contested, days[0]) else return false
   @demands.push(Demand { name, asked: days, days, due, is_bound: true })
   true
 }

@@ -28,7 +28,8 @@ pub data Rules {
     Set.of(stages).size == stages.size, "names a stage twice",
     not Weekday.all.all(weekday => closed_weekdays.has(weekday)), "needs an open weekday"
 
-// A different time to answer, for a challenge whose first day is at most `within_days` away.
+// A different time to answer, for a challenge whose first contested day is at most `within_days`
+// away. A day is contested if somebody is ahead of the challenger on it.
 pub data ShortNotice { within_days: Positive, answer_hours: Positive }
 
 pub Rules is Json
@@ -37,8 +38,9 @@ pub spec fn Rules.has_all(self, stages: [Name]) -> Bool {
   every stage in stages { @stages.has(stage) }
 }
 
-// When answers are due to a challenge that's made now. Returns none if the time to answer wouldn't
-// be over by the start of `first_day`. Cutting it short would let a challenger win by surprise.
+// When answers are due to a challenge that's made now, and contests no day before `first_day`.
+// Returns none if the time to answer wouldn't be over by the start of that day. Cutting it short
+// would let a challenger win by surprise.
 pub fn Rules.deadline(self, now: WallTime, first_day: Date) -> WallTime? {
   // There's always some time to answer, and it's over before the day begins.
   claim if result is some(due) { now < due and due <= WallTime.start_of(first_day) }

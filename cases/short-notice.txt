@@ -1,0 +1,27 @@
+As of 2027-03-01T09:00
+
+Order
+  Stage A
+    2027-03-02, 2027-03-05: advert (Advert) is hold 1
+    2027-09-06..2027-09-10: drama (Drama) is hold 1; advert (Advert) is hold 2
+
+Running challenges
+  advert is challenging for 2027-03-05, 2027-09-06..2027-09-10, and is bound if it wins every day
+
+Deadlines
+  drama must answer advert by 2027-03-03T09:00 for 2027-09-06..2027-09-10
+    If it confirms:
+      drama is confirmed on 2027-09-06..2027-09-10
+      advert is out on 2027-09-06..2027-09-10
+      advert wins only 2027-03-05 of 2027-03-05, 2027-09-06..2027-09-10, and isn't bound
+    If it releases:
+      advert is confirmed on 2027-03-05, 2027-09-06..2027-09-10
+      drama is out on 2027-09-06..2027-09-10
+      advert wins all of 2027-03-05, 2027-09-06..2027-09-10, and is bound
+    If nobody answers by then:
+      advert is confirmed on 2027-03-05, 2027-09-06..2027-09-10
+      drama is out on 2027-09-06..2027-09-10
+      advert wins all of 2027-03-05, 2027-09-06..2027-09-10, and is bound
+
+Refused
+  event 3: those ahead of it wouldn't have time to answer before 2027-03-02
