@@ -57,6 +57,9 @@ the challenged ones.
 A hold that isn't first can confirm only if it has been challenged. It's then *committed*: it
 challenges those ahead of it in turn, and takes each day that they give up.
 
+A challenger that may still win all of its days can't be overtaken. A challenge from behind for one
+of them is put back to the same deadline, and is refused if that's too late for its own first day.
+
 ## The library
 
 Import the modules in src/ by their paths. That only works inside this project, since it isn't a

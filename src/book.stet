@@ -278,12 +278,26 @@ fn Book.passed_on_deadline(self, name: Name, day: Date) -> WallTime {
   }
 
   if not @owes_answer(name, day) { fail Refusal.not_first(day) }
-  if @rules.deadline(@now, day) is some(deadline) { return deadline }
+  if @rules.deadline(@now, day) is some(usual) { return @put_back(usual, name, day) }
 
-  // It's too late to ask anyone new, but those who already owe an answer need no more time.
+  // It's too late to ask anyone new, but those who already owe an answer need no more time. No
+  // challenge for this day falls due after it begins, so there's nothing to wait for either.
   ahead = @calendar.on(day).undecided_ahead_of(name)
   if not ahead.all(other => @owes_answer(other, day)) { fail Refusal.too_late(day) }
   WallTime.start_of(day)
+}
+
+// Delays a new deadline for this day until that of each challenger ahead that may still win all of
+// its days. It could otherwise take the day from a hold that's bound, and is waiting for it.
+fn Book.put_back(self, usual: WallTime, name: Name, day: Date) -> WallTime {
+  var deadline = usual
+  for running in @challenges {
+    if running.deadline > deadline and running.goes_before(@calendar, name, day) {
+      deadline = running.deadline
+    }
+  }
+
+  deadline
 }
 
 fn Book.release(edit self, name: Name, days: Days) {
@@ -316,7 +330,8 @@ fn Book.challenge(edit self, name: Name, days: Days) {
   contested = days.dates.first_where(day => not @calendar.on(day).is_first(name))
     else fail Refusal.nobody_ahead
   first_day = days.dates[0]
-  deadline = @rules.deadline(@now, contested) else fail Refusal.too_late(first_day)
+  var deadline = @rules.deadline(@now, contested) else fail Refusal.too_late(first_day)
+  for day in days.dates { deadline = @put_back(deadline, name, day) }
   if deadline > WallTime.start_of(first_day) { fail Refusal.too_late(first_day) }
   @challenges.push(Challenge { hold: name, kind: :direct, days, remaining: days, deadline })
 }

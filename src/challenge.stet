@@ -73,6 +73,14 @@ pub fn Challenge.awaits_answer(self, calendar: Calendar, name: Name, day: Date) 
   @remaining.has(day) and calendar.on(day).undecided_ahead_of(@hold).has(name)
 }
 
+// Whether a challenge from this hold for this day has to wait for this one.
+pub fn Challenge.goes_before(self, calendar: Calendar, name: Name, day: Date) -> Bool {
+  @kind is :direct
+    and @remaining.has(day)
+    and calendar.on(day).outranks(@hold, name)
+    and @can_win_all()
+}
+
 pub fn Challenge.is_decided(self, calendar: Calendar) -> Bool {
   @remaining.dates.all(day => calendar.on(day).is_first(@hold))
 }

@@ -3,6 +3,7 @@ import ./helpers {
   at, book_of, challenge, confirm, extend, hold, in_march, order, plain_rules, release, shift,
 }
 import ./studio { Rules, ShortNotice }
+import ./events { Action }
 
 // a has until 09:00 on February 3 to answer b.
 fn challenged() -> Book {
@@ -75,7 +76,8 @@ test "of two challenges with one deadline, the older wins" {
 
 test "lining up again for a lost day doesn't revive the challenge for it" {
   rules = Rules { ..plain_rules, short_notice: ShortNotice { within_days: 28, answer_hours: 1 } }
-  var book = book_of([hold("a", "A", [2, 3]), hold("b", "A", [2, 3]), challenge("b")], rules)
+  var book = book_of([hold("a", "A", [2, 3, 4]), hold("b", "A", [2, 3, 4]), challenge("b")], rules)
+  book.apply(confirm("a", [4]))  // b can't win every day now, so c may overtake it.
   for action in [hold("x", "A", [1]), hold("c", "A", [1, 2]), challenge("c"), confirm("x")] {
     book.apply(action)
   }
@@ -118,6 +120,78 @@ test "the time to answer has to be over when even a free day begins" {
   expect book.challenges[0].deadline == at("03-01T00:00")
   late.advance_to(at(each("02-27T00:01", "03-01T00:00")))
   expect late.apply(challenge("b")) fails :too_late(Date { year: 2027, month: 3, day: 1 })
+}
+
+// b has given a until 09:00 on March 3, and a day later any new challenge gets two hours.
+fn on_the_eve_of_short_notice() -> Book {
+  rules = Rules {
+    stages: ["A", "B"],
+    answer_hours: 48,
+    short_notice: ShortNotice { within_days: 7, answer_hours: 2 },
+  }
+
+  var book = book_of([hold("a", "A", [9, 10]), hold("b", "A", [9, 10])], rules)
+  book.advance_to(at("03-01T09:00"))
+  book.apply(challenge("b"))
+  book.advance_to(at("03-02T09:00"))
+  book
+}
+
+fn due_after(actions: [Action]) -> WallTime {
+  var book = on_the_eve_of_short_notice()
+  for action in actions { book.apply(action) }
+  book.challenges[book.challenges.size - 1].deadline
+}
+
+test "a challenge from behind waits for one that may still win all of its days" {
+  expect due_after([hold("c", "A", [9]), challenge("c")]) == at("03-03T09:00")
+
+  // It keeps its own deadline if that's later.
+  expect due_after([hold("c", "A", [10]), challenge("c")]) == at("03-04T09:00")
+
+  // It doesn't wait for a challenger that has lost a day, or for one on another day or stage.
+  expect due_after([confirm("a", [10]), hold("c", "A", [9]), challenge("c")]) == at("03-02T11:00")
+  expect due_after([extend("b", [8]), hold("c", "A", [8]), challenge("c")]) == at("03-02T11:00")
+  expect due_after([hold("x", "B", [9]), hold("c", "B", [9]), challenge("c")]) == at("03-02T11:00")
+}
+
+test "a challenge that can't wait is refused, and names its own first day" {
+  var book = on_the_eve_of_short_notice()
+  book.apply(hold("c", "A", [3, 4, 9]))
+  expect book.apply(challenge("c")) fails :too_late(Date { year: 2027, month: 3, day: 3 })
+  book.apply(challenge("c", [4, 9]))
+}
+
+test "a challenge from behind waits even for a challenger that has committed to the day" {
+  // c prompts the commitment, and then loses a day and leaves.
+  prompt = [hold("x", "A", [11]), hold("c", "A", [9, 11]), challenge("c"), confirm("b", [9])]
+  then = [confirm("x"), release("c", [9]), hold("d", "A", [9]), challenge("d")]
+  expect due_after(prompt[..] + then) == at("03-03T09:00")
+}
+
+test "each day of a commitment is put back by itself" {
+  var book = on_the_eve_of_short_notice()
+  holds = [hold("x", "A", [3]), hold("both", "A B", [3, 9]), hold("c", "B", [3, 9])]
+  for action in holds { book.apply(action) }
+  book.apply(challenge("c"))
+  book.apply(confirm("both"))
+  expect book.challenges[2..].map(running => (running.days, running.deadline))
+    == [(in_march([3]), at("03-02T11:00")), (in_march([9]), at("03-03T09:00"))]
+}
+
+test "a challenger that misses a deadline still loses the day, even if it lines up again" {
+  holds = [hold("a", "A", [2, 3]), hold("both", "A B", [2, 3]), hold("b", "B", [2, 3])]
+  behind = [hold("x", "B", [1]), hold("c", "B", [1, 2]), challenge("c"), confirm("x")]
+  var book = book_of(holds[..] + [challenge("b")] + behind)
+
+  // This keeps b waiting beyond the time by which it has to answer c.
+  book.advance_to(at("02-02T09:00"))
+  book.apply(confirm("both"))
+  book.advance_to(at("02-03T09:01"))
+  expect order(book, "B", 2) == "both? c"
+  book.apply(extend("b", [2]))
+  book.apply(confirm("a"))
+  expect [2, 3].map(day => order(book, "B", day)) == ["c b", "b"]
 }
 
 fn third_hold_challenges() -> Book {

@@ -179,12 +179,28 @@ fn expect_same(book: Book, model: Model) {
     )
 }
 
+// No challenge from behind falls due before that of a hold that may still win all of its days.
+fn expect_no_overtaking(book: Book) {
+  for mine in book.challenges.filter(running => running.kind is :direct and running.can_win_all()) {
+    for sooner in book.challenges.filter(running => running.deadline < mine.deadline) {
+      for day in sooner.remaining.dates.filter(day => mine.days.has(day)) {
+        for stage in all_stages {
+          queue = book.calendar.on(day).order(stage).map(place => place.hold.name)
+          behind = queue[(queue.find(mine.hold) else continue) + 1..]
+          expect not behind.has(sooner.hold)
+        }
+      }
+    }
+  }
+}
+
 test "the book agrees with the model, and every challenge comes to an end" {
   set_time_limit(120s)
   var trial = Trial(each(0..4000))
   for _ in 0..80 {
     trial.take_random_step()
     expect_same(trial.book, trial.model)
+    expect_no_overtaking(trial.book)
   }
 
   while not trial.model.demands.is_empty() {

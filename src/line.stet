@@ -150,6 +150,14 @@ pub fn Line.undecided_ahead_of(self, name: Name) -> List<Name> {
     .map(place => place.hold.name)
 }
 
+// Whether both holds are in line, and `a` is ahead of `b` on any of its stages.
+pub fn Line.outranks(self, a: Name, b: Name) -> Bool {
+  claim result == @is_ahead(a, b)
+
+  at = @position(b) else return false
+  @places[..at].any(place => place.hold.name == a and are_rivals(place.hold, @places[at].hold))
+}
+
 // The holds that need any of this one's stages, whether they're ahead of it or behind.
 pub fn Line.rivals_of(self, name: Name) -> List<Name> {
   at = @position(name) else return []

@@ -35,6 +35,8 @@ fn expect_case(name: Str, options: Str = "", exit_code: u8 = 0) {
 
 test "each case prints its report" with scenarios {
   expect_case("short-notice", exit_code: 1)
+  expect_case("overtaking", "--at 2027-03-04T09:00")
+  expect_case("overtaking-passed-on", "--at 2027-03-02T13:00", exit_code: 1)
   expect_case("slipped-year", exit_code: 1)
 }
 

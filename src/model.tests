@@ -85,6 +85,17 @@ pub fn Model.new_due(self, contested: Int, first_day: Int) -> Int? {
   none
 }
 
+// Puts a new demand back to those of the bound holds ahead of it. Returns none if that's too late.
+fn Model.in_turn(self, name: Name, days: [Int], usual: Int) -> Int? {
+  earlier = @demands.filter(demand => {
+    demand.is_bound
+      and demand.asked.any(day => days.has(day) and @ahead(name, day).has(demand.name))
+  })
+
+  due = max(usual, earlier.map(demand => demand.due).max() else usual)
+  if due > start_of(days[0]) { none } else { due }
+}
+
 fn Model.is_closed(self, day: Int) -> Bool {
   @rules.closed_weekdays.has(Weekday.all[(day - 1).floor_mod(7)])
     or @rules.holidays.dates.has(date(day))
@@ -220,7 +231,8 @@ fn Model.promise(edit self, name: Name, days: [Int]) -> Bool {
       all_know = @ahead(name, day).all(n => @promised.has((n, day)) or @due(n, day) is not none)
       usual = @new_due(day, day)
       if @due(name, day) is none or (usual is none and not all_know) { return false }
-      waiting.get_or_insert(usual else start_of(day), []).push(day)
+      due = @in_turn(name, [day], usual else start_of(day)) else return false
+      waiting.get_or_insert(due, []).push(day)
     }
 
     @promised.add((name, day))
@@ -239,7 +251,8 @@ fn Model.demand(edit self, name: Name, days: [Int]) -> Bool {
   if days.any(day => @promised.has((name, day)) and not @booked.has((name, day))) { return false }
   asking = @demands.filter(own => own.name == name and not own.asked.is_empty())
   if asking.any(own => own.days.any(day => days.has(day))) { return false }
-  due = @new_due(contested, days[0]) else return false
+  usual = @new_due(contested, days[0]) else return false
+  due = @in_turn(name, days, usual) else return false
   @demands.push(Demand { name, asked: days, days, due, is_bound: true })
   true
 }
