@@ -51,8 +51,11 @@ time in `at`, a hold's name in `hold`, and one of these in `do`.
 
 A `hold`, `extend` or `shift` can't line up for a day more than 3,660 days after the event's date.
 
-With no `days`, an event is about **all** of the hold's tentative days from today on, and not just
-the challenged ones.
+While a hold owes any answer, a `confirm` or `release` with no `days`, or null, is about exactly the
+days that it owes, to anyone. Otherwise, and for a `challenge`, it's about all of the hold's
+tentative days from today on. **So a late answer with no `days` covers every tentative day:** once
+its deadline has passed and it owes nothing, a bare `release` gives up the rest of the shoot, and a
+bare `confirm` takes it. Name the days if an answer may be late.
 
 A hold that isn't first can confirm only if it has been challenged. It's then *committed*: it
 challenges those ahead of it in turn, and takes each day that they give up.

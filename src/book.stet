@@ -174,8 +174,8 @@ fn Book.act(edit self, action: Action) {
     :hold(request) => @place(request)
     :extend(request) => @join(@entry(request.hold).hold, request.days)
     :shift(request) => @shift(request)
-    :confirm(selection) => @confirm(selection.hold, @selected_days(selection))
-    :release(selection) => @release(selection.hold, @selected_days(selection))
+    :confirm(selection) => @confirm(selection.hold, @answered_days(selection))
+    :release(selection) => @release(selection.hold, @answered_days(selection))
     :challenge(selection) => @challenge(selection.hold, @selected_days(selection))
   }
 }
@@ -413,6 +413,16 @@ fn Book.check_may_leave(self, name: Name, day: Date) {
   if @challenges.any(own => own.is_pressing(name, day) and own.can_win_all()) {
     fail Refusal.challenging(day)
   }
+}
+
+// With no `days`, a confirmation or a release is about those that the hold owes, if it owes any.
+fn Book.answered_days(self, selection: Selection) -> Days {
+  if selection.days is none {
+    owed = @upcoming_days(selection.hold).filter(day => @owes_answer(selection.hold, day))
+    if not owed.is_empty() { return owed }
+  }
+
+  @selected_days(selection)
 }
 
 fn Book.selected_days(self, selection: Selection) -> Days {

@@ -35,7 +35,25 @@ test "an answer at the deadline is in time" {
   var book = challenged()
   book.advance_to(at("02-03T09:00"))
   book.apply(confirm("a"))
-  expect first_three_days(book) == ["a!", "a!", "a!"]
+  expect first_three_days(book) == ["a!", "a!", "a"]
+}
+
+test "an answer with no days is about all that the hold owes, to anyone, and no more" {
+  var book = book_of([hold("a", "A", [1, 2, 3]), hold("b", "A", [1]), hold("c", "A", [3])])
+  book.apply(challenge("b"))
+  book.advance_to(at("02-02T09:00"))
+  book.apply(challenge("c"))
+  (answer, orders) = each((confirm("a"), "a! a a!"), (release("a"), "b! a c!"))
+  book.apply(answer)
+  expect first_three_days(book).join(" ") == orders
+}
+
+test "a late answer with no days covers every tentative day" {
+  var book = challenged()
+  book.apply(extend("a", [4]))
+  book.advance_to(at("02-03T09:01"))
+  book.apply(release("a"))
+  expect [2, 3, 4].map(day => order(book, "A", day)) == ["b!", "", ""]
 }
 
 test "silence loses the challenged days, and no others" {

@@ -26,7 +26,8 @@ pub type Action =
 pub data NewHold { hold: Name, production: Name, stages: Stages, days: Days }
 pub data NewDates { hold: Name, days: Days }
 
-// With no `days`, this means each day from today on that the hold has yet to confirm.
+// With no `days`, this means each day from today on that the hold has yet to confirm. But while
+// it owes an answer, a confirmation or a release means just the days that it owes.
 pub data Selection { hold: Name, days: Days? = none }
 
 pub type Stages = List<Name> where not it.is_empty(), "needs a stage"

@@ -183,10 +183,13 @@ fn Model.allows(edit self, step: Step) -> Bool {
   }
 
   held = all_days.filter(day => @holds(name, day) and not @is_past(day))
-  chosen = if step.days.is_empty() {
-    held.filter(day => not @promised.has((name, day)))
-  } else {
+  owing = all_days.filter(day => @due(name, day) is not none)
+  chosen = if not step.days.is_empty() {
     copy step.days
+  } else if step.verb is :confirm | :release and not owing.is_empty() {
+    owing
+  } else {
+    held.filter(day => not @promised.has((name, day)))
   }
 
   is_valid = not chosen.is_empty() and chosen.all(day => held.has(day))
