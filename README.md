@@ -58,7 +58,9 @@ its deadline has passed and it owes nothing, a bare `release` gives up the rest 
 bare `confirm` takes it. Name the days if an answer may be late.
 
 A hold that isn't first can confirm only if it has been challenged. It's then *committed*: it
-challenges those ahead of it in turn, and takes each day that they give up.
+challenges those ahead of it in turn, and takes each day that they give up. They need a full time to
+answer, so confirming can stop being possible before the deadline. The report then warns "To
+confirm, it must do so by TIME", which in JSON is the choice's `confirm_by`.
 
 A challenger that may still win all of its days can't be overtaken. A challenge from behind for one
 of them is put back to the same deadline, and is refused if that's too late for its own first day.

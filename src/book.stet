@@ -282,9 +282,13 @@ fn Book.passed_on_deadline(self, name: Name, day: Date) -> WallTime {
 
   // It's too late to ask anyone new, but those who already owe an answer need no more time. No
   // challenge for this day falls due after it begins, so there's nothing to wait for either.
-  ahead = @calendar.on(day).undecided_ahead_of(name)
-  if not ahead.all(other => @owes_answer(other, day)) { fail Refusal.too_late(day) }
+  if @has_unasked_ahead(name, day) { fail Refusal.too_late(day) }
   WallTime.start_of(day)
+}
+
+// Whether a tentative hold that's ahead of this one owes no answer for the day.
+pub fn Book.has_unasked_ahead(self, name: Name, day: Date) -> Bool {
+  @calendar.on(day).undecided_ahead_of(name).any(other => not @owes_answer(other, day))
 }
 
 // Delays a new deadline for this day until that of each challenger ahead that may still win all of

@@ -77,7 +77,13 @@ pub spec fn Report.warns_all_in(self, book: Book) -> Bool {
 }
 
 // A running deadline, and what comes of giving one answer for all of its days.
-pub data Choice { deadline: Deadline, confirm: Outcome, release: Outcome, silence: Effects }
+pub data Choice {
+  deadline: Deadline,
+  confirm_by: WallTime? = none,  // The last minute to confirm, if that's before the deadline.
+  confirm: Outcome,
+  release: Outcome,
+  silence: Effects,
+}
 
 // Events are numbered from 1.
 pub data Refused { event: Int, reason: Refusal }
@@ -212,10 +218,24 @@ fn holders_of(book: Book, stage: Name, day: Date) -> List<Holder> {
 fn choice(book: Book, deadline: Deadline, silence: Effects) -> Choice {
   asked = Selection { hold: deadline.hold, days: deadline.days }
   affected = book.excerpt(deadline.hold, deadline.days)
+  confirm = outlook.of_action(affected, :confirm(asked))
   Choice {
     deadline,
-    confirm: outlook.of_action(affected, :confirm(asked)),
+    confirm_by: if confirm is :accepted(_) { confirm_by(affected, deadline) } else { none },
+    confirm,
     release: outlook.of_action(affected, :release(asked)),
     silence,
   }
+}
+
+// A hold that can confirm now may not be able to later, if that would pass the challenge on to
+// someone who no longer has a full time to answer.
+fn confirm_by(book: Book, deadline: Deadline) -> WallTime? {
+  days = deadline.days.dates.filter(day => book.has_unasked_ahead(deadline.hold, day))
+  limits = days.map(day => {
+    book.rules.last_minute_to_ask(book.now, day) else panic("it can confirm now")
+  })
+
+  last = try limits.min()
+  if last < deadline.due { last } else { none }
 }

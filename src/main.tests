@@ -38,7 +38,17 @@ test "each case prints its report" with scenarios {
   expect_case("overtaking", "--at 2027-03-04T09:00")
   expect_case("overtaking-passed-on", "--at 2027-03-02T13:00", exit_code: 1)
   expect_case("bare-answers")
+  expect_case("warning")
   expect_case("slipped-year", exit_code: 1)
+}
+
+test "--json has confirm_by only if there's a warning" with scenarios {
+  scenarios.run(main, autostart: false, files: cases, () => {
+    expect run_command("warning.json warning.jsonl --json").stdout
+      .contains(`"confirm_by":"2027-03-05T00:00"`)
+    unwarned = run_command("short-notice.json short-notice.jsonl --json").stdout
+    expect unwarned.contains(`"confirm"`) and not unwarned.contains("confirm_by")
+  })
 }
 
 test "--at lets a deadline pass" with scenarios {

@@ -1,4 +1,5 @@
 // Compares what a report says, and what it forecasts, with what really happens in the model.
+import ./days { WallTime }
 import ./helpers
 import ./histories { Trial, action_for, random_step, verdict_for }
 import ./holds { Holder, Report }
@@ -51,6 +52,11 @@ fn expect_outcome(outcome: Outcome, model: Model, step: Step) {
   if outcome is :accepted(effects) and next is some(after) { expect_effects(effects, model, after) }
 }
 
+fn confirmation(deadline: Deadline) -> Step {
+  days = all_days.filter(day => deadline.days.has(date(day)))
+  Step { verb: :confirm, name: deadline.hold, production: deadline.hold, stages: [], days }
+}
+
 test "each answer to a deadline has the effects that the report forecasts" {
   set_time_limit(120s)
   var trial = Trial(each(0..2000))
@@ -60,9 +66,7 @@ test "each answer to a deadline has the effects that the report forecasts" {
     report = Report.of(trial.book)
     expect report.choices.map(choice => choice.deadline) == outlook.deadlines(trial.book)
     for choice in report.choices {
-      name = choice.deadline.hold
-      days = all_days.filter(day => choice.deadline.days.has(date(day)))
-      answer = Step { verb: :confirm, name, production: name, stages: [], days }
+      answer = confirmation(choice.deadline)
       expect_outcome(choice.confirm, model, answer)
       expect_outcome(choice.release, model, Step { ..answer, verb: :release })
 
@@ -71,6 +75,39 @@ test "each answer to a deadline has the effects that the report forecasts" {
       expect_effects(choice.silence, model, silent)
     }
   }
+}
+
+// The first hour, up to the deadline, at which this answer would be refused if nothing else moved.
+fn first_refusal(model: Model, answer: Step, due: WallTime) -> Int? {
+  var later = copy model
+  while wall_time(later.hour) <= due {
+    if later.after(answer) is none { return later.hour }
+    later.hour += 1
+  }
+
+  none
+}
+
+test "a hold is warned just when confirming would stop being possible before its deadline" {
+  set_time_limit(120s)
+  var warnings = 0
+  for seed in 0..700 {
+    var trial = Trial(seed)
+    for _ in 0..30 {
+      trial.take_random_step()
+      for choice in Report.of(trial.book).choices {
+        refused_at = first_refusal(trial.model, confirmation(choice.deadline), choice.deadline.due)
+        if refused_at is some(hour) and hour > trial.model.hour {
+          warnings += 1
+          expect choice.confirm_by is some(last) and wall_time(hour - 1) <= last < wall_time(hour)
+        } else {
+          expect choice.confirm_by is none
+        }
+      }
+    }
+  }
+
+  expect warnings >= 100
 }
 
 test "silence can be forecast until any time, whether it's past or still to come" {

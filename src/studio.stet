@@ -3,7 +3,8 @@ import json { Json }
 import time { Date, TimeOfDay }
 import ./days { Days, WallTime }
 
-const hour_ms = 3_600_000
+const minute_ms = 60_000
+const hour_ms = 60 * minute_ms
 const day_ms = 24 * hour_ms
 
 // The name of a stage, a production or a hold.
@@ -63,6 +64,39 @@ pub fn Rules.deadline(self, now: WallTime, first_day: Date) -> WallTime? {
     }
 
     (day, start_ms) = (next_day, 0)
+  }
+
+  none
+}
+
+// The last minute of the unbroken stretch, starting now, in which a full time to answer still fits
+// before `day`. Returns none if it doesn't fit now.
+pub fn Rules.last_minute_to_ask(self, now: WallTime, day: Date) -> WallTime? {
+  hours = @hours_to_answer(now.date, day)
+  latest = try @count_back(hours, day, now.date)
+  if latest < now { return none }
+  if @hours_to_answer(latest.date, day) == hours { return latest }
+
+  // Short notice begins before then. It may give more hours, and so not fit even as it begins.
+  short = @short_notice else panic("only short notice changes the hours")
+  eve = day.plus_days(-short.within_days - 1) else panic("it hasn't begun today")
+  match @count_back(short.answer_hours, day, now.date) {
+    some(last) if last.date > eve => last
+    else => WallTime { date: eve, time: TimeOfDay.from_ms_since_midnight(day_ms - minute_ms) }
+  }
+}
+
+// The latest time that has this many open hours before `day` begins, unless that's before today.
+fn Rules.count_back(self, hours: Positive, day: Date, today: Date) -> WallTime? {
+  var left: Int = hours, date = day
+  while date > today {
+    date = date.plus_days(-1) else panic("today is earlier, so there's a day before")
+    if not @is_open(date) { continue }
+    if left <= 24 {
+      return WallTime { date, time: TimeOfDay.from_ms_since_midnight(day_ms - left * hour_ms) }
+    }
+
+    left -= 24
   }
 
   none

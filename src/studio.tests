@@ -43,6 +43,44 @@ test "a deadline agrees with counting open hours one by one" {
     == if end <= 9 * 24 { hour_of_march(end) } else { none }
 }
 
+test "the last minute to ask is the end of the stretch that starts now" {
+  rules = Rules { stages: ["A"], answer_hours: 48 }
+  expect rules.last_minute_to_ask(at("03-01T09:00:30"), march(9)) == at("03-07T00:00")
+  expect rules.last_minute_to_ask(at("03-07T00:00"), march(9)) == at("03-07T00:00")
+  expect rules.last_minute_to_ask(at("03-07T00:00:01"), march(9)) is none
+
+  // Short notice would make it fit again on March 8, but only after a break.
+  broken = Rules { ..rules, short_notice: ShortNotice { within_days: 1, answer_hours: 2 } }
+  expect broken.last_minute_to_ask(at("03-01T09:00"), march(9)) == at("03-07T00:00")
+  unbroken = Rules { ..rules, short_notice: ShortNotice { within_days: 2, answer_hours: 2 } }
+  expect unbroken.last_minute_to_ask(at("03-01T09:00"), march(9)) == at("03-08T22:00")
+  longer = Rules { ..rules, short_notice: ShortNotice { within_days: 3, answer_hours: 73 } }
+  expect longer.last_minute_to_ask(at("03-01T09:00"), march(9)) == at("03-05T23:59")
+}
+
+test "the last minute to ask agrees with trying each minute in turn" {
+  set_time_limit(120s)
+  rules = Rules {
+    ..weekday_office(),
+    answer_hours: each(1, 24, 25, 48),
+    short_notice: ShortNotice { within_days: each(1..=5), answer_hours: each(2, 24, 49) },
+  }
+
+  day = march(each(8, 9, 10))
+  start = 24 * 60 * each(2, 4) + 570
+  var end = start
+  while rules.deadline(minute_of_march(end), day) is not none { end += 1 }
+  expect rules.last_minute_to_ask(minute_of_march(start), day)
+    == if end == start { none } else { minute_of_march(end - 1) }
+}
+
+fn minute_of_march(minute: Int) -> WallTime {
+  WallTime {
+    date: march(minute / (24 * 60) + 1),
+    time: TimeOfDay.from_ms_since_midnight(minute % (24 * 60) * 60_000),
+  }
+}
+
 fn hour_of_march(hour: Int) -> WallTime {
   at("03-{(hour / 24 + 1).zero_pad(2)}T{(hour % 24).zero_pad(2)}:00")
 }

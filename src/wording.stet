@@ -72,10 +72,16 @@ fn deadline_line(deadline: Deadline) -> Text {
 }
 
 fn choice_lines(choice: Choice) -> List<Text> {
-  answers = under("If it confirms:", outcome_lines(choice.confirm))
+  answers = warning_lines(choice)
+    + under("If it confirms:", outcome_lines(choice.confirm))
     + under("If it releases:", outcome_lines(choice.release))
     + under("If nobody answers by then:", effect_lines(choice.silence))
   under(deadline_line(choice.deadline), answers)
+}
+
+fn warning_lines(choice: Choice) -> List<Text> {
+  last = choice.confirm_by else return []
+  ["To confirm, it must do so by {last}, so that those ahead of it have time to answer"]
 }
 
 fn outcome_lines(outcome: Outcome) -> List<Text> {
