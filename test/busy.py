@@ -50,7 +50,7 @@ def check(stage_count, runs, length):
 # The challenges may be on many stages at once, one after another on one stage, or both.
 results = [
     check(stage_count=60, runs=1, length=45),
-    check(stage_count=1, runs=150, length=30),
+    check(stage_count=1, runs=150, length=24),
     check(stage_count=20, runs=6, length=15),
 ]
 assert all(results)
