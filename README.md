@@ -20,6 +20,9 @@ The first run prints [example/report.txt](example/report.txt), which includes:
         advert is hold 1 on 2027-03-03
         feature wins only 2027-03-04 of 2027-03-02..2027-03-04, and isn't bound
 
+"If nobody answers" allows for earlier deadlines, and shows only what's linked to that one, through
+holds that share a stage on a day, and through the other days of their challenges.
+
 A report is as of the last event, or of `--at`. A history of `-` is read from standard input. An
 event that breaks a rule is skipped and listed, and the exit code is then 1. It's 2 for input that
 can't be read or isn't in order of time, and 3 if the output was lost.

@@ -1,8 +1,9 @@
 // The part of the book that an answer can affect, so that a forecast needn't rework the rest.
 part of book
 
-// A book in which confirming or releasing these days has the same effects as in this one. It's
-// only for trying those answers, since the days and holds that it leaves out look free.
+// A book of just what's linked to this hold on these days. Confirming or releasing them has the
+// same effects there as in this one, and so has time, on what it keeps. It's only for trying those,
+// since the days and holds that it leaves out look free.
 pub fn Book.excerpt(self, name: Name, days: Days) -> Book {
   calendar = @calendar.only(@reach(name, days))
   var holds = Map<Name, Entry>()
@@ -33,7 +34,7 @@ pub fn Book.excerpt(self, name: Name, days: Days) -> Book {
 }
 
 // The holds that an answer can affect on each day. A change to one reaches its rivals on that day,
-// and the other days of its challenge, which a win would bind it to.
+// and the other days of its challenge, which a win would bind it to. Each link goes both ways.
 fn Book.reach(self, name: Name, days: Days) -> Map<Date, Set<Name>> {
   var reached = Map<Date, Set<Name>>(), followed = Set<Int>()
   var pending = days.dates.map(day => (copy name, day))

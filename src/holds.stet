@@ -135,13 +135,11 @@ pub fn Report.of(book: Book) -> Report {
   claim every order in result.orders { is_exclusive(order.holders) }
   claim result.shows(book) and result.warns_all_in(book)
 
-  deadlines = outlook.deadlines(book)
-  silences = outlook.of_silences(book, deadlines.map(deadline => deadline.due))
   Report {
     at: book.now,
     orders: all_orders(book),
     challenges: book.challenges,
-    choices: deadlines.map(deadline => choice(book, deadline, silences[deadline.due])),
+    choices: choices(book),
     verdicts: book.verdicts,
   }
 }
@@ -215,9 +213,23 @@ fn holders_of(book: Book, stage: Name, day: Date) -> List<Holder> {
   })
 }
 
-fn choice(book: Book, deadline: Deadline, silence: Effects) -> Choice {
+// Deadlines that are linked have the same excerpt, so they're forecast together.
+fn choices(book: Book) -> List<Choice> {
+  deadlines = outlook.deadlines(book)
+  var found = Map<Deadline, Choice>()
+  for deadline in deadlines {
+    if found.has(deadline) { continue }
+    affected = book.excerpt(deadline.hold, deadline.days)
+    linked = outlook.deadlines(affected)
+    silences = outlook.of_silences(affected, linked.map(open => open.due))
+    for open in linked { found[open] = choice(affected, open, silences[open.due]) }
+  }
+
+  deadlines.map(deadline => found[deadline])
+}
+
+fn choice(affected: Book, deadline: Deadline, silence: Effects) -> Choice {
   asked = Selection { hold: deadline.hold, days: deadline.days }
-  affected = book.excerpt(deadline.hold, deadline.days)
   confirm = outlook.of_action(affected, :confirm(asked))
   Choice {
     deadline,

@@ -101,6 +101,29 @@ fn Model.is_closed(self, day: Int) -> Bool {
     or @rules.holidays.dates.has(date(day))
 }
 
+// The holds and days that are linked to this hold on these days.
+pub fn Model.linked(self, name: Name, days: [Int]) -> Set<(Name, Int)> {
+  var found = Set.of(days.map(day => (copy name, day))), known = 0
+  while found.size > known {
+    known = found.size
+    for (_, day), queue in @queues {
+      if queue.any(n => found.has((n, day))) { found.extend(queue.map(n => (copy n, day))) }
+    }
+
+    for demand in @demands {
+      // A commitment has nothing left to ask for on a day that it has won.
+      open = demand.days.filter(day => {
+        not (demand.asked.is_empty() and @booked.has((demand.name, day)))
+      })
+
+      own = open.map(day => (copy demand.name, day))
+      if own.any(key => found.has(key)) { found.extend(own) }
+    }
+  }
+
+  found
+}
+
 fn Model.remove(edit self, name: Name, day: Int) {
   for stage in all_stages {
     @queues[(stage, day)] = @queue(stage, day).filter(n => n != name)

@@ -104,14 +104,14 @@ pub fn of_action(book: Book, action: Action) -> Outcome {
   :accepted(effects(book, after))
 }
 
-// What would happen if this deadline passed with no word from anybody. If it has already passed,
-// nothing more would.
+// What would happen to all that's linked to this deadline, if it passed with no word from anybody.
+// If it has already passed, nothing more would.
 pub fn of_silence(book: Book, deadline: Deadline) -> Effects {
-  copy of_silences(book, [deadline.due])[deadline.due]
+  copy of_silences(book.excerpt(deadline.hold, deadline.days), [deadline.due])[deadline.due]
 }
 
-// The same for each of these times. One copy of the book goes through them all, since starting
-// afresh for each would enforce all of the earlier deadlines again.
+// The same for the whole book, at each of these times. One copy of it goes through them all, since
+// starting afresh for each would enforce all of the earlier deadlines again.
 pub fn of_silences(book: Book, times: [WallTime]) -> Map<WallTime, Effects> {
   var after = copy book, found = Map<WallTime, Effects>()
   for due in times.sorted() {

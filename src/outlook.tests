@@ -83,3 +83,23 @@ test "any action can be tried" {
   expect accepted(book, hold("b", "A B", [1, 2])).changes
     == [stands("b", [1], :tentative, 2), stands("b", [2], :tentative, 1)]
 }
+
+test "silence shows what's linked by a challenge's other days, and allows for earlier deadlines" {
+  var book = book_of([
+    hold("a", "A", [1, 3]),
+    hold("x", "B", [2]),
+    hold("both", "A B", [1, 2]),
+    hold("c", "B", [2]),
+    hold("d", "A", [3]),
+    challenge("both"),
+    challenge("d"),
+  ])
+  book.advance_to(at("02-02T09:00"))
+  book.apply(challenge("c"))
+
+  // a also loses March 3, but holding two days doesn't link them.
+  silence = of_silence(book, owes("both", [2], "02-04T09:00", "c"))
+  expect silence.changes
+    == [out("a", [1]), stands("both", [1, 2], :confirmed, 1), out("x", [2]), out("c", [2])]
+  expect silence.verdicts.map(verdict => verdict.hold) == ["both", "c"]
+}

@@ -18,11 +18,13 @@ fn standing_in(model: Model, name: Name, day: Int) -> Standing? {
   Standing { status: status_in(model, name, day), rank: worst + 1 }
 }
 
-// A forecast has to list each thing that changes once, and nothing else.
-fn expect_effects(effects: Effects, before: Model, after: Model) {
+// A forecast has to list each thing that changes once, and nothing else. With `only`, it has to
+// leave out all but those holds and days.
+fn expect_effects(effects: Effects, before: Model, after: Model, only: Set<(Name, Int)>? = none) {
   var changes = 0, new_deadlines = 0
   for name, _ in after.needs {
     for day in all_days {
+      if only is some(shown) and not shown.has((name, day)) { continue }
       standing = standing_in(after, name, day)
       if standing != standing_in(before, name, day) {
         changes += 1
@@ -43,7 +45,15 @@ fn expect_effects(effects: Effects, before: Model, after: Model) {
 
   expect effects.changes.sum(change => change.days.dates.size) == changes
   expect effects.new_deadlines.sum(open => open.days.dates.size) == new_deadlines
-  expect effects.verdicts == after.endings[before.endings.size..].map(verdict_for)
+  endings = after.endings[before.endings.size..].filter(ending => {
+    shown = only else return true
+    before.demands.any(demand => {
+      (demand.name, demand.asked) == (ending.name, ending.asked)
+        and demand.days.any(day => shown.has((demand.name, day)))
+    })
+  })
+
+  expect effects.verdicts == endings.map(verdict_for)
 }
 
 fn expect_outcome(outcome: Outcome, model: Model, step: Step) {
@@ -72,7 +82,8 @@ test "each answer to a deadline has the effects that the report forecasts" {
 
       var silent = copy model
       while wall_time(silent.hour) <= choice.deadline.due { silent.tick() }
-      expect_effects(choice.silence, model, silent)
+      expect_effects(choice.silence, model, silent, model.linked(answer.name, answer.days))
+      expect outlook.of_silence(trial.book, choice.deadline) == choice.silence
     }
   }
 }

@@ -110,5 +110,5 @@ fn Rules.hours_to_answer(self, today: Date, first_day: Date) -> Positive {
 }
 
 fn Rules.is_open(self, day: Date) -> Bool {
-  not @closed_weekdays.has(Weekday.all[day.weekday() - 1]) and not @holidays.dates.has(day)
+  not @closed_weekdays.has(Weekday.all[day.weekday() - 1]) and not @holidays.has(day)
 }

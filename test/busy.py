@@ -6,7 +6,7 @@ import os
 import resource
 import subprocess
 
-MOST_REPLAYS = 20  # It takes 5 to 9, and the rest allows for a noisy machine.
+MOST_REPLAYS = 20  # It takes 1 or 2, and the rest allows for a noisy machine.
 
 
 # Each stage has some runs of days with three holds, and the third challenges at a time of its own.
