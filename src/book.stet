@@ -27,6 +27,10 @@ pub type Book {
   claim every day: Date {
     every place in @calendar.on(day).places { is_listed(@holds, place.hold, day) }
   }
+  // Answers are due by the time that any of a challenge's days begins.
+  claim every running in @challenges {
+    every day in running.days.dates { running.deadline <= WallTime.start_of(day) }
+  }
 
 // `requested` is every day that the hold has ever lined up for, which saves searching the whole
 // calendar for it. Only the calendar says which of those it still has. It's frozen because each
@@ -250,7 +254,9 @@ fn Book.confirm(edit self, name: Name, days: Days) {
   prove every day in waiting { @is_asked(name, day) }
 
   prove every deadline, dates in by_deadline {
-    dates.size > 0 and every day in dates { @is_due_for(day, deadline, :passed_on) }
+    dates.size > 0 and every day in dates {
+      @is_due_for_commitment(name, day, deadline) and deadline <= WallTime.start_of(day)
+    }
   }
 
   @calendar.commit(name, days)
@@ -259,8 +265,8 @@ fn Book.confirm(edit self, name: Name, days: Days) {
 
     asked = Days.of(dates)
     prove asked.dates.has(dates[0])
-    prove dates.has(asked.dates[0])
-    prove (old self).is_due_for(asked.dates[0], deadline, :passed_on)
+    prove every day in asked.dates { dates.has(day) }
+    prove every day in asked.dates { (old self).is_due_for_commitment(name, day, deadline) }
     @challenges.push(Challenge {
       hold: name,
       kind: :passed_on,
@@ -274,7 +280,9 @@ fn Book.confirm(edit self, name: Name, days: Days) {
 // When those ahead of a hold would have to answer, if it committed to this day now.
 fn Book.passed_on_deadline(self, name: Name, day: Date) -> WallTime {
   claim if succeeds {
-    @is_asked(name, day) and @is_due_for(day, result, :passed_on)
+    @is_asked(name, day)
+      and @is_due_for_commitment(name, day, result)
+      and result <= WallTime.start_of(day)
   }
 
   if not @owes_answer(name, day) { fail Refusal.not_first(day) }
@@ -294,6 +302,8 @@ pub fn Book.has_unasked_ahead(self, name: Name, day: Date) -> Bool {
 // Delays a new deadline for this day until that of each challenger ahead that may still win all of
 // its days. It could otherwise take the day from a hold that's bound, and is waiting for it.
 fn Book.put_back(self, usual: WallTime, name: Name, day: Date) -> WallTime {
+  claim @is_put_back(usual, name, [day], result)
+
   var deadline = usual
   for running in @challenges {
     if running.deadline > deadline and running.goes_before(@calendar, name, day) {
@@ -335,7 +345,13 @@ fn Book.challenge(edit self, name: Name, days: Days) {
     else fail Refusal.nobody_ahead
   first_day = days.dates[0]
   var deadline = @rules.deadline(@now, contested) else fail Refusal.too_late(first_day)
-  for day in days.dates { deadline = @put_back(deadline, name, day) }
+  spec usual = deadline
+  for at, day in days.dates {
+    invariant @is_put_back(usual, name, days.dates[..at], deadline)
+
+    deadline = @put_back(deadline, name, day)
+  }
+
   if deadline > WallTime.start_of(first_day) { fail Refusal.too_late(first_day) }
   @challenges.push(Challenge { hold: name, kind: :direct, days, remaining: days, deadline })
 }
@@ -421,6 +437,11 @@ fn Book.check_may_leave(self, name: Name, day: Date) {
 
 // With no `days`, a confirmation or a release is about those that the hold owes, if it owes any.
 fn Book.answered_days(self, selection: Selection) -> Days {
+  claim if succeeds {
+    every day: Date { result.dates.has(day) == @is_answered(selection, day) }
+      and every day in result.dates { day >= @now.date }
+  }
+
   if selection.days is none {
     owed = @upcoming_days(selection.hold).filter(day => @owes_answer(selection.hold, day))
     if not owed.is_empty() { return owed }

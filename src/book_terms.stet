@@ -38,10 +38,21 @@ pub spec fn Book.selects(self, selection: Selection, days: Days) -> Bool {
   every day: Date { days.dates.has(day) == @is_selected(selection, day) }
 }
 
+// Whether a confirmation or a release is about this day. With no `days`, it's about those from
+// today on that the hold owes, if there are any.
+pub spec fn Book.is_answered(self, selection: Selection, day: Date) -> Bool {
+  if selection.days is none
+      and any owed: Date { owed >= @now.date and @is_asked(selection.hold, owed) } {
+    return day >= @now.date and @is_asked(selection.hold, day)
+  }
+
+  @is_selected(selection, day)
+}
+
 // Whether an action asks to give up this hold's day.
 pub spec fn Book.gives_up(self, action: Action, name: Name, day: Date) -> Bool {
   day >= @now.date and match action {
-    :release(asked) => asked.hold == name and @is_selected(asked, day)
+    :release(asked) => asked.hold == name and @is_answered(asked, day)
     :shift(asked) => asked.hold == name and not asked.days.dates.has(day)
     else => false
   }
@@ -87,7 +98,7 @@ pub spec fn Book.drops_only_the_willing(self, was: Book, action: Action) -> Bool
 pub spec fn Book.may_take(self, action: Action, name: Name, day: Date) -> Bool {
   action is :confirm(asked)
     and asked.hold == name
-    and @is_selected(asked, day)
+    and @is_answered(asked, day)
     and @may_promise(name, day)
 }
 
@@ -144,8 +155,7 @@ pub spec fn Book.continues(self, was: Book) -> Bool {
   }
 }
 
-// The same, or else it's new, and its deadline is the one that the rules give for its first day.
-// One that's passed on may have the start of that day instead.
+// The same, or else it's new, and its deadline is the one that the rules give.
 pub spec fn Book.keeps_deadlines_of(self, was: Book) -> Bool {
   every running in @challenges {
     (any earlier in was.challenges { running.continues(earlier) }) or was.may_start(running)
@@ -168,14 +178,47 @@ pub spec fn can_start(action: Action, running: Challenge) -> Bool {
 }
 
 pub spec fn Book.may_start(self, running: Challenge) -> Bool {
-  running.days.dates.first() is some(day) and @is_due_for(day, running.deadline, running.kind)
+  not running.days.dates.is_empty() and match running.kind {
+    :direct => @is_due_for_challenge(running.hold, running.days, running.deadline)
+    :passed_on => every day in running.days.dates {
+      @is_due_for_commitment(running.hold, day, running.deadline)
+    }
+  }
 }
 
-pub spec fn Book.is_due_for(self, day: Date, deadline: WallTime, kind: Kind) -> Bool {
-  match @rules.deadline(@now, day) {
-    some(due) => deadline == due
-    none => kind is :passed_on and deadline == WallTime.start_of(day)
+// The hours are those for the first of these days on which somebody is ahead.
+pub spec fn Book.is_due_for_challenge(self, name: Name, days: Days, deadline: WallTime) -> Bool {
+  any contested in days.dates {
+    not @calendar.on(contested).is_first(name)
+      and (every day in days.dates { day >= contested or @calendar.on(day).is_first(name) })
+      and @rules.deadline(@now, contested) is some(usual)
+      and @is_put_back(usual, name, days.dates, deadline)
   }
+}
+
+// If it's too late for a full time to answer, it's the start of the day.
+pub spec fn Book.is_due_for_commitment(self, name: Name, day: Date, deadline: WallTime) -> Bool {
+  @is_put_back(@rules.deadline(@now, day) else WallTime.start_of(day), name, [day], deadline)
+}
+
+// Whether `deadline` is the latest of `usual` and those of the challenges that this hold would
+// otherwise overtake on these days.
+pub spec fn Book.is_put_back(
+  self,
+  usual: WallTime,
+  name: Name,
+  days: [Date],
+  deadline: WallTime,
+) -> Bool {
+  usual <= deadline
+    and (every ahead in @challenges {
+      every day in days {
+        not ahead.is_bound_ahead(@calendar, name, day) or ahead.deadline <= deadline
+      }
+    })
+    and (deadline == usual or any ahead in @challenges {
+      ahead.deadline == deadline and any day in days { ahead.is_bound_ahead(@calendar, name, day) }
+    })
 }
 
 // Whether the book has a hold of this name, which needs just these stages.

@@ -47,6 +47,11 @@ pub spec fn Challenge.asks(self, calendar: Calendar, name: Name, day: Date) -> B
   @remaining.dates.has(day) and calendar.on(day).is_undecided_ahead(name, @hold)
 }
 
+// Whether it may still win all of its days, and is ahead of this hold on this one of them.
+pub spec fn Challenge.is_bound_ahead(self, calendar: Calendar, name: Name, day: Date) -> Bool {
+  @would_bind() and @days.dates.has(day) and calendar.on(day).is_ahead(@hold, name)
+}
+
 // Whether it asked for this day and had lost none, and the challenger is now confirmed on them all.
 pub spec fn Challenge.has_won(self, calendar: Calendar, name: Name, day: Date) -> Bool {
   @hold == name
@@ -75,6 +80,8 @@ pub fn Challenge.awaits_answer(self, calendar: Calendar, name: Name, day: Date) 
 
 // Whether a challenge from this hold for this day has to wait for this one.
 pub fn Challenge.goes_before(self, calendar: Calendar, name: Name, day: Date) -> Bool {
+  claim result == @is_bound_ahead(calendar, name, day)
+
   @kind is :direct
     and @remaining.has(day)
     and calendar.on(day).outranks(@hold, name)

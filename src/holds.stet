@@ -215,9 +215,13 @@ fn holders_of(book: Book, stage: Name, day: Date) -> List<Holder> {
 
 // Deadlines that are linked have the same excerpt, so they're forecast together.
 fn choices(book: Book) -> List<Choice> {
+  claim result.map(open => open.deadline) == outlook.deadlines(book)
+
   deadlines = outlook.deadlines(book)
   var found = Map<Deadline, Choice>()
   for deadline in deadlines {
+    invariant every key, known in found { known.deadline == key }
+
     if found.has(deadline) { continue }
     affected = book.excerpt(deadline.hold, deadline.days)
     linked = outlook.deadlines(affected)
