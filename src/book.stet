@@ -1,5 +1,5 @@
 // The studio's book: who holds what at one time, and the actions that change that.
-part book_excerpt, book_terms, proofs/book
+part book_excerpt, book_terms, proofs/book, proofs/fairness
 
 import time { Date }
 import ./calendar { Calendar }
@@ -27,9 +27,9 @@ pub type Book {
   claim every day: Date {
     every place in @calendar.on(day).places { is_listed(@holds, place.hold, day) }
   }
-  // Answers are due by the time that any of a challenge's days begins.
+  // A challenge never gains a day, and its answers are due by the time that its first day begins.
   claim every running in @challenges {
-    every day in running.days.dates { running.deadline <= WallTime.start_of(day) }
+    running.remains_within_its_days() and running.is_due_in_time()
   }
 
 // `requested` is every day that the hold has ever lined up for, which saves searching the whole
@@ -41,7 +41,11 @@ spec fn is_listed(holds: Map<Name, Entry>, hold: Hold, day: Date) -> Bool {
   holds.get(hold.name) is some(entry) and entry.hold == hold and entry.requested.dates.has(day)
 }
 
-pub fn Book.new(take rules: Rules, now: WallTime) -> Book { Book { rules, now } }
+pub fn Book.new(take rules: Rules, now: WallTime) -> Book {
+  claim result.is_orderly()
+
+  Book { rules, now }
+}
 
 // Lets time pass, and enforces the deadlines on the way. One that falls exactly at `later` is left
 // running, since an answer at that time isn't late.
@@ -62,6 +66,9 @@ pub fn Book.advance_to(edit self, later: WallTime) {
 
   // No deadline moves, and no hold's stages change.
   claim @continues(old self) and @keeps_needs_of(old self)
+
+  // No challenger that may still win every day has to answer for one before its own deadline.
+  claim if (old self).is_orderly() { @is_orderly() }
 
   while @next_to_expire(later) is some(at) {
     // The claims hold after each deadline, and the lemmas below carry them on to the next.
@@ -89,6 +96,7 @@ pub fn Book.advance_to(edit self, later: WallTime) {
   @settle()
   proof bonds_carry_over(old self, unsettled, self, later.date, later.date)
   proof lateness_carries_over(old self, unsettled, self, later)
+  proof time_brings_no_overtaking(old self, self)
 }
 
 // Takes an action at the book's present time.
@@ -128,6 +136,9 @@ pub fn Book.apply(edit self, action: Action) fails Refusal {
   // Only a hold's own challenge or confirmation starts a clock for it, so no other restarts one.
   claim @starts_only_for(old self, action)
 
+  // No challenger that may still win every day has to answer for one before its own deadline.
+  claim if (old self).is_orderly() { @is_orderly() }
+
   @act(action)
   spec acted = self
   @settle()
@@ -136,6 +147,8 @@ pub fn Book.apply(edit self, action: Action) fails Refusal {
 
   // No decided challenge is left running, so each winner must have been confirmed.
   proof winners_are_bound(old self, self)
+  proof actions_bring_no_overtaking(old self, acted, action)
+  proof time_brings_no_overtaking(acted, self)
 }
 
 // What every action leaves alone.
@@ -249,32 +262,50 @@ fn Book.confirm(edit self, name: Name, days: Days) {
     @calendar.on(day).status(name) == :tentative and not @calendar.on(day).is_first(name)
   })
 
-  by_deadline = waiting.group_by(day => @passed_on_deadline(name, day))
-  prove every day in waiting { @passed_on_deadline(name, day) succeeds }
-  prove every day in waiting { @is_asked(name, day) }
+  passed_on = @pass_on(name, waiting)
+  @calendar.commit(name, days)
+  @challenges.extend(passed_on)
+}
 
-  prove every deadline, dates in by_deadline {
-    dates.size > 0 and every day in dates {
-      @is_due_for_commitment(name, day, deadline) and deadline <= WallTime.start_of(day)
+// The challenges that a hold would make by committing to these days, one for each deadline.
+fn Book.pass_on(self, name: Name, days: [Date]) -> List<Challenge> {
+  claim if succeeds {
+    every day in days { @is_asked(name, day) }
+  }
+
+  claim if succeeds {
+    every running in result {
+      running.kind is :passed_on
+        and running.hold == name
+        and running.remaining == running.days
+        and running.is_due_in_time()
+        and @may_start(running)
     }
   }
 
-  @calendar.commit(name, days)
-  for deadline, dates in by_deadline {
-    invariant @keeps_deadlines_of(old self)
+  by_deadline = days.group_by(day => @passed_on_deadline(name, day))
+  prove every day in days { @passed_on_deadline(name, day) succeeds }
+  prove every day in days { @is_asked(name, day) }
+  prove every day in days { @calendar.on(day).has(name) }
+  prove every deadline, dates in by_deadline {
+    dates.size > 0 and every day in dates {
+      @is_due_for_commitment(name, day, deadline)
+        and deadline <= WallTime.start_of(day)
+        and @calendar.on(day).has(name)
+    }
+  }
 
+  var found = List<Challenge>()
+  for deadline, dates in by_deadline {
     asked = Days.of(dates)
     prove asked.dates.has(dates[0])
     prove every day in asked.dates { dates.has(day) }
-    prove every day in asked.dates { (old self).is_due_for_commitment(name, day, deadline) }
-    @challenges.push(Challenge {
-      hold: name,
-      kind: :passed_on,
-      days: asked,
-      remaining: asked,
-      deadline,
-    })
+    running = Challenge { hold: name, kind: :passed_on, days: asked, remaining: asked, deadline }
+    prove @may_start(running) and running.is_due_in_time()
+    found.push(running)
   }
+
+  found
 }
 
 // When those ahead of a hold would have to answer, if it committed to this day now.
@@ -327,6 +358,7 @@ fn Book.release(edit self, name: Name, days: Days) {
 }
 
 fn Book.challenge(edit self, name: Name, days: Days) {
+  proved require every day in days.dates { @calendar.on(day).has(name) }
   claim if succeeds { @has_started(name, days) }
   claim if fails { identical(self, old self) } else { @follows(old self) }
   claim @keeps_deadlines_of(old self)
@@ -338,6 +370,21 @@ fn Book.challenge(edit self, name: Name, days: Days) {
 
     // It could otherwise force those ahead to answer, and then escape its win by staying silent.
     if @owes_answer(name, day) { fail Refusal.owes_answer(day) }
+  }
+
+  prove every day in days.dates { not @is_asked(name, day) }
+  deadline = @direct_deadline(name, days)
+  started = Challenge { hold: name, kind: :direct, days, remaining: days, deadline }
+  prove @may_start(started)
+  @challenges.push(started)
+}
+
+// When those ahead of a hold would have to answer, if it challenged for these days now.
+fn Book.direct_deadline(self, name: Name, days: Days) -> WallTime {
+  claim if succeeds {
+    @is_due_for_challenge(name, days, result)
+      and not days.dates.is_empty()
+      and every day in days.dates { result <= WallTime.start_of(day) }
   }
 
   // A free day doesn't choose the hours, or adding one could force short notice on a far day.
@@ -353,14 +400,16 @@ fn Book.challenge(edit self, name: Name, days: Days) {
   }
 
   if deadline > WallTime.start_of(first_day) { fail Refusal.too_late(first_day) }
-  @challenges.push(Challenge { hold: name, kind: :direct, days, remaining: days, deadline })
+  prove every day in days.dates { day >= contested or @calendar.on(day).is_first(name) }
+  prove @is_put_back(usual, name, days.dates, deadline)
+  deadline
 }
 
 // Ends each challenge that has nobody left ahead of it. A win can knock out the holds behind the
 // winner, and so decide another challenge.
 fn Book.settle(edit self) {
   claim @now == old @now and @calendar.is_thinned_from(old @calendar)
-  claim @keeps_bonds_of(old self, @now.date) and @is_settled()
+  claim @keeps_bonds_of(old self, @now.date) and @is_settled() and @has_challengers_in_line()
   claim @calendar.drops_nobody(old @calendar) and @continues(old self)
   claim @promises_only_to_winners(old self)
 
@@ -383,6 +432,7 @@ fn Book.settle(edit self) {
 fn Book.drop_finished_days(edit self) {
   claim identical(self, Book { ..old self, challenges: @challenges })
   claim @keeps_bonds_of(old self, @now.date) and @continues(old self)
+  claim @has_challengers_in_line()
 
   for edit running in @challenges { running.drop_finished_days(@calendar, @now.date) }
 }
@@ -452,7 +502,8 @@ fn Book.answered_days(self, selection: Selection) -> Days {
 
 fn Book.selected_days(self, selection: Selection) -> Days {
   claim if succeeds {
-    @selects(selection, result) and every day in result.dates { day >= @now.date }
+    @selects(selection, result)
+      and every day in result.dates { day >= @now.date and @calendar.on(day).has(selection.hold) }
   }
 
   name = selection.hold

@@ -177,27 +177,37 @@ pub spec fn can_start(action: Action, running: Challenge) -> Bool {
   }
 }
 
+// A hold only challenges for days that it has, and directly only for those that it doesn't owe.
 pub spec fn Book.may_start(self, running: Challenge) -> Bool {
-  not running.days.dates.is_empty() and match running.kind {
-    :direct => @is_due_for_challenge(running.hold, running.days, running.deadline)
-    :passed_on => every day in running.days.dates {
-      @is_due_for_commitment(running.hold, day, running.deadline)
+  not running.days.dates.is_empty()
+    and (every day in running.days.dates { @calendar.on(day).has(running.hold) })
+    and match running.kind {
+      :direct => @is_due_for_challenge(running.hold, running.days, running.deadline)
+        and every day in running.days.dates { not @is_asked(running.hold, day) }
+      :passed_on => every day in running.days.dates {
+        @is_due_for_commitment(running.hold, day, running.deadline)
+      }
     }
-  }
 }
 
 // The hours are those for the first of these days on which somebody is ahead.
 pub spec fn Book.is_due_for_challenge(self, name: Name, days: Days, deadline: WallTime) -> Bool {
+  opaque
   any contested in days.dates {
-    not @calendar.on(contested).is_first(name)
-      and (every day in days.dates { day >= contested or @calendar.on(day).is_first(name) })
+    @is_first_contested(name, days, contested)
       and @rules.deadline(@now, contested) is some(usual)
       and @is_put_back(usual, name, days.dates, deadline)
   }
 }
 
+pub spec fn Book.is_first_contested(self, name: Name, days: Days, contested: Date) -> Bool {
+  not @calendar.on(contested).is_first(name)
+    and every day in days.dates { day >= contested or @calendar.on(day).is_first(name) }
+}
+
 // If it's too late for a full time to answer, it's the start of the day.
 pub spec fn Book.is_due_for_commitment(self, name: Name, day: Date, deadline: WallTime) -> Bool {
+  opaque
   @is_put_back(@rules.deadline(@now, day) else WallTime.start_of(day), name, [day], deadline)
 }
 
@@ -220,6 +230,30 @@ pub spec fn Book.is_put_back(
       ahead.deadline == deadline and any day in days { ahead.is_bound_ahead(@calendar, name, day) }
     })
 }
+
+// While a hold may still win its whole challenge, it owes no answer for one of those days before
+// its own deadline.
+pub spec fn Book.has_no_overtaking(self) -> Bool {
+  every mine in @challenges {
+    every other in @challenges {
+      every day in mine.days.dates {
+        if mine.would_bind() and other.asks(@calendar, mine.hold, day) {
+          mine.deadline <= other.deadline
+        }
+      }
+    }
+  }
+}
+
+// Whether each challenger is still in line for its remaining days.
+pub spec fn Book.has_challengers_in_line(self) -> Bool {
+  every running in @challenges {
+    every day in running.remaining.dates { @calendar.on(day).has(running.hold) }
+  }
+}
+
+// This is true of a new book, and both time and actions keep it true.
+pub spec fn Book.is_orderly(self) -> Bool { @has_no_overtaking() and @has_challengers_in_line() }
 
 // Whether the book has a hold of this name, which needs just these stages.
 pub spec fn Book.needs(self, name: Name, stages: [Name]) -> Bool {

@@ -32,6 +32,15 @@ pub spec fn Challenge.would_bind(self) -> Bool {
   @kind is :direct and @remaining.dates == @days.dates
 }
 
+pub spec fn Challenge.remains_within_its_days(self) -> Bool {
+  @remaining.dates.size <= @days.dates.size
+    and every day in @remaining.dates { @days.dates.has(day) }
+}
+
+pub spec fn Challenge.is_due_in_time(self) -> Bool {
+  every day in @days.dates { @deadline <= WallTime.start_of(day) }
+}
+
 // Whether the challenger is still in line for every day that it asked for, and none has passed.
 pub spec fn Challenge.is_in_the_running(self, calendar: Calendar, today: Date) -> Bool {
   every day in @days.dates { day >= today and calendar.on(day).has(@hold) }
@@ -67,6 +76,7 @@ pub spec fn Challenge.continues(self, earlier: Challenge) -> Bool {
     and @kind == earlier.kind
     and @days == earlier.days
     and @deadline == earlier.deadline
+    and (not @would_bind() or earlier.would_bind())
     and every day in @remaining.dates { earlier.remaining.dates.has(day) }
 }
 
@@ -97,7 +107,9 @@ pub fn Challenge.is_decided(self, calendar: Calendar) -> Bool {
 // bind the challenger to a day that it can no longer use. A challenge that was passed on is also
 // over for each day as soon as that's confirmed.
 pub fn Challenge.drop_finished_days(edit self, calendar: Calendar, today: Date) {
-  claim @continues(old self)
+  proved require @remains_within_its_days()
+  claim @continues(old self) and @remains_within_its_days()
+  claim every day in @remaining.dates { calendar.on(day).has(@hold) }
   claim if (old self).would_bind() and @is_in_the_running(calendar, today) { @would_bind() }
 
   @remaining = @remaining.filter(day => {
