@@ -147,6 +147,8 @@ pub fn Book.apply(edit self, action: Action) fails Refusal {
 
   // No decided challenge is left running, so each winner must have been confirmed.
   proof winners_are_bound(old self, self)
+
+  // The action lets nobody overtake, and settling only thins the lines and the challenges.
   proof actions_bring_no_overtaking(old self, acted, action)
   proof time_brings_no_overtaking(acted, self)
 }

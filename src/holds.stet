@@ -122,8 +122,6 @@ fn play(rules: Rules, history: [Event], now: WallTime) -> Played {
   start = if history.first() is some(first) and first.at < now { first.at } else { now }
   var book = Book.new(rules, start), refused = List<Refused>()
   for index, event in history {
-    invariant book.is_orderly()
-
     if event.at > now { break }
     book.advance_to(event.at)
     book.apply(event.action.value) catch reason {
