@@ -65,8 +65,9 @@ challenges those ahead of it in turn, and takes each day that they give up. They
 answer, so confirming can stop being possible before the deadline. The report then warns "To
 confirm, it must do so by TIME", which in JSON is the choice's `confirm_by`.
 
-A challenger that may still win all of its days can't be overtaken. A challenge from behind for one
-of them is put back to the same deadline, and is refused if that's too late for its own first day.
+While a challenger may still win all of its days, a challenge from behind for one of them can't fall
+due sooner. It's put back to the same deadline, and is refused if that's too late for its own first
+day. A challenger that misses a deadline still loses the day.
 
 ## The library
 
@@ -96,6 +97,7 @@ fn main() {
 To take one event at a time, keep a `Book` (src/book.stet), and call its `advance_to` and `apply`.
 `outlook.of_action` forecasts any action, such as an answer for only some of the days. It copies the
 book, so to try many confirmations or releases in a large one, give it `book.excerpt(hold, days)`.
+`outlook.of_silence` gives what's linked to one deadline, and `outlook.of_silences` the whole book.
 
 ## What's proved, and what's tested
 
@@ -117,6 +119,13 @@ book, so to try many confirmations or releases in a large one, give it `book.exc
 - Only a hold's own challenge or confirmation sets a deadline for those ahead of it. No other action
   moves one, and nor does time. It's later than the challenge, and no later than the start of its
   first day. But one that's passed on too late for a full time to answer has the start of that day.
+- A challenge's hours are those for its first day on which somebody is ahead. Adding days on which
+  nobody is ahead doesn't change its deadline, if it's still accepted.
+- A new challenge, direct or passed on, is put back to the latest deadline of the challengers ahead
+  of it on its days that may still win all of theirs, and no further. So such a challenger never
+  owes an answer for one of its days before its own deadline.
+- While a hold owes an answer, a `confirm` with no `days` takes none but those that it owes, and a
+  `release` gives up none but those. Any others follow from winning a challenge, or being beaten.
 - On each day, a hold is in line for all of the stages that it asked for, with one status, or for
   none.
 - An action that's refused changes nothing.
@@ -134,17 +143,22 @@ events.
 
 **Only tested,** by examples and against a separate slow model, on thousands of random histories
 with random rules, closed days, holidays, and productions that have two holds:
-- Which actions are accepted, and that each then does what the table says.
+- Which actions are accepted, and that each then does what the table says. That includes that an
+  answer with no `days` covers every day that's owed.
+- That a challenge from behind never falls due first on a day that the challenger ahead has
+  committed to. The proof covers just the challenges that are made after that challenger's.
+- Which deadlines have a warning, and its hour. Its exact minute is compared with trying each one.
 - How a deadline's hours are counted, that it's enforced, and that every challenge comes to an end.
 - That a report lists no other deadlines, and has the exact time and challenger for each.
 - That a commitment is reported for just the days that are still undecided.
 - Verdicts, including that a day which goes by undecided counts as lost.
-- That confirming, releasing, silence or any other action has just the effects that were forecast.
+- That confirming, releasing, silence or any other action has just the effects that were forecast,
+  and that a deadline's silence shows just what's linked to it.
 - That `replay` takes the events in order up to its time, and lists those that were refused.
 
-**Only tested by examples:** the reason for a refusal, reading, printing and the exit codes, ten
-years of a large studio's history, and the time that a busy studio's forecasts take. The model has
-only whole hours, three stages and five days.
+**Only tested by examples:** the reason for a refusal, the limit of 3,660 days, reading, printing and
+the exit codes, ten years of a large studio's history, and the time that a busy studio's forecasts
+take. The model has only whole hours, three stages and five days.
 
 **Checked on every call:** `replay` rejects a history that's out of order, and `Book.advance_to`
 panics if it's asked to go back in time.
