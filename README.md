@@ -156,9 +156,9 @@ with random rules, closed days, holidays, and productions that have two holds:
   and that a deadline's silence shows just what's linked to it.
 - That `replay` takes the events in order up to its time, and lists those that were refused.
 
-**Only tested by examples:** the reason for a refusal, the limit of 3,660 days, reading, printing and
-the exit codes, ten years of a large studio's history, and the time that a busy studio's forecasts
-take. The model has only whole hours, three stages and five days.
+**Only tested by examples:** the reason for a refusal, the limit of 3,660 days, reading, printing
+and the exit codes, ten years of a large studio's history, and the time that a busy studio's
+forecasts take. The model has only whole hours, three stages and five days.
 
 **Checked on every call:** `replay` rejects a history that's out of order, and `Book.advance_to`
 panics if it's asked to go back in time.
