@@ -1,13 +1,13 @@
 # Notes
 
 ## Open questions
-- **Does a challenge from behind wait for a challenger that has committed to the day?** It doesn't
-  ask that hold anything, and can't take the day from it. Here it's put back all the same, since
-  rule 9 makes no exception. Rule 9 could be limited to the days that are still tentative.
-- **When a hold commits to several days at once, are they all put back together?** Here each day's
-  deadline is worked out and put back by itself, just as if the days were confirmed one by one. So
-  putting back never refuses a confirmation. They could share the latest deadline instead, and the
-  confirmation be refused if that falls after the first of them begins.
+- **Why is a `cancel` refused for a day that a hold has committed to, but is still waiting for?**
+  Here it's "it hasn't confirmed DAY", the first reason that fits, and a `cancel` with no `days`
+  passes over that day. "It's bound to take DAY" begins once the day is confirmed.
+- **May an `extend` or `shift` name a past day for which the hold was on standby?** It may name one
+  for which it was in line. Standby isn't in line, so here it's refused, since the day has passed.
+- **Which stages list a hold that's on standby for several?** Here all of them do, as in `Order`,
+  even one that's free.
 
 ## Rules that must always hold
 1. A stage has at most one confirmed production per day.
@@ -20,9 +20,32 @@
 8. Adding days on which nobody is ahead of a challenger never shortens my time to answer.
 9. While I may still win my whole challenge, no challenge from behind for one of its days falls due
    before mine.
+10. I'm on standby only while one of my stages is taken. I come back behind everyone in line, and
+    ahead of any later turn that comes back with me.
+11. Canceling never frees a challenger from a day that it's bound to take.
 
 ## Other rules that a user would notice
-- A confirmation is final, and the holds behind it leave the line.
+- The holds behind a confirmation leave the line. It's final, unless the studio allows cancellations
+  and the hold isn't bound to take the day.
+- A hold is bound to take each day of a challenge that it won in full, even one that it had already
+  confirmed, and each day that it committed to while it wasn't first.
+- A `cancel` is refused first if the studio allows none, and then for the same unknown hold, lack of
+  days, or day past or not held as a `confirm`. After that its earliest day that can't be canceled
+  refuses it: one that's unconfirmed, bound, or in a challenge that it may still win in full.
+- A hold goes on standby for a day that it loses to a confirmation, or asks for while it's taken.
+  Any commitment ends. One that misses a deadline doesn't go on standby.
+- Nobody waits for a stage whose confirmation is final. A request is refused, and a hold that's in
+  line or already on standby is out.
+- Standby has no rank and owes no answer. `max_holds` and the rule against holding a stage twice
+  neither count it nor limit it. For `confirm`, `challenge` and `cancel`, a standby day isn't held.
+- Turns go by when each hold last lined up for that day, or asked for it while it was taken. Coming
+  back is lining up. Asking again while on standby keeps the turn.
+- A `release` may name standby days, and one with no `days` gives them up too, unless the hold owes
+  an answer. A `shift` drops those that it doesn't name.
+- After a `cancel`, each standby hold with no stage still taken lines up last, in turn, as
+  tentative. It's out if there's no room, or its production already holds one of the stages. Coming
+  back doesn't revive a challenge.
+- A forecast says who would go on standby, and nothing of a hold that would stay there or leave.
 - A partial win binds nobody. The challenger stays first on the days that it won.
 - A challenged day that goes by undecided is lost, unless it was confirmed.
 - Silence loses the challenged days.
@@ -48,7 +71,10 @@
   them. It's only given if confirming is accepted now, and that minute is before the deadline.
 - A new challenge, direct or passed on, is put back to the deadline of any hold ahead that's
   directly challenging for one of the same days and may still win all of its own, if that's later.
-  If it then falls after the new challenge's first day begins, it's refused as too late.
+  If it then falls after the new challenge's first day begins, it's refused as too late. It waits
+  even for a challenger that has committed to the day.
+- When a hold commits to several days at once, each day's deadline is worked out and put back by
+  itself. So putting back never refuses a confirmation.
 - While a hold owes any answer, a `confirm` or `release` with no `days`, or null, is about exactly
   the days that it owes, to anyone.
 - A hold can't challenge for a day on which it owes an answer, or is already challenging. A day
@@ -58,7 +84,7 @@
 - Once a challenger has lost a day, its challenge runs on for the rest, but it may give those up.
   Nobody then owes it an answer for them. Lining up again doesn't revive the challenge.
 - A commitment can't be withdrawn, even if the challenger that prompted it leaves.
-- An event is refused as a whole if any of its days is, as when one day of a new hold is taken.
+- An event is refused as a whole if any of its days is, as when one day of a new hold is full.
 - A `hold`, `extend` or `shift` can't line up for a day more than 3,660 days after the event's date.
 - Days before today can't be changed, and stay in the report as they last stood.
 - A production can't hold one stage twice on a day. Names are compared exactly as they're spelled.
