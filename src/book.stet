@@ -6,7 +6,7 @@ import ./calendar { Calendar }
 import ./challenge { Challenge, Kind, Verdict }
 import ./days { Days, WallTime }
 import ./events { Action, NewDates, NewHold, Refusal, Selection }
-import ./line { Hold }
+import ./line { Hold, Status }
 import ./studio { Name, Rules }
 
 // About ten years. A day beyond that is likely to be a mistyped year.
@@ -196,6 +196,7 @@ fn Book.act(edit self, action: Action) {
     :confirm(selection) => @confirm(selection.hold, @answered_days(selection))
     :release(selection) => @release(selection.hold, @answered_days(selection))
     :challenge(selection) => @challenge(selection.hold, @selected_days(selection))
+    :cancel(selection) => @cancel(selection)
   }
 }
 
@@ -265,7 +266,7 @@ fn Book.confirm(edit self, name: Name, days: Days) {
   })
 
   passed_on = @pass_on(name, waiting)
-  @calendar.commit(name, days)
+  @calendar.commit(name, days, is_final: not @rules.cancellations)
   @challenges.extend(passed_on)
 }
 
@@ -359,6 +360,13 @@ fn Book.release(edit self, name: Name, days: Days) {
   @calendar.leave(name, days)
 }
 
+fn Book.cancel(edit self, selection: Selection) {
+  if not @rules.cancellations { fail Refusal.no_cancellations }
+  days = @selected_days(selection, :confirmed)
+  for day in days.dates { @check_may_cancel(selection.hold, day) }
+  @calendar.cancel(selection.hold, days)
+}
+
 fn Book.challenge(edit self, name: Name, days: Days) {
   proved require every day in days.dates { @calendar.on(day).has(name) }
   claim if succeeds { @has_started(name, days) }
@@ -448,7 +456,7 @@ fn Book.end_challenge(edit self, at: Int) {
 
   ended = @challenges.remove(at)
   if ended.kind is :passed_on { return }  // It took each day as that came clear.
-  if ended.can_win_all() { @calendar.commit(ended.hold, ended.days) }
+  if ended.can_win_all() { @calendar.commit(ended.hold, ended.days, is_final: true) }
   @verdicts.push(Verdict { hold: ended.hold, days: ended.days, won: ended.remaining, at: @now })
 }
 
@@ -482,6 +490,19 @@ fn Book.check_may_leave(self, name: Name, day: Date) {
   claim if succeeds { not @is_tied_to(name, day) }
 
   if @calendar.on(day).status(name) != :tentative { fail Refusal.binding(day) }
+  @check_is_untied(name, day)
+}
+
+fn Book.check_may_cancel(self, name: Name, day: Date) {
+  line = @calendar.on(day)
+  if line.status(name) != :confirmed { fail Refusal.not_confirmed(day) }
+  if line.is_final(name) { fail Refusal.bound(day) }
+  @check_is_untied(name, day)
+}
+
+fn Book.check_is_untied(self, name: Name, day: Date) {
+  claim if succeeds { not @is_tied_to(name, day) }
+
   if @challenges.any(own => own.is_pressing(name, day) and own.can_win_all()) {
     fail Refusal.challenging(day)
   }
@@ -502,7 +523,8 @@ fn Book.answered_days(self, selection: Selection) -> Days {
   @selected_days(selection)
 }
 
-fn Book.selected_days(self, selection: Selection) -> Days {
+// The days that a selection names, or else those from today on that the hold has with this status.
+fn Book.selected_days(self, selection: Selection, status: Status = :tentative) -> Days {
   claim if succeeds {
     @selects(selection, result)
       and every day in result.dates { day >= @now.date and @calendar.on(day).has(selection.hold) }
@@ -510,7 +532,7 @@ fn Book.selected_days(self, selection: Selection) -> Days {
 
   name = selection.hold
   upcoming = @upcoming_days(name)
-  days = selection.days else upcoming.filter(day => @calendar.on(day).status(name) == :tentative)
+  days = selection.days else upcoming.filter(day => @calendar.on(day).status(name) == status)
   if days.is_empty() { fail Refusal.no_days }
   for day in days.dates {
     if day < @now.date { fail Refusal.past(day) }

@@ -174,7 +174,7 @@ pub fn Calendar.leave(edit self, name: Name, days: Days) {
   }
 }
 
-pub fn Calendar.commit(edit self, name: Name, days: Days) {
+pub fn Calendar.commit(edit self, name: Name, days: Days, is_final: Bool) {
   claim @is_thinned_from(old self)
   claim @drops_nobody(old self) and @promises_only(old self, name, days)
   claim every day in days.dates {
@@ -193,11 +193,15 @@ pub fn Calendar.commit(edit self, name: Name, days: Days) {
     }
 
     spec before = self
-    @lines.get_or_insert(day, Line.new()).commit(name)
+    @lines.get_or_insert(day, Line.new()).commit(name, is_final)
     prove @is_thinned_from(before)
     prove @drops_nobody(before)
     proof drops_add_up(old self, before, self)
   }
+}
+
+pub fn Calendar.cancel(edit self, name: Name, days: Days) {
+  for day in days.dates { @lines.get_or_insert(day, Line.new()).cancel(name) }
 }
 
 // Removes the holds ahead of a challenger that haven't answered it.

@@ -22,12 +22,14 @@ pub type Action =
   | confirm(Selection)    // Takes the days.
   | release(Selection)    // Gives them up.
   | challenge(Selection)  // Makes those ahead confirm or release them.
+  | cancel(Selection)     // Gives up days that it has confirmed.
 
 pub data NewHold { hold: Name, production: Name, stages: Stages, days: Days }
 pub data NewDates { hold: Name, days: Days }
 
 // With no `days`, this means each day from today on that the hold has yet to confirm. But while
-// it owes an answer, a confirmation or a release means just the days that it owes.
+// it owes an answer, a confirmation or a release means just the days that it owes. For a
+// cancellation, it means each day from today on that the hold has confirmed.
 pub data Selection { hold: Name, days: Days? = none }
 
 pub type Stages = List<Name> where not it.is_empty(), "needs a stage"
@@ -49,6 +51,9 @@ pub type Refusal =
   | too_late(Date)
   | owes_answer(Date)
   | challenging(Date)
+  | no_cancellations
+  | not_confirmed(Date)
+  | bound(Date)
 
 pub Refusal is Json
 
@@ -71,6 +76,9 @@ pub Refusal is Shown {
       :too_late(day) => "those ahead of it wouldn't have time to answer before {day}"
       :owes_answer(day) => "it has been challenged for {day}, and has to confirm or release"
       :challenging(day) => "its own challenge for {day} is still running"
+      :no_cancellations => "the studio allows no cancellations"
+      :not_confirmed(day) => "it hasn't confirmed {day}"
+      :bound(day) => "it's bound to take {day}"
     }
   }
 }

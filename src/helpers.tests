@@ -31,11 +31,14 @@ pub fn release(name: Name, days: [Int] = []) -> Action { :release(select(name, d
 
 pub fn challenge(name: Name, days: [Int] = []) -> Action { :challenge(select(name, days)) }
 
+pub fn cancel(name: Name, days: [Int] = []) -> Action { :cancel(select(name, days)) }
+
 fn select(name: Name, days: [Int]) -> Selection {
   Selection { hold: name, days: if days.is_empty() { none } else { in_march(days) } }
 }
 
 pub const plain_rules = Rules { stages: ["A", "B", "C"], answer_hours: 48, max_holds: 3 }
+pub const lenient_rules = Rules { ..plain_rules, cancellations: true }
 
 // A book in which these actions were all taken at 09:00 on February 1.
 pub fn book_of(actions: [Action], rules: Rules = plain_rules) -> Book {

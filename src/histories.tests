@@ -22,6 +22,7 @@ pub fn action_for(step: Step) -> Action {
     :confirm => helpers.confirm(step.name, step.days)
     :release => helpers.release(step.name, step.days)
     :challenge => helpers.challenge(step.name, step.days)
+    :cancel => helpers.cancel(step.name, step.days)
   }
 }
 
@@ -62,6 +63,17 @@ pub fn random_step(edit rng: random.Rng, model: Model) -> Step {
     return Step { ..step, verb: :hold, days: all_days.filter(day => not step.days.has(day)) }
   }
 
+  // Where they can be canceled, bookings should come and go.
+  if model.rules.cancellations and rng.below(3) == 0 {
+    booked = all_days.filter(day => model.booked.has((step.name, day)))
+    first = all_days.filter(day => {
+      model.holds(step.name, day) and model.ahead(step.name, day).is_empty()
+    })
+
+    (verb, days) = if booked.is_empty() { (Verb.confirm, first) } else { (Verb.cancel, booked) }
+    return Step { ..step, verb, days: days.filter(_ => rng.below(3) != 0) }
+  }
+
   waiting = all_days.filter(day => {
     model.due(step.name, day) is not none and not model.ahead(step.name, day).is_empty()
   })
@@ -93,9 +105,9 @@ pub data Trial {
   refused: List<Int> = [],  // The numbers of the events that the model refused.
 }
 
-pub fn Trial.new(seed: Int) -> Trial {
+pub fn Trial.new(seed: Int, cancellations: Bool = false) -> Trial {
   var rng = random.new(seed)
-  rules = random_rules(edit rng)
+  rules = Rules { ..random_rules(edit rng), cancellations }
   var trial = Trial { rng, book: Book.new(rules, wall_time(0)), model: Model { rules } }
   if seed % 8 == 0 { trial.pass_a_challenge_on_late() }
   trial
@@ -196,7 +208,7 @@ fn expect_no_overtaking(book: Book) {
 
 test "the book agrees with the model, and every challenge comes to an end" {
   set_time_limit(120s)
-  var trial = Trial(each(0..4000))
+  var trial = Trial(each(0..4000), cancellations: each(false, true))
   for _ in 0..80 {
     trial.take_random_step()
     expect_same(trial.book, trial.model)
@@ -216,7 +228,7 @@ test "the book agrees with the model, and every challenge comes to an end" {
 // takes a longer one, as when it's asked for a report some weeks after the last event.
 test "a challenger is still bound if time jumps past its days" {
   set_time_limit(120s)
-  var trial = Trial(each(0..1000))
+  var trial = Trial(each(0..1000), cancellations: each(false, true))
   for _ in 0..trial.rng.below(30) { trial.take_random_step() }
   trial.wait(start_of(10))
   expect_same(trial.book, trial.model)
@@ -224,7 +236,7 @@ test "a challenger is still bound if time jumps past its days" {
 
 test "adding free days to a challenge never changes the time to answer" {
   set_time_limit(120s)
-  var trial = Trial(each(0..1000))
+  var trial = Trial(each(0..1000), cancellations: each(false, true))
   for _ in 0..30 {
     trial.take_random_step()
     name = Name("h{trial.rng.below(8)}")

@@ -13,7 +13,11 @@ pub type Status =
   | committed  // Has promised to take the day, as soon as nobody is ahead of it.
   | confirmed
 
-pub data Place { hold: Frozen<Hold>, status: Status }
+pub data Place {
+  hold: Frozen<Hold>,
+  status: Status,
+  is_final: Bool = false,  // It has promised to take the day, and can never cancel.
+}
 
 pub fn are_rivals(a: Hold, b: Hold) -> Bool {
   claim result == any stage: Name { a.stages.has(stage) and b.stages.has(stage) }
@@ -130,6 +134,10 @@ pub fn Line.status(self, name: Name) -> Status? { @places[try @position(name)].s
 
 pub fn Line.has(self, name: Name) -> Bool { @places.any(place => place.hold.name == name) }
 
+pub fn Line.is_final(self, name: Name) -> Bool {
+  @places.any(place => place.hold.name == name and place.is_final)
+}
+
 pub fn Line.order(self, stage: Name) -> List<Place> {
   // A confirmed hold is alone on its stage.
   claim every place in result { place.status is not :confirmed or result.size == 1 }
@@ -225,8 +233,9 @@ pub fn Line.clear_the_way(edit self, name: Name) {
   @honor_commitments()
 }
 
-// Commits a hold to the day, which confirms it at once if it's first.
-pub fn Line.commit(edit self, name: Name) {
+// Commits a hold to the day, which confirms it at once if it's first. A commitment that has to wait
+// is always final, since it forces those ahead to answer.
+pub fn Line.commit(edit self, name: Name, is_final: Bool) {
   claim @is_thinned_from(old self)
   claim if (old self).is_first(name) { @is_confirmed(name) }
   claim every other: Name { other == name or not @has_new_promise(old self, other) }
@@ -234,11 +243,17 @@ pub fn Line.commit(edit self, name: Name) {
 
   at = @position(name) else return
   if @is_clear(at) {
-    @confirm(at)
+    @confirm(at, is_final or @places[at].is_final)
     @honor_commitments()
   } else {
     @places[at].status = :committed
+    @places[at].is_final = true
   }
+}
+
+// Takes a hold out of the line, unless its place is final.
+pub fn Line.cancel(edit self, name: Name) {
+  @places.retain(place => place.hold.name != name or place.is_final)
 }
 
 // Confirms each committed hold that's first. Its rivals leave, which may clear the way for another.
@@ -248,10 +263,10 @@ fn Line.honor_commitments(edit self) {
     not @has_dropped(old self, name) and not @has_new_promise(old self, name)
   }
 
-  while @next_to_confirm() is some(at) { @confirm(at) }
+  while @next_to_confirm() is some(at) { @confirm(at, is_final: true) }
 }
 
-fn Line.confirm(edit self, at: Int) {
+fn Line.confirm(edit self, at: Int, is_final: Bool) {
   require 0 <= at < @places.size
   proved require @is_clear(at)
   claim @is_thinned_from(old self) and @is_confirmed((old @places)[at].hold.name)
@@ -263,6 +278,7 @@ fn Line.confirm(edit self, at: Int) {
 
   winner = copy @places[at].hold
   @places[at].status = :confirmed
+  @places[at].is_final = is_final
   @places.retain(place => place.hold.name == winner.name or not are_rivals(winner, place.hold))
 }
 

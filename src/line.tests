@@ -27,7 +27,7 @@ test "each stage's order is by arrival" {
 
 test "a confirmation takes its rivals off all of their stages" {
   var line = line_of("a:A both:A+B b:B")
-  line.commit("a")
+  line.commit("a", is_final: true)
   expect line.status("a") == :confirmed
   expect line.names_on("A") == "a" and line.names_on("B") == "b"
   expect line.is_closed_to(Hold { name: "late", production: "late", stages: ["B", "A"] })
@@ -35,9 +35,9 @@ test "a confirmation takes its rivals off all of their stages" {
 
 test "a commitment waits for those ahead, and one confirmation can lead to another" {
   var line = line_of("a:A second:A both:A+B b:B")
-  line.commit("b")
-  line.commit("both")
-  line.commit("second")
+  line.commit("b", is_final: true)
+  line.commit("both", is_final: true)
+  line.commit("second", is_final: true)
   expect line.status("second") == :committed and line.status("b") == :committed
 
   line.leave("a")

@@ -20,7 +20,7 @@ pub fn wall_time(hour: Int) -> WallTime {
   WallTime.read("{date(day_at(hour))}T{(hour % 24).zero_pad(2)}:00") else panic("that's a time")
 }
 
-pub type Verb = hold | extend | shift | confirm | release | challenge
+pub type Verb = hold | extend | shift | confirm | release | challenge | cancel
 pub data Step { verb: Verb, name: Name, production: Name, stages: List<Name>, days: List<Int> }
 
 // `asked` is empty for a demand that follows from a commitment, since that gets no verdict.
@@ -36,6 +36,7 @@ pub data Model {
   queues: Map<(Name, Int), List<Name>> = Map(),
   promised: Set<(Name, Int)> = Set(),
   booked: Set<(Name, Int)> = Set(),
+  committed: Set<(Name, Int)> = Set(),  // The promises that were made while somebody was ahead.
   demands: List<Demand> = [],
   endings: List<Ending> = [],
 }
@@ -58,6 +59,11 @@ pub fn Model.ahead(self, name: Name, day: Int) -> List<Name> {
   }
 
   found
+}
+
+pub fn Model.is_bound(self, name: Name, day: Int) -> Bool {
+  @committed.has((name, day))
+    or @endings.any(ending => ending.name == name and ending.is_bound and ending.asked.has(day))
 }
 
 // The demand that a hold has to answer soonest for this day. In a tie, it's the older one.
@@ -130,6 +136,8 @@ fn Model.remove(edit self, name: Name, day: Int) {
   }
 
   @promised.swap_remove((name, day))
+  @booked.swap_remove((name, day))
+  @committed.swap_remove((name, day))
   @lose(name, day)
 }
 
@@ -211,6 +219,8 @@ fn Model.allows(edit self, step: Step) -> Bool {
     copy step.days
   } else if step.verb is :confirm | :release and not owing.is_empty() {
     owing
+  } else if step.verb == :cancel {
+    held.filter(day => @booked.has((name, day)))
   } else {
     held.filter(day => not @promised.has((name, day)))
   }
@@ -223,6 +233,7 @@ fn Model.allows(edit self, step: Step) -> Bool {
     :release => is_valid and @give_up(name, chosen)
     :confirm => is_valid and @promise(name, chosen)
     :challenge => is_valid and @demand(name, chosen)
+    :cancel => @rules.cancellations and is_valid and @call_off(name, chosen)
   }
 }
 
@@ -250,6 +261,16 @@ fn Model.give_up(edit self, name: Name, days: [Int]) -> Bool {
   true
 }
 
+fn Model.call_off(edit self, name: Name, days: [Int]) -> Bool {
+  for day in days {
+    if not @booked.has((name, day)) or @is_bound(name, day) { return false }
+    if @demands.any(own => own.name == name and own.is_bound and own.days.has(day)) { return false }
+    @remove(name, day)
+  }
+
+  true
+}
+
 fn Model.promise(edit self, name: Name, days: [Int]) -> Bool {
   var waiting = Map<Int, List<Int>>()
   for day in days {
@@ -259,6 +280,7 @@ fn Model.promise(edit self, name: Name, days: [Int]) -> Bool {
       if @due(name, day) is none or (usual is none and not all_know) { return false }
       due = @in_turn(name, [day], usual else start_of(day)) else return false
       waiting.get_or_insert(due, []).push(day)
+      @committed.add((name, day))
     }
 
     @promised.add((name, day))

@@ -69,7 +69,7 @@ fn confirmation(deadline: Deadline) -> Step {
 
 test "each answer to a deadline has the effects that the report forecasts" {
   set_time_limit(120s)
-  var trial = Trial(each(0..2000))
+  var trial = Trial(each(0..2000), cancellations: each(false, true))
   for _ in 0..40 {
     trial.take_random_step()
     model = trial.model
@@ -123,7 +123,7 @@ test "a hold is warned just when confirming would stop being possible before its
 
 test "silence can be forecast until any time, whether it's past or still to come" {
   set_time_limit(120s)
-  var trial = Trial(each(0..500))
+  var trial = Trial(each(0..500), cancellations: each(false, true))
   for _ in 0..trial.rng.below(40) { trial.take_random_step() }
   hours = List.filled_by(6, _ => trial.rng.below(trial.model.hour + 72))
   forecasts = outlook.of_silences(trial.book, hours.map(wall_time))
@@ -136,7 +136,7 @@ test "silence can be forecast until any time, whether it's past or still to come
 
 test "any action has the effects that were forecast for it" {
   set_time_limit(120s)
-  var trial = Trial(each(0..2000))
+  var trial = Trial(each(0..2000), cancellations: each(false, true))
   for _ in 0..40 {
     step = random_step(edit trial.rng, trial.model)
     expect_outcome(outlook.of_action(trial.book, action_for(step)), trial.model, step)
@@ -146,7 +146,7 @@ test "any action has the effects that were forecast for it" {
 
 test "an answer for any days has the same effects in an excerpt as in the whole book" {
   set_time_limit(120s)
-  var trial = Trial(each(0..1000))
+  var trial = Trial(each(0..1000), cancellations: each(false, true))
   for _ in 0..40 {
     trial.take_random_step()
     step = random_step(edit trial.rng, trial.model)
@@ -181,7 +181,7 @@ fn expect_orders(report: Report, model: Model) {
 
 test "a replay reports how the model stood at that time, whatever came later" {
   set_time_limit(120s)
-  var trial = Trial(each(0..2000))
+  var trial = Trial(each(0..2000), cancellations: each(false, true))
   for _ in 0..trial.rng.below(60) { trial.take_random_step() }
   trial.wait(trial.rng.below(72))
   then = copy trial

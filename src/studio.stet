@@ -24,6 +24,7 @@ pub data Rules {
   closed_weekdays: List<Weekday> = [],  // Hours on these days don't count toward a deadline.
   holidays: Days = Days.of([]),         // Nor do hours on these.
   max_holds: Positive? = none,          // How many holds may line up for one stage on one day.
+  cancellations: Bool = false,          // Whether a hold may cancel a day that it has confirmed.
 }
   where not stages.is_empty(), "needs a stage",
     Set.of(stages).size == stages.size, "names a stage twice",

@@ -20,7 +20,7 @@ test "a commitment isn't said to be challenging for days that it has already los
 
 test "a hold's commitments are reported for just the days on which the model has it waiting" {
   set_time_limit(120s)
-  var trial = Trial(each(0..1000))
+  var trial = Trial(each(0..1000), cancellations: each(false, true))
   for _ in 0..60 {
     trial.take_random_step()
     model = trial.model
