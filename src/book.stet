@@ -364,7 +364,7 @@ fn Book.cancel(edit self, selection: Selection) {
   if not @rules.cancellations { fail Refusal.no_cancellations }
   days = @selected_days(selection, :confirmed)
   for day in days.dates { @check_may_cancel(selection.hold, day) }
-  @calendar.cancel(selection.hold, days)
+  @calendar.cancel(selection.hold, days, @rules.max_holds)
 }
 
 fn Book.challenge(edit self, name: Name, days: Days) {
@@ -477,12 +477,8 @@ fn Book.check_may_join(self, hold: Hold, day: Date) {
   if time.days_between(@now.date, day) > max_days_ahead { fail Refusal.too_far(day) }
   if line.is_closed_to(hold) { fail Refusal.taken(day) }
   for stage in hold.stages {
-    order = line.order(stage)
-    if order.any(place => place.hold.production == hold.production) {
-      fail Refusal.held_twice(stage, day)
-    }
-
-    if @rules.max_holds is some(limit) and order.size >= limit { fail Refusal.full(stage, day) }
+    if line.is_held_by(hold.production, stage) { fail Refusal.held_twice(stage, day) }
+    if line.is_full(stage, @rules.max_holds) { fail Refusal.full(stage, day) }
   }
 }
 

@@ -2,7 +2,7 @@
 import time { Date }
 import ./days { Days }
 import ./line { Hold, Line }
-import ./studio { Name }
+import ./studio { Name, Positive }
 
 const empty_line = Line.new()
 
@@ -200,8 +200,10 @@ pub fn Calendar.commit(edit self, name: Name, days: Days, is_final: Bool) {
   }
 }
 
-pub fn Calendar.cancel(edit self, name: Name, days: Days) {
-  for day in days.dates { @lines.get_or_insert(day, Line.new()).cancel(name) }
+pub fn Calendar.cancel(edit self, name: Name, days: Days, max_holds: Positive?) {
+  for day in days.dates {
+    @lines.get_or_insert(day, Line.new()).cancel(name, max_holds)
+  }
 }
 
 // Removes the holds ahead of a challenger that haven't answered it.

@@ -1,8 +1,9 @@
 import time { Date }
 import ./book { Book }
-import ./events { Action }
+import ./events { Action, NewHold }
 import ./helpers {
   at, book_of, cancel, challenge, confirm, extend, hold, lenient_rules, order, release, shift,
+  standby,
 }
 
 fn lenient(actions: [Action]) -> Book { book_of(actions, lenient_rules) }
@@ -70,4 +71,68 @@ test "an answer only binds a hold on the days on which it wasn't first" {
   book.apply(release("a"))
   expect book.apply(cancel("b")) fails :bound(Date { day: 2, .. })
   book.apply(cancel("b", [1]))
+}
+
+test "the holds behind a confirmation go on standby, and come back in turn" {
+  var book = lenient([hold("a", "A", [1]), hold("b", "A", [1]), hold("c", "A", [1]), confirm("a")])
+  expect order(book, "A", 1) == "a!" and standby(book, 1) == "b c"
+  book.apply(cancel("a"))
+  expect order(book, "A", 1) == "b c" and standby(book, 1) == ""
+}
+
+test "turns go by when each hold last lined up, and not by when it lost the day" {
+  holds = [hold("a", "A", [1]), hold("x", "B", [1]), hold("both", "A B", [1]), hold("b", "A", [1])]
+  var book = lenient(holds[..] + [hold("y", "B", [1]), confirm("x"), confirm("a")])
+  expect standby(book, 1) == "both b y"
+
+  // `both` keeps waiting for stage B, while b lines up again and so has a later turn.
+  book.apply(cancel("a"))
+  expect order(book, "A", 1) == "b" and standby(book, 1) == "both y"
+  book.apply(cancel("x"))
+  expect order(book, "A", 1) == "b both" and order(book, "B", 1) == "both y"
+  book.apply(confirm("b"))
+  book.apply(cancel("b"))
+  expect order(book, "B", 1) == "y both"
+}
+
+test "a hold whose stages are free is out if it can't line up" {
+  var book = lenient([hold("a", "A", [1]), hold("both", "A B", [1]), confirm("a")])
+  same_production = NewHold {
+    hold: "x",
+    production: "both",
+    stages: ["B"],
+    days: helpers.in_march([1]),
+  }
+
+  in_the_way: List<Action> = if each(true, false) {
+    [:hold(same_production)]
+  } else {
+    [hold("x", "B", [1]), hold("y", "B", [1]), hold("z", "B", [1])]
+  }
+
+  for action in in_the_way + [cancel("a")] { book.apply(action) }
+  expect order(book, "A", 1) == "" and standby(book, 1) == ""
+}
+
+test "nobody waits for a hold that's bound, even if they were already on standby" {
+  var book = lenient([
+    hold("a", "A", [1]),
+    hold("x", "B", [1]),
+    hold("b", "B", [1]),
+    hold("both", "A B", [1]),
+    confirm("a"),
+    hold("c", "B", [1]),
+    challenge("b"),
+  ])
+  expect standby(book, 1) == "both"
+  book.advance_to(at("02-10T00:00"))
+  expect order(book, "B", 1) == "b!" and standby(book, 1) == ""
+}
+
+test "coming back revives neither a commitment nor a challenge" {
+  holds = [hold("a", "A", [1]), hold("b", "A", [1]), hold("c", "A", [1])]
+  var book = lenient(holds[..] + [challenge("c"), confirm("b"), confirm("a"), cancel("a")])
+  expect order(book, "A", 1) == "b c" and book.challenges.is_empty()
+  for action in [confirm("b"), cancel("b")] { book.apply(action) }
+  expect order(book, "A", 1) == "c"
 }

@@ -53,7 +53,13 @@ pub fn order(book: Book, stage: Name, day: Int) -> Text {
     :tentative => "{place.hold.name}"
     :committed => "{place.hold.name}?"
     :confirmed => "{place.hold.name}!"
+    :standby => panic("standby isn't in line")
   })
 
   names.join(" ")
+}
+
+// The holds that are on standby for a day in March, in turn.
+pub fn standby(book: Book, day: Int) -> Text {
+  book.calendar.on(march(day)).standby.map(place => place.hold.name).join(" ")
 }

@@ -171,6 +171,7 @@ fn expect_same(book: Book, model: Model) {
       expect helpers.order(book, stage, day) == marked.join(" ")
     }
 
+    expect helpers.standby(book, day) == model.standby(day).join(" ")
     for name, _ in model.needs {
       listed = deadlines.filter(open => open.hold == name and open.days.has(date(day)))
       expect listed.size <= 1

@@ -1,9 +1,9 @@
-// The holds that have lined up for one day.
+// The holds that have lined up for one day, and those that are on standby for it.
 //
 // A day has one line for the whole studio, and a stage's order is the part of it that needs that
 // stage. So two holds that share several stages are in the same order on all of them, and can never
 // each be waiting for the other.
-import ./studio { Name }
+import ./studio { Name, Positive }
 
 // A production's request for some stages, which it needs together.
 pub data Hold { name: Name, production: Name, stages: List<Name> }
@@ -12,10 +12,12 @@ pub type Status =
   | tentative
   | committed  // Has promised to take the day, as soon as nobody is ahead of it.
   | confirmed
+  | standby  // Isn't in line, and waits for a cancellation.
 
 pub data Place {
   hold: Frozen<Hold>,
   status: Status,
+  turn: Int,               // Counts up with each arrival for the day.
   is_final: Bool = false,  // It has promised to take the day, and can never cancel.
 }
 
@@ -25,8 +27,12 @@ pub fn are_rivals(a: Hold, b: Hold) -> Bool {
   a.stages.any(stage => b.stages.has(stage))
 }
 
-// The earliest arrival comes first.
-pub type Line { pub readonly places: List<Place> = [] }
+// In both lists, the earliest turn comes first.
+pub type Line {
+  pub readonly places: List<Place> = [],
+  pub readonly standby: List<Place> = [],
+  next_turn: Int = 0,
+}
   // A hold has one place, and one that's confirmed has all of its stages to itself.
   claim every i, a in @places {
     every j, b in @places { i == j or can_coexist(a, b) }
@@ -134,6 +140,10 @@ pub fn Line.status(self, name: Name) -> Status? { @places[try @position(name)].s
 
 pub fn Line.has(self, name: Name) -> Bool { @places.any(place => place.hold.name == name) }
 
+pub fn Line.is_on_standby(self, name: Name) -> Bool {
+  @standby.any(place => place.hold.name == name)
+}
+
 pub fn Line.is_final(self, name: Name) -> Bool {
   @places.any(place => place.hold.name == name and place.is_final)
 }
@@ -178,7 +188,7 @@ pub fn Line.rivals_of(self, name: Name) -> List<Name> {
 pub fn Line.only(self, names: Set<Name>) -> Line {
   claim every place in result.places { @places.has(place) }
 
-  Line { places: @places.filter(place => names.has(place.hold.name)) }
+  Line { places: @places.filter(place => names.has(place.hold.name)), next_turn: @next_turn }
 }
 
 // Whether a hold is in line, with nobody ahead of it on any of its stages.
@@ -198,6 +208,14 @@ pub fn Line.is_closed_to(self, hold: Hold) -> Bool {
     and not @has(hold.name)
 }
 
+pub fn Line.is_held_by(self, production: Name, stage: Name) -> Bool {
+  @places.any(place => place.hold.production == production and place.hold.stages.has(stage))
+}
+
+pub fn Line.is_full(self, stage: Name, max_holds: Positive?) -> Bool {
+  max_holds is some(limit) and @places.count(place => place.hold.stages.has(stage)) >= limit
+}
+
 // Puts a hold at the back, unless it's already in line.
 pub fn Line.join(edit self, hold: Frozen<Hold>) {
   proved require not @is_closed_to(hold)
@@ -207,7 +225,9 @@ pub fn Line.join(edit self, hold: Frozen<Hold>) {
   claim every name: Name { not @has_new_promise(old self, name) }
   claim if (old self).has(hold.name) { identical(self, old self) }
 
-  if not @has(hold.name) { @places.push(Place { hold, status: :tentative }) }
+  if @has(hold.name) { return }
+  @places.push(Place { hold, status: :tentative, turn: @next_turn })
+  @next_turn += 1
 }
 
 // Takes a tentative hold out of the line.
@@ -251,9 +271,22 @@ pub fn Line.commit(edit self, name: Name, is_final: Bool) {
   }
 }
 
-// Takes a hold out of the line, unless its place is final.
-pub fn Line.cancel(edit self, name: Name) {
+// Takes a hold out of the line, unless its place is final. Each hold on standby whose stages are
+// then free comes back in its turn, or is out if it can't line up.
+pub fn Line.cancel(edit self, name: Name, max_holds: Positive?) {
+  waiting = replace(edit @standby, [])
   @places.retain(place => place.hold.name != name or place.is_final)
+  for place in waiting {
+    if @is_closed_to(place.hold) {
+      @standby.push(place)
+    } else if @has_room_for(place.hold, max_holds) {
+      @join(place.hold)
+    }
+  }
+}
+
+fn Line.has_room_for(self, hold: Hold, max_holds: Positive?) -> Bool {
+  not hold.stages.any(stage => @is_held_by(hold.production, stage) or @is_full(stage, max_holds))
 }
 
 // Confirms each committed hold that's first. Its rivals leave, which may clear the way for another.
@@ -279,7 +312,19 @@ fn Line.confirm(edit self, at: Int, is_final: Bool) {
   winner = copy @places[at].hold
   @places[at].status = :confirmed
   @places[at].is_final = is_final
-  @places.retain(place => place.hold.name == winner.name or not are_rivals(winner, place.hold))
+  if is_final {
+    @standby.retain(place => not are_rivals(winner, place.hold))
+  } else {
+    beaten = @places.filter(place => beats(winner, place.hold))
+    @standby.append(beaten.map(place => Place { ..place, status: :standby, is_final: false }))
+    @standby.sort_by(place => place.turn)
+  }
+
+  @places.retain(place => not beats(winner, place.hold))
+}
+
+fn beats(winner: Hold, other: Hold) -> Bool {
+  other.name != winner.name and are_rivals(winner, other)
 }
 
 fn Line.next_to_confirm(self) -> Int? {

@@ -37,6 +37,8 @@ pub data Model {
   promised: Set<(Name, Int)> = Set(),
   booked: Set<(Name, Int)> = Set(),
   committed: Set<(Name, Int)> = Set(),  // The promises that were made while somebody was ahead.
+  waiting: Set<(Name, Int)> = Set(),    // Those on standby.
+  arrivals: List<(Name, Int)> = [],     // Every time that a hold has taken a turn for a day.
   demands: List<Demand> = [],
   endings: List<Ending> = [],
 }
@@ -64,6 +66,22 @@ pub fn Model.ahead(self, name: Name, day: Int) -> List<Name> {
 pub fn Model.is_bound(self, name: Name, day: Int) -> Bool {
   @committed.has((name, day))
     or @endings.any(ending => ending.name == name and ending.is_bound and ending.asked.has(day))
+}
+
+// The holds that have confirmed any of this one's stages.
+fn Model.takers(self, name: Name, day: Int) -> List<Name> {
+  @needs[name].flat_map(stage => @queue(stage, day).filter(n => @booked.has((n, day))))
+}
+
+fn Model.may_wait(self, name: Name, day: Int) -> Bool {
+  @rules.cancellations and not @takers(name, day).any(taker => @is_bound(taker, day))
+}
+
+pub fn Model.standby(self, day: Int) -> List<Name> {
+  names = @needs.keys().filter(name => @waiting.has((name, day)))
+  names.sorted_by(name => {
+    @arrivals.find_last_where(arrival => arrival == (name, day)) else panic("it has had a turn")
+  })
 }
 
 // The demand that a hold has to answer soonest for this day. In a tie, it's the older one.
@@ -155,10 +173,16 @@ fn Model.settle_one(edit self) -> Bool {
     if @booked.has((name, day)) or not @ahead(name, day).is_empty() { continue }
     @booked.add((name, day))
     for other in @needs.keys() {
-      if @ahead(other, day).has(name) { @remove(other, day) }
+      if not @ahead(other, day).has(name) { continue }
+      @remove(other, day)
+      @waiting.add((other, day))
     }
 
     return true
+  }
+
+  for (name, day) in @waiting.keys() {
+    if not @may_wait(name, day) { @waiting.swap_remove((name, day)) }
   }
 
   at = @demands.find_where(demand => demand.days.all(day => @ahead(demand.name, day).is_empty()))
@@ -239,16 +263,25 @@ fn Model.allows(edit self, step: Step) -> Bool {
 
 fn Model.line_up(edit self, name: Name, days: [Int]) -> Bool {
   for day in days.filter(day => not @holds(name, day)) {
-    for stage in copy @needs[name] {
-      queue = @queue(stage, day)
-      if @is_past(day) or queue.any(n => @booked.has((n, day))) { return false }
-      if @rules.max_holds == queue.size { return false }
-      if queue.any(n => @productions[n] == @productions[name]) { return false }
-      @queues[(stage, day)] = queue + [name]
+    if @is_past(day) or not @takers(name, day).is_empty() or not @enqueue(name, day) {
+      return false
     }
   }
 
   not days.is_empty()
+}
+
+// Returns false, and changes nothing, if one of the hold's stages won't have it.
+fn Model.enqueue(edit self, name: Name, day: Int) -> Bool {
+  for stage in @needs[name] {
+    queue = @queue(stage, day)
+    if @rules.max_holds == queue.size { return false }
+    if queue.any(n => @productions[n] == @productions[name]) { return false }
+  }
+
+  for stage in copy @needs[name] { @queues[(stage, day)] = @queue(stage, day) + [name] }
+  @arrivals.push((name, day))
+  true
 }
 
 fn Model.give_up(edit self, name: Name, days: [Int]) -> Bool {
@@ -266,6 +299,10 @@ fn Model.call_off(edit self, name: Name, days: [Int]) -> Bool {
     if not @booked.has((name, day)) or @is_bound(name, day) { return false }
     if @demands.any(own => own.name == name and own.is_bound and own.days.has(day)) { return false }
     @remove(name, day)
+    for other in @standby(day).filter(other => @takers(other, day).is_empty()) {
+      @waiting.swap_remove((other, day))
+      _ = @enqueue(other, day)
+    }
   }
 
   true

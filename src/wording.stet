@@ -44,6 +44,7 @@ fn standing(status: Status, rank: Int) -> Text {
     :tentative => "is hold {rank}"
     :committed => "is hold {rank} and committed"
     :confirmed => "is confirmed"
+    :standby => panic("standby has no rank")
   }
 }
 
