@@ -32,7 +32,7 @@ pub type Book {
     running.remains_within_its_days() and running.is_due_in_time()
   }
 
-// `requested` is every day that the hold has ever lined up for, which saves searching the whole
+// `requested` is every day that the hold has ever asked for, which saves searching the whole
 // calendar for it. Only the calendar says which of those it still has. It's frozen because each
 // forecast copies the book.
 type Entry { hold: Frozen<Hold>, requested: Frozen<Days> }
@@ -194,7 +194,7 @@ fn Book.act(edit self, action: Action) {
     :extend(request) => @join(@entry(request.hold).hold, request.days)
     :shift(request) => @shift(request)
     :confirm(selection) => @confirm(selection.hold, @answered_days(selection))
-    :release(selection) => @release(selection.hold, @answered_days(selection))
+    :release(selection) => @release(selection.hold, @answered_days(selection, with_standby: true))
     :challenge(selection) => @challenge(selection.hold, @selected_days(selection))
     :cancel(selection) => @cancel(selection)
   }
@@ -215,7 +215,8 @@ fn Book.place(edit self, request: NewHold) {
   @join(Frozen.of(hold), request.days)
 }
 
-// Puts a hold at the back of the line on each of these days that it doesn't have yet.
+// Puts a hold at the back of the line on each of these days that it doesn't have yet, or on standby
+// for those that are taken.
 fn Book.join(edit self, hold: Frozen<Hold>, days: Days) {
   proved require @rules.has_all(hold.stages)
   proved require if @holds.get(hold.name) is some(known) { known.hold == hold }
@@ -476,6 +477,7 @@ fn Book.check_may_join(self, hold: Hold, day: Date) {
   if day < @now.date { fail Refusal.past(day) }
   if time.days_between(@now.date, day) > max_days_ahead { fail Refusal.too_far(day) }
   if line.is_closed_to(hold) { fail Refusal.taken(day) }
+  if line.is_taken_from(hold) { return }  // Standby has no limits.
   for stage in hold.stages {
     if line.is_held_by(hold.production, stage) { fail Refusal.held_twice(stage, day) }
     if line.is_full(stage, @rules.max_holds) { fail Refusal.full(stage, day) }
@@ -485,7 +487,7 @@ fn Book.check_may_join(self, hold: Hold, day: Date) {
 fn Book.check_may_leave(self, name: Name, day: Date) {
   claim if succeeds { not @is_tied_to(name, day) }
 
-  if @calendar.on(day).status(name) != :tentative { fail Refusal.binding(day) }
+  if @calendar.on(day).status(name) is some(:committed | :confirmed) { fail Refusal.binding(day) }
   @check_is_untied(name, day)
 }
 
@@ -505,7 +507,7 @@ fn Book.check_is_untied(self, name: Name, day: Date) {
 }
 
 // With no `days`, a confirmation or a release is about those that the hold owes, if it owes any.
-fn Book.answered_days(self, selection: Selection) -> Days {
+fn Book.answered_days(self, selection: Selection, with_standby: Bool = false) -> Days {
   claim if succeeds {
     every day: Date { result.dates.has(day) == @is_answered(selection, day) }
       and every day in result.dates { day >= @now.date }
@@ -516,11 +518,17 @@ fn Book.answered_days(self, selection: Selection) -> Days {
     if not owed.is_empty() { return owed }
   }
 
-  @selected_days(selection)
+  @selected_days(selection, :tentative, with_standby)
 }
 
 // The days that a selection names, or else those from today on that the hold has with this status.
-fn Book.selected_days(self, selection: Selection, status: Status = :tentative) -> Days {
+// Its days on standby only count as its own `with_standby`.
+fn Book.selected_days(
+  self,
+  selection: Selection,
+  status: Status = :tentative,
+  with_standby: Bool = false,
+) -> Days {
   claim if succeeds {
     @selects(selection, result)
       and every day in result.dates { day >= @now.date and @calendar.on(day).has(selection.hold) }
@@ -528,25 +536,30 @@ fn Book.selected_days(self, selection: Selection, status: Status = :tentative) -
 
   name = selection.hold
   upcoming = @upcoming_days(name)
-  days = selection.days else upcoming.filter(day => @calendar.on(day).status(name) == status)
+  days = selection.days else upcoming.filter(day => {
+    line = @calendar.on(day)
+    line.status(name) == status or (with_standby and line.is_on_standby(name))
+  })
+
   if days.is_empty() { fail Refusal.no_days }
   for day in days.dates {
     if day < @now.date { fail Refusal.past(day) }
+    if with_standby and @calendar.on(day).is_on_standby(name) { continue }
     if not @calendar.on(day).has(name) { fail Refusal.not_held(day) }
   }
 
   days
 }
 
-// The days that a hold has, from today on.
+// The days for which a hold is in line or on standby, from today on.
 fn Book.upcoming_days(self, name: Name) -> Days {
   claim if succeeds {
     every day: Date {
-      result.dates.has(day) == (day >= @now.date and @calendar.on(day).has(name))
+      result.dates.has(day) == (day >= @now.date and @calendar.on(day).has_turn(name))
     }
   }
 
-  @entry(name).requested.filter(day => day >= @now.date and @calendar.on(day).has(name))
+  @entry(name).requested.filter(day => day >= @now.date and @calendar.on(day).has_turn(name))
 }
 
 fn Book.entry(self, name: Name) -> read Entry { @holds.get(name) else fail Refusal.unknown_hold }

@@ -136,3 +136,56 @@ test "coming back revives neither a commitment nor a challenge" {
   for action in [confirm("b"), cancel("b")] { book.apply(action) }
   expect order(book, "A", 1) == "c"
 }
+
+fn standby_for_three_days(book: Book) -> List<Text> { [1, 2, 3].map(day => standby(book, day)) }
+
+// b and c are on standby for March 1 and 2, and in line for March 3.
+fn waiting_for_a_booking() -> Book {
+  lenient([
+    hold("a", "A", [1, 2]),
+    confirm("a"),
+    hold("b", "A", [1, 2, 3]),
+    hold("c", "A", [1, 2, 3]),
+  ])
+}
+
+test "a request goes on standby for its taken days, and asking again keeps the turn" {
+  var book = waiting_for_a_booking()
+  book.apply(each(extend("b", [1, 2]), shift("b", [1, 2, 3])))
+  expect first_three_days(book) == ["a!", "a!", "b c"]
+  expect standby_for_three_days(book) == ["b c", "b c", ""]
+}
+
+test "standby isn't limited, but a bound hold's day is still refused" {
+  var book = waiting_for_a_booking()
+  again = NewHold { hold: "again", production: "a", stages: ["A"], days: helpers.in_march([1]) }
+  for action in [hold("d", "A", [1]), Action.hold(again)] { book.apply(action) }
+  expect standby(book, 1) == "b c d again"
+  for action in [challenge("c"), release("b")] { book.apply(action) }
+  expect book.apply(extend("d", [2, 3])) fails :taken(Date { day: 3, .. })
+}
+
+test "a release or a shift gives up standby" {
+  var book = waiting_for_a_booking()
+  (action, left) =
+    each((release("b", [1]), "c,b c,"), (release("b"), "c,c,"), (shift("b", [2, 4]), "c,b c,"))
+  book.apply(action)
+  expect standby_for_three_days(book).join(",") == left
+}
+
+test "a release with no days keeps standby while the hold owes an answer" {
+  var book = waiting_for_a_booking()
+  for action in [challenge("c"), release("b")] { book.apply(action) }
+  expect standby_for_three_days(book) == ["b c", "b c", ""]
+  book.apply(release("b"))
+  expect standby_for_three_days(book) == ["c", "c", ""]
+}
+
+test "a standby day isn't held, and one that has passed can't be asked for" {
+  var book = waiting_for_a_booking()
+  expect book.apply(each(confirm("b", [1]), challenge("b", [1]), cancel("b", [1]))) fails :not_held(
+    _
+  )
+  book.advance_to(at("03-02T00:00"))
+  expect book.apply(each(extend("b", [1]), shift("b", [1, 2]), release("b", [1]))) fails :past(_)
+}

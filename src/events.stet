@@ -28,8 +28,8 @@ pub data NewHold { hold: Name, production: Name, stages: Stages, days: Days }
 pub data NewDates { hold: Name, days: Days }
 
 // With no `days`, this means each day from today on that the hold has yet to confirm. But while
-// it owes an answer, a confirmation or a release means just the days that it owes. For a
-// cancellation, it means each day from today on that the hold has confirmed.
+// it owes an answer, a confirmation or a release means just the days that it owes. Otherwise a
+// release means its days on standby too. A cancellation means those that it has confirmed.
 pub data Selection { hold: Name, days: Days? = none }
 
 pub type Stages = List<Name> where not it.is_empty(), "needs a stage"

@@ -144,6 +144,8 @@ pub fn Line.is_on_standby(self, name: Name) -> Bool {
   @standby.any(place => place.hold.name == name)
 }
 
+pub fn Line.has_turn(self, name: Name) -> Bool { @has(name) or @is_on_standby(name) }
+
 pub fn Line.is_final(self, name: Name) -> Bool {
   @places.any(place => place.hold.name == name and place.is_final)
 }
@@ -176,19 +178,23 @@ pub fn Line.outranks(self, a: Name, b: Name) -> Bool {
   @places[..at].any(place => place.hold.name == a and are_rivals(place.hold, @places[at].hold))
 }
 
-// The holds that need any of this one's stages, whether they're ahead of it or behind.
+// The holds in line that need any of this one's stages, whether it's ahead, behind or on standby.
 pub fn Line.rivals_of(self, name: Name) -> List<Name> {
-  at = @position(name) else return []
+  own = @places.first_where(place => place.hold.name == name)
+    else @standby.first_where(place => place.hold.name == name)
+    else return []
   @places
-    .filter(place => place.hold.name != name and are_rivals(place.hold, @places[at].hold))
+    .filter(place => place.hold.name != name and are_rivals(place.hold, own.hold))
     .map(place => place.hold.name)
 }
 
-// The line with just these holds in it.
+// The line with just these holds in it, or on standby for one of them.
 pub fn Line.only(self, names: Set<Name>) -> Line {
   claim every place in result.places { @places.has(place) }
 
-  Line { places: @places.filter(place => names.has(place.hold.name)), next_turn: @next_turn }
+  kept = Line { places: @places.filter(place => names.has(place.hold.name)), next_turn: @next_turn }
+  standby = @standby.filter(place => names.has(place.hold.name) and kept.is_taken_from(place.hold))
+  Line { ..kept, standby }
 }
 
 // Whether a hold is in line, with nobody ahead of it on any of its stages.
@@ -203,9 +209,16 @@ pub fn Line.is_first(self, name: Name) -> Bool {
 }
 
 // Whether another hold has confirmed one of this hold's stages.
-pub fn Line.is_closed_to(self, hold: Hold) -> Bool {
+pub fn Line.is_taken_from(self, hold: Hold) -> Bool {
   @places.any(place => place.status is :confirmed and are_rivals(place.hold, hold))
     and not @has(hold.name)
+}
+
+// The same, and that confirmation is final, so there's nothing to wait for.
+pub fn Line.is_closed_to(self, hold: Hold) -> Bool {
+  @places.any(
+    place => place.status is :confirmed and place.is_final and are_rivals(place.hold, hold)
+  ) and not @has(hold.name)
 }
 
 pub fn Line.is_held_by(self, production: Name, stage: Name) -> Bool {
@@ -216,7 +229,7 @@ pub fn Line.is_full(self, stage: Name, max_holds: Positive?) -> Bool {
   max_holds is some(limit) and @places.count(place => place.hold.stages.has(stage)) >= limit
 }
 
-// Puts a hold at the back, unless it's already in line.
+// Puts a hold at the back, or on standby if the day is taken. One that has a turn already keeps it.
 pub fn Line.join(edit self, hold: Frozen<Hold>) {
   proved require not @is_closed_to(hold)
   claim @is_fair_after(old self) and @has(hold.name)
@@ -225,18 +238,24 @@ pub fn Line.join(edit self, hold: Frozen<Hold>) {
   claim every name: Name { not @has_new_promise(old self, name) }
   claim if (old self).has(hold.name) { identical(self, old self) }
 
-  if @has(hold.name) { return }
-  @places.push(Place { hold, status: :tentative, turn: @next_turn })
+  if @has_turn(hold.name) { return }
+  if @is_taken_from(hold) {
+    @standby.push(Place { hold, status: :standby, turn: @next_turn })
+  } else {
+    @places.push(Place { hold, status: :tentative, turn: @next_turn })
+  }
+
   @next_turn += 1
 }
 
-// Takes a tentative hold out of the line.
+// Takes a tentative hold out of the line, or takes a hold off standby.
 pub fn Line.leave(edit self, name: Name) {
   claim @is_thinned_from(old self)
   claim every other: Name { not @has_new_promise(old self, other) }
   claim every other: Name { other == name or not @has_dropped(old self, other) }
 
   @places.retain(place => place.hold.name != name or place.status is not :tentative)
+  @standby.retain(place => place.hold.name != name)
   @honor_commitments()
 }
 
@@ -277,7 +296,7 @@ pub fn Line.cancel(edit self, name: Name, max_holds: Positive?) {
   waiting = replace(edit @standby, [])
   @places.retain(place => place.hold.name != name or place.is_final)
   for place in waiting {
-    if @is_closed_to(place.hold) {
+    if @is_taken_from(place.hold) {
       @standby.push(place)
     } else if @has_room_for(place.hold, max_holds) {
       @join(place.hold)

@@ -156,6 +156,7 @@ fn Model.remove(edit self, name: Name, day: Int) {
   @promised.swap_remove((name, day))
   @booked.swap_remove((name, day))
   @committed.swap_remove((name, day))
+  @waiting.swap_remove((name, day))
   @lose(name, day)
 }
 
@@ -238,6 +239,8 @@ fn Model.allows(edit self, step: Step) -> Bool {
   }
 
   held = all_days.filter(day => @holds(name, day) and not @is_past(day))
+  waited_for = all_days.filter(day => @waiting.has((name, day)) and not @is_past(day))
+  own = if step.verb is :release | :shift { held + waited_for } else { copy held }
   owing = all_days.filter(day => @due(name, day) is not none)
   chosen = if not step.days.is_empty() {
     copy step.days
@@ -246,14 +249,14 @@ fn Model.allows(edit self, step: Step) -> Bool {
   } else if step.verb == :cancel {
     held.filter(day => @booked.has((name, day)))
   } else {
-    held.filter(day => not @promised.has((name, day)))
+    own.filter(day => not @promised.has((name, day)))
   }
 
-  is_valid = not chosen.is_empty() and chosen.all(day => held.has(day))
+  is_valid = not chosen.is_empty() and chosen.all(day => own.has(day))
   match step.verb {
     :hold | :extend => @line_up(name, step.days)
     :shift =>
-      @give_up(name, held.filter(day => not step.days.has(day))) and @line_up(name, step.days)
+      @give_up(name, own.filter(day => not step.days.has(day))) and @line_up(name, step.days)
     :release => is_valid and @give_up(name, chosen)
     :confirm => is_valid and @promise(name, chosen)
     :challenge => is_valid and @demand(name, chosen)
@@ -263,8 +266,12 @@ fn Model.allows(edit self, step: Step) -> Bool {
 
 fn Model.line_up(edit self, name: Name, days: [Int]) -> Bool {
   for day in days.filter(day => not @holds(name, day)) {
-    if @is_past(day) or not @takers(name, day).is_empty() or not @enqueue(name, day) {
-      return false
+    if @is_past(day) { return false }
+    if @takers(name, day).is_empty() {
+      if not @enqueue(name, day) { return false }
+    } else {
+      if not @may_wait(name, day) { return false }
+      if @waiting.add((name, day)) { @arrivals.push((name, day)) }
     }
   }
 
