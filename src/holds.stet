@@ -6,20 +6,21 @@ import ./book { Book }
 import ./challenge { Challenge, Verdict }
 import ./days { Days, WallTime }
 import ./events { Event, Refusal, Selection }
-import ./line { Line, Status }
+import ./line { Line, Place, Status }
 import ./outlook { Deadline, Effects, Outcome }
 import ./studio { Name, Rules }
 
 pub data Report {
   at: WallTime,
   orders: List<Order>,
+  standby: List<Order> = [],    // From today on, and in turn.
   challenges: List<Challenge>,  // Those still running.
   choices: List<Choice>,
   verdicts: List<Verdict>,
-  refused: List<Refused> = [],
+  refused: List<Refused>,
 }
 
-pub Report is Json
+pub Report is Json { omits_defaults = true }
 
 // The days on which a stage has this order, with its first hold first.
 pub data Order { stage: Name, days: Days, holders: List<Holder> }
@@ -140,9 +141,11 @@ pub fn Report.of(book: Book) -> Report {
   Report {
     at: book.now,
     orders: all_orders(book),
+    standby: standby_orders(book),
     challenges: book.challenges,
     choices: choices(book),
     verdicts: book.verdicts,
+    refused: [],
   }
 }
 
@@ -210,8 +213,27 @@ fn orders(book: Book, stage: Name) -> List<Order> {
 fn holders_of(book: Book, stage: Name, day: Date) -> List<Holder> {
   claim is_exclusive(result) and is_order_of(result, book.calendar.on(day), stage)
 
-  book.calendar.on(day).order(stage).map(place => {
-    Holder { hold: place.hold.name, production: place.hold.production, status: place.status }
+  book.calendar.on(day).order(stage).map(holder_of)
+}
+
+fn holder_of(place: Place) -> Holder {
+  Holder { hold: place.hold.name, production: place.hold.production, status: place.status }
+}
+
+// A hold is listed under each of its stages, whichever of them is taken.
+fn standby_orders(book: Book) -> List<Order> {
+  days = book.calendar.days().filter(day => {
+    day >= book.now.date and not book.calendar.on(day).standby.is_empty()
+  })
+
+  book.rules.stages.flat_map(stage => {
+    by_holders = days.dates.group_by(day => {
+      book.calendar.on(day).standby.filter(place => place.hold.stages.has(stage)).map(holder_of)
+    })
+
+    by_holders
+      .map((holders, dates) => Order { stage, days: Days.of(dates), holders })
+      .filter(order => not order.holders.is_empty())
   })
 }
 

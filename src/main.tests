@@ -41,6 +41,10 @@ test "each case prints its report" with scenarios {
   expect_case("warning")
   expect_case("linked-silence")
   expect_case("slipped-year", exit_code: 1)
+  expect_case("standby-forecast")
+  expect_case("standby-turns", exit_code: 1)
+  expect_case("bound", exit_code: 1)
+  expect_case("no-cancellations", exit_code: 1)
 }
 
 test "--json has confirm_by only if there's a warning" with scenarios {

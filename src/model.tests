@@ -47,7 +47,7 @@ pub fn Model.queue(self, stage: Name, day: Int) -> List<Name> {
   copy @queues.get((stage, day)) else []
 }
 
-fn Model.is_past(self, day: Int) -> Bool { @hour >= start_of(day + 1) }
+pub fn Model.is_past(self, day: Int) -> Bool { @hour >= start_of(day + 1) }
 
 pub fn Model.holds(self, name: Name, day: Int) -> Bool {
   all_stages.any(stage => @queue(stage, day).has(name))

@@ -3,9 +3,9 @@
 import time { Date }
 import ./book { Book }
 import ./challenge { Challenge, Verdict }
+import ./change { Change, standing_in }
 import ./days { Days, WallTime }
 import ./events { Action, Refusal }
-import ./line { Line, Status }
 import ./studio { Name }
 
 // `hold` has to confirm or release `days` by `due`.
@@ -14,12 +14,6 @@ pub data Deadline { hold: Name, days: Days, due: WallTime, challenger: Name }
 pub type Outcome = accepted(Effects) | refused(Refusal)
 
 pub data Effects { changes: List<Change>, verdicts: List<Verdict>, new_deadlines: List<Deadline> }
-
-// Where a hold would stand on some days. With no standing, it would be out of the line.
-pub data Change { hold: Name, days: Days, standing: Standing? }
-
-// The first hold has rank 1. A hold on several stages has the worst of its ranks on them.
-pub data Standing { status: Status, rank: Int }
 
 // Whether a hold is told to answer for this day, by `time` at the latest.
 pub spec fn lists(listed: [Deadline], name: Name, day: Date, time: WallTime) -> Bool {
@@ -149,29 +143,19 @@ fn new_deadlines(before: Book, after: Book) -> List<Deadline> {
   })
 }
 
+// A hold that was on standby already is left out, unless it comes back into line.
 fn changes(before: Book, after: Book) -> List<Change> {
-  var changed = Map<(Name, Standing?), List<Date>>()
+  var moved = List<(Name, Date)>()
   for day in Days.of(before.calendar.days().dates + after.calendar.days().dates).dates {
     was = before.calendar.on(day)
     now = after.calendar.on(day)
-    if was.places == now.places { continue }
-    for name in Set.of((was.places + now.places).map(place => place.hold.name)) {
-      new_standing = standing_in(now, name)
-      if new_standing != standing_in(was, name) {
-        changed.get_or_insert((name, new_standing), []).push(day)
+    if was == now { continue }
+    for name in Set.of((was.places + now.places + now.standby).map(place => place.hold.name)) {
+      if standing_in(now, name) != standing_in(was, name) or not was.has_turn(name) {
+        moved.push((name, day))
       }
     }
   }
 
-  changed.map(((hold, standing), dates) => Change { hold, days: Days.of(dates), standing })
-}
-
-fn standing_in(line: Line, name: Name) -> Standing? {
-  at = try line.position(name)
-  ahead = line.places[at].hold.stages.map(stage => {
-    line.places[..at].count(place => place.hold.stages.has(stage))
-  })
-
-  rank = 1 + (ahead.max() else panic("a hold has a stage"))
-  Standing { status: line.places[at].status, rank }
+  change.gather(after.calendar, moved)
 }

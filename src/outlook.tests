@@ -1,4 +1,6 @@
+import ./change { Standing }
 import ./helpers { at, book_of, challenge, confirm, hold, in_march, release }
+import ./line { Status }
 
 fn out(name: Name, days: [Int]) -> Change {
   Change { hold: name, days: in_march(days), standing: none }

@@ -1,11 +1,12 @@
 // Compares what a report says, and what it forecasts, with what really happens in the model.
+import ./change { Standing }
 import ./days { WallTime }
 import ./helpers
 import ./histories { Trial, action_for, random_step, verdict_for }
 import ./holds { Holder, Report }
 import ./line { Status }
 import ./model { Model, Step, all_days, all_stages, date, wall_time }
-import ./outlook { Deadline, Effects, Outcome, Standing }
+import ./outlook { Deadline, Effects, Outcome }
 import ./studio { Name }
 
 fn status_in(model: Model, name: Name, day: Int) -> Status {
@@ -26,10 +27,12 @@ fn expect_effects(effects: Effects, before: Model, after: Model, only: Set<(Name
     for day in all_days {
       if only is some(shown) and not shown.has((name, day)) { continue }
       standing = standing_in(after, name, day)
-      if standing != standing_in(before, name, day) {
+      standby = after.waiting.has((name, day)) and not before.waiting.has((name, day))
+      if standby or standing != standing_in(before, name, day) {
         changes += 1
         expect effects.changes.any(change => {
-          change.hold == name and change.days.has(date(day)) and change.standing == standing
+          (change.hold, change.standing, change.standby) == (name, standing, standby)
+            and change.days.has(date(day))
         })
       }
 
@@ -179,6 +182,20 @@ fn expect_orders(report: Report, model: Model) {
   expect report.orders.sum(order => order.days.dates.size) == taken
 }
 
+fn expect_standby(report: Report, model: Model) {
+  for stage in all_stages {
+    for day in all_days {
+      names =
+        model.standby(day).filter(name => model.needs[name].has(stage) and not model.is_past(day))
+      listed = report.standby.filter(order => order.stage == stage and order.days.has(date(day)))
+      expect listed.size == min(names.size, 1)
+      expect listed.flat_map(order => order.holders) == names.map(name => {
+        Holder { hold: name, production: model.productions[name], status: :standby }
+      })
+    }
+  }
+}
+
 test "a replay reports how the model stood at that time, whatever came later" {
   set_time_limit(120s)
   var trial = Trial(each(0..2000), cancellations: each(false, true))
@@ -190,6 +207,7 @@ test "a replay reports how the model stood at that time, whatever came later" {
 
   report = holds.replay(then.model.rules, trial.history, wall_time(then.model.hour))
   expect_orders(report, then.model)
+  expect_standby(report, then.model)
   expect report.refused.map(refused => refused.event) == then.refused
   expect report.verdicts == then.model.endings.map(verdict_for)
   expect report == Report { ..Report.of(then.book), refused: report.refused }

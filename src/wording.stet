@@ -1,12 +1,14 @@
 // Writes a report for people to read.
 import ./challenge { Challenge, Verdict }
+import ./change { Change }
 import ./holds { Choice, Holder, Order, Report }
 import ./line { Status }
-import ./outlook { Change, Deadline, Effects, Outcome }
+import ./outlook { Deadline, Effects, Outcome }
 
 pub fn describe(report: Report) -> Text {
   "As of {report.at}\n"
-    + section("Order", report.orders.chunks_by(order => order.stage).flat_map(stage_lines))
+    + section("Order", order_lines(report.orders))
+    + section("Standby", order_lines(report.standby))
     + section("Running challenges", report.challenges.map(challenge_line))
     + section("Deadlines", report.choices.flat_map(choice_lines))
     + section(
@@ -26,6 +28,10 @@ fn under(heading: Str, lines: [Text]) -> List<Text> {
   all
 }
 
+fn order_lines(orders: [Order]) -> List<Text> {
+  orders.chunks_by(order => order.stage).flat_map(stage_lines)
+}
+
 fn stage_lines(orders: [Order]) -> List<Text> {
   under("Stage {orders[0].stage}", orders.map(order => "{order.days}: {ranking(order.holders)}"))
 }
@@ -33,18 +39,19 @@ fn stage_lines(orders: [Order]) -> List<Text> {
 fn ranking(holders: [Holder]) -> Text {
   var entries = List<Text>()
   for index, holder in holders {
-    entries.push("{holder.hold} ({holder.production}) {standing(holder.status, index + 1)}")
+    entries.push("{holder.hold} ({holder.production}){standing(holder.status, index + 1)}")
   }
 
   entries.join("; ")
 }
 
+// The words that follow a hold's name. On standby there are none, since it has no rank.
 fn standing(status: Status, rank: Int) -> Text {
   match status {
-    :tentative => "is hold {rank}"
-    :committed => "is hold {rank} and committed"
-    :confirmed => "is confirmed"
-    :standby => panic("standby has no rank")
+    :tentative => " is hold {rank}"
+    :committed => " is hold {rank} and committed"
+    :confirmed => " is confirmed"
+    :standby => ""
   }
 }
 
@@ -99,6 +106,7 @@ fn effect_lines(effects: Effects) -> List<Text> {
 }
 
 fn change_line(change: Change) -> Text {
+  if change.standby { return "{change.hold} goes on standby for {change.days}" }
   now = change.standing else return "{change.hold} is out on {change.days}"
-  "{change.hold} {standing(now.status, now.rank)} on {change.days}"
+  "{change.hold}{standing(now.status, now.rank)} on {change.days}"
 }
