@@ -4,6 +4,7 @@ part book_excerpt, book_terms, proofs/book, proofs/fairness
 import time { Date }
 import ./calendar { Calendar }
 import ./challenge { Challenge, Kind, Verdict }
+import ./change { Change }
 import ./days { Days, WallTime }
 import ./events { Action, NewDates, NewHold, Refusal, Selection }
 import ./line { Hold, Status }
@@ -18,6 +19,7 @@ pub type Book {
   pub readonly calendar: Calendar = Calendar.new(),
   pub readonly challenges: List<Challenge> = [],  // Those still running, oldest first.
   pub readonly verdicts: List<Verdict> = [],
+  pub readonly cancellations: List<Cancellation> = [],
   holds: Map<Name, Entry> = Map(),
 }
   // A hold needs the same stages on each of its days, and its entry leaves none of those days out.
@@ -31,6 +33,9 @@ pub type Book {
   claim every running in @challenges {
     running.remains_within_its_days() and running.is_due_in_time()
   }
+
+// `changes` has the holds that came back from standby or were put out, by first day and then turn.
+pub data Cancellation { at: WallTime, hold: Name, days: Days, changes: List<Change> }
 
 // `requested` is every day that the hold has ever asked for, which saves searching the whole
 // calendar for it. Only the calendar says which of those it still has. It's frozen because each
@@ -365,7 +370,13 @@ fn Book.cancel(edit self, selection: Selection) {
   if not @rules.cancellations { fail Refusal.no_cancellations }
   days = @selected_days(selection, :confirmed)
   for day in days.dates { @check_may_cancel(selection.hold, day) }
+  waiting = days.dates.flat_map(day => {
+    @calendar.on(day).standby.map(place => (copy place.hold.name, day))
+  })
+
   @calendar.cancel(selection.hold, days, @rules.max_holds)
+  changes = change.gather(@calendar, waiting).filter(moved => not moved.standby)
+  @cancellations.push(Cancellation { at: @now, hold: selection.hold, days, changes })
 }
 
 fn Book.challenge(edit self, name: Name, days: Days) {

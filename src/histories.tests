@@ -74,6 +74,13 @@ pub fn random_step(edit rng: random.Rng, model: Model) -> Step {
     return Step { ..step, verb, days: days.filter(_ => rng.below(3) != 0) }
   }
 
+  // Standby should often be more than the line has room for.
+  if model.rules.cancellations and rng.below(3) == 0 {
+    taken = all_days.filter(day => model.booked.any(booking => booking.1 == day))
+    verb: Verb = if model.needs.has(step.name) { :extend } else { :hold }
+    return Step { ..step, verb, days: taken.filter(_ => rng.below(3) != 0) }
+  }
+
   waiting = all_days.filter(day => {
     model.due(step.name, day) is not none and not model.ahead(step.name, day).is_empty()
   })

@@ -2,7 +2,7 @@
 // To take one action at a time, use a Book, and pass it to `Report.of`.
 import json { Json }
 import time { Date }
-import ./book { Book }
+import ./book { Book, Cancellation }
 import ./challenge { Challenge, Verdict }
 import ./days { Days, WallTime }
 import ./events { Event, Refusal, Selection }
@@ -17,6 +17,7 @@ pub data Report {
   challenges: List<Challenge>,  // Those still running.
   choices: List<Choice>,
   verdicts: List<Verdict>,
+  cancellations: List<Cancellation> = [],
   refused: List<Refused>,
 }
 
@@ -145,6 +146,7 @@ pub fn Report.of(book: Book) -> Report {
     challenges: book.challenges,
     choices: choices(book),
     verdicts: book.verdicts,
+    cancellations: book.cancellations,
     refused: [],
   }
 }

@@ -45,6 +45,10 @@ test "each case prints its report" with scenarios {
   expect_case("standby-turns", exit_code: 1)
   expect_case("bound", exit_code: 1)
   expect_case("no-cancellations", exit_code: 1)
+  expect_case("coming-back")
+  expect_case("no-room")
+  expect_case("no-revival")
+  expect_case("cancellation-json", "--json")
 }
 
 test "--json has confirm_by only if there's a warning" with scenarios {
@@ -53,6 +57,16 @@ test "--json has confirm_by only if there's a warning" with scenarios {
       .contains(`"confirm_by":"2027-03-05T00:00"`)
     unwarned = run_command("short-notice.json short-notice.jsonl --json").stdout
     expect unwarned.contains(`"confirm"`) and not unwarned.contains("confirm_by")
+  })
+}
+
+test "--json leaves out standby and cancellations when they're empty, and nothing else"
+    with scenarios {
+  with_tool(() => {
+    expect run_command("rules - --json --at 2027-02-01T09:00").stdout
+      == `{"at":"2027-02-01T09:00","orders":[],"challenges":[],"choices":[],"verdicts":[],`
+        + `"refused":[]}`
+        + "\n"
   })
 }
 

@@ -1,6 +1,7 @@
 // Compares what a report says, and what it forecasts, with what really happens in the model.
-import ./change { Standing }
-import ./days { WallTime }
+import ./book { Cancellation }
+import ./change { Change, Standing }
+import ./days { Days, WallTime }
 import ./helpers
 import ./histories { Trial, action_for, random_step, verdict_for }
 import ./holds { Holder, Report }
@@ -211,4 +212,52 @@ test "a replay reports how the model stood at that time, whatever came later" {
   expect report.refused.map(refused => refused.event) == then.refused
   expect report.verdicts == then.model.endings.map(verdict_for)
   expect report == Report { ..Report.of(then.book), refused: report.refused }
+}
+
+// Whom to tell: those who have left standby, by first day and then turn.
+fn told_of(days: [Int], before: Model, after: Model) -> List<Change> {
+  var told = List<Change>()
+  for day in days {
+    for name in before.standby(day).filter(name => not after.waiting.has((name, day))) {
+      standing = standing_in(after, name, day)
+      if told.find_where(known => known.hold == name and known.standing == standing) is some(at) {
+        told[at].days = Days.of(told[at].days.dates + [date(day)])
+      } else {
+        told.push(Change { hold: name, days: helpers.in_march([day]), standing })
+      }
+    }
+  }
+
+  told
+}
+
+test "each cancellation is reported, with those who came back or were put out" {
+  set_time_limit(120s)
+  var came_back = 0, put_out = 0, kept_waiting = 0
+  for seed in 0..2000 {
+    var trial = Trial(seed, cancellations: true), expected = List<Cancellation>()
+    for _ in 0..60 {
+      before = copy trial.model
+      trial.take_random_step()
+      after = trial.model
+      :cancel(asked) = trial.history[trial.history.size - 1].action.value else continue
+      if trial.refused.has(trial.history.size) { continue }
+
+      // Time may have passed first, so this looks at how things stood just before the event.
+      var then = before
+      while then.hour < after.hour { then.tick() }
+      days =
+        all_days.filter(day => then.holds(asked.hold, day) and not after.holds(asked.hold, day))
+      changes = told_of(days, then, after)
+      at = wall_time(after.hour)
+      expected.push(Cancellation { at, hold: asked.hold, days: helpers.in_march(days), changes })
+      came_back += changes.count(moved => moved.standing is not none)
+      put_out += changes.count(moved => moved.standing is none)
+      kept_waiting += days.sum(day => after.standby(day).size)
+    }
+
+    expect Report.of(trial.book).cancellations == expected
+  }
+
+  expect came_back >= 1000 and put_out >= 200 and kept_waiting >= 200
 }

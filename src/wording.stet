@@ -1,4 +1,5 @@
 // Writes a report for people to read.
+import ./book { Cancellation }
 import ./challenge { Challenge, Verdict }
 import ./change { Change }
 import ./holds { Choice, Holder, Order, Report }
@@ -15,6 +16,7 @@ pub fn describe(report: Report) -> Text {
       "Decided challenges",
       report.verdicts.map(verdict => "{verdict.at}: {verdict_line(verdict)}"),
     )
+    + section("Cancellations", report.cancellations.flat_map(cancellation_lines))
     + section("Refused", report.refused.map(refused => "event {refused.event}: {refused.reason}"))
 }
 
@@ -73,6 +75,11 @@ fn verdict_line(verdict: Verdict) -> Text {
 
   if verdict.won.is_empty() { return "{verdict.hold} wins none of {verdict.days}" }
   "{verdict.hold} wins only {verdict.won} of {verdict.days}, and isn't bound"
+}
+
+fn cancellation_lines(cancellation: Cancellation) -> List<Text> {
+  heading = "{cancellation.at}: {cancellation.hold} cancels {cancellation.days}"
+  under(heading, cancellation.changes.map(change_line))
 }
 
 fn deadline_line(deadline: Deadline) -> Text {

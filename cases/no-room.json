@@ -1,0 +1,1 @@
+{"stages": ["A", "B"], "answer_hours": 48, "cancellations": true, "max_holds": 2}
