@@ -4,7 +4,7 @@ part book_excerpt, book_terms, proofs/book, proofs/fairness
 import time { Date }
 import ./calendar { Calendar }
 import ./challenge { Challenge, Kind, Verdict }
-import ./change { Change }
+import ./change { Change, Position, position_in }
 import ./days { Days, WallTime }
 import ./events { Action, NewDates, NewHold, Refusal, Selection }
 import ./line { Hold, Status }
@@ -370,12 +370,18 @@ fn Book.cancel(edit self, selection: Selection) {
   if not @rules.cancellations { fail Refusal.no_cancellations }
   days = @selected_days(selection, :confirmed)
   for day in days.dates { @check_may_cancel(selection.hold, day) }
-  waiting = days.dates.flat_map(day => {
-    @calendar.on(day).standby.map(place => (copy place.hold.name, day))
-  })
-
+  waiting = days.dates.map(day => (day, copy @calendar.on(day).standby))
   @calendar.cancel(selection.hold, days, @rules.max_holds)
-  changes = change.gather(@calendar, waiting).filter(moved => not moved.standby)
+
+  var moved = Map<Position, List<Date>>()
+  for (day, places) in waiting {
+    for place in places {
+      position = position_in(@calendar.on(day), place.hold.name)
+      if not position.standby { moved.get_or_insert(position, []).push(day) }
+    }
+  }
+
+  changes = change.gather(moved)
   @cancellations.push(Cancellation { at: @now, hold: selection.hold, days, changes })
 }
 
@@ -487,8 +493,11 @@ fn Book.check_may_join(self, hold: Hold, day: Date) {
   if line.has(hold.name) { return }
   if day < @now.date { fail Refusal.past(day) }
   if time.days_between(@now.date, day) > max_days_ahead { fail Refusal.too_far(day) }
-  if line.is_closed_to(hold) { fail Refusal.taken(day) }
-  if line.is_taken_from(hold) { return }  // Standby has no limits.
+  if line.is_taken_from(hold) {
+    if line.is_closed_to(hold) { fail Refusal.taken(day) }
+    return  // Standby has no limits.
+  }
+
   for stage in hold.stages {
     if line.is_held_by(hold.production, stage) { fail Refusal.held_twice(stage, day) }
     if line.is_full(stage, @rules.max_holds) { fail Refusal.full(stage, day) }

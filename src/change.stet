@@ -1,7 +1,6 @@
 // Where holds stand after something has moved them.
 import json { Json }
 import time { Date }
-import ./calendar { Calendar }
 import ./days { Days }
 import ./line { Line, Status }
 import ./studio { Name }
@@ -14,21 +13,21 @@ pub Change is Json { omits_defaults = true }
 // The first hold has rank 1. A hold on several stages has the worst of its ranks on them.
 pub data Standing { status: Status, rank: Int }
 
-// Says where each of these holds now stands on its day. A hold's days go together if they're alike,
-// and the changes are in the order that they first come up.
-pub fn gather(calendar: Calendar, moved: [(Name, Date)]) -> List<Change> {
-  var changed = Map<(Name, Standing?, Bool), List<Date>>()
-  for (name, day) in moved {
-    line = calendar.on(day)
-    changed.get_or_insert((name, standing_in(line, name), line.is_on_standby(name)), []).push(day)
-  }
+// The same for one day.
+pub data Position { hold: Name, standing: Standing?, standby: Bool }
 
-  changed.map(((hold, standing, standby), dates) => {
-    Change { hold, days: Days.of(dates), standing, standby }
+pub fn position_in(line: Line, name: Name) -> Position {
+  Position { hold: name, standing: standing_in(line, name), standby: line.is_on_standby(name) }
+}
+
+// Makes one change of the days that have the same position, in the order that the map has them.
+pub fn gather(moved: Map<Position, List<Date>>) -> List<Change> {
+  moved.map((now, dates) => {
+    Change { hold: now.hold, days: Days.of(dates), standing: now.standing, standby: now.standby }
   })
 }
 
-pub fn standing_in(line: Line, name: Name) -> Standing? {
+fn standing_in(line: Line, name: Name) -> Standing? {
   at = try line.position(name)
   ahead = line.places[at].hold.stages.map(stage => {
     line.places[..at].count(place => place.hold.stages.has(stage))

@@ -3,7 +3,7 @@
 import time { Date }
 import ./book { Book }
 import ./challenge { Challenge, Verdict }
-import ./change { Change, standing_in }
+import ./change { Change, Position, position_in }
 import ./days { Days, WallTime }
 import ./events { Action, Refusal }
 import ./studio { Name }
@@ -145,17 +145,16 @@ fn new_deadlines(before: Book, after: Book) -> List<Deadline> {
 
 // A hold that was on standby already is left out, unless it comes back into line.
 fn changes(before: Book, after: Book) -> List<Change> {
-  var moved = List<(Name, Date)>()
+  var moved = Map<Position, List<Date>>()
   for day in Days.of(before.calendar.days().dates + after.calendar.days().dates).dates {
     was = before.calendar.on(day)
     now = after.calendar.on(day)
     if was == now { continue }
     for name in Set.of((was.places + now.places + now.standby).map(place => place.hold.name)) {
-      if standing_in(now, name) != standing_in(was, name) or not was.has_turn(name) {
-        moved.push((name, day))
-      }
+      position = position_in(now, name)
+      if position != position_in(was, name) { moved.get_or_insert(position, []).push(day) }
     }
   }
 
-  change.gather(after.calendar, moved)
+  change.gather(moved)
 }
