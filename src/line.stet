@@ -17,7 +17,7 @@ pub type Status =
 pub data Place {
   hold: Frozen<Hold>,
   status: Status,
-  turn: Int,               // Counts up with each arrival for the day.
+  turn: u32,               // Counts the day's arrivals. An Int would make each place larger.
   is_final: Bool = false,  // It has promised to take the day, and can never cancel.
 }
 
@@ -31,7 +31,7 @@ pub fn are_rivals(a: Hold, b: Hold) -> Bool {
 pub type Line {
   pub readonly places: List<Place> = [],
   pub readonly standby: List<Place> = [],
-  next_turn: Int = 0,
+  next_turn: u32 = 0,
 }
   // A hold has one place, and one that's confirmed has all of its stages to itself.
   claim every i, a in @places {
