@@ -29,6 +29,9 @@ pub type Book {
   claim every day: Date {
     every place in @calendar.on(day).places { is_listed(@holds, place.hold, day) }
   }
+  claim every day: Date {
+    every waiting in @calendar.on(day).standby { is_listed(@holds, waiting.hold, day) }
+  }
   // A challenge never gains a day, and its answers are due by the time that its first day begins.
   claim every running in @challenges {
     running.remains_within_its_days() and running.is_due_in_time()
@@ -109,8 +112,11 @@ pub fn Book.apply(edit self, action: Action) fails Refusal {
   // An action that's refused changes nothing.
   claim if fails { identical(self, old self) }
 
-  // Nobody gets ahead of a hold that was already in line, and nobody loses a confirmed day.
+  // Nobody gets ahead of a hold that was already in line, or comes back ahead of an earlier turn.
   claim @calendar.is_fair_after(old @calendar)
+
+  // A confirmed day is only lost by its own hold's cancellation, which never frees a challenger.
+  claim @keeps_bookings_of(old self, action)
 
   // A challenger that has won every day has taken them, and one that still may is still bound.
   claim if succeeds {
@@ -149,6 +155,8 @@ pub fn Book.apply(edit self, action: Action) fails Refusal {
   @settle()
   proof calendar.thinning_stays_fair(old @calendar, acted.calendar, @calendar)
   proof calendar.drops_add_up(old @calendar, acted.calendar, @calendar)
+
+  proof only_canceling_ends_a_booking(old self, self, action)
 
   // No decided challenge is left running, so each winner must have been confirmed.
   proof winners_are_bound(old self, self)
@@ -359,7 +367,9 @@ fn Book.release(edit self, name: Name, days: Days) {
   claim @calendar.promises_nothing(old @calendar) and @challenges == old @challenges
   claim @calendar.drops_only(old @calendar, name, days)
   claim if succeeds {
-    every day in days.dates { not (old self).is_tied_to(name, day) }
+    every day in days.dates {
+      not (old self).is_tied_to(name, day) and not (old @calendar).on(day).is_confirmed(name)
+    }
   }
 
   for day in days.dates { @check_may_leave(name, day) }
@@ -367,6 +377,11 @@ fn Book.release(edit self, name: Name, days: Days) {
 }
 
 fn Book.cancel(edit self, selection: Selection) {
+  claim if fails { identical(self, old self) } else { @follows(old self) }
+  claim @keeps_needs_of(old self)
+  claim @calendar.promises_nothing(old @calendar) and @challenges == old @challenges
+  claim @drops_only_the_willing(old self, :cancel(selection))
+
   if not @rules.cancellations { fail Refusal.no_cancellations }
   days = @selected_days(selection, :confirmed)
   for day in days.dates { @check_may_cancel(selection.hold, day) }
@@ -505,13 +520,19 @@ fn Book.check_may_join(self, hold: Hold, day: Date) {
 }
 
 fn Book.check_may_leave(self, name: Name, day: Date) {
-  claim if succeeds { not @is_tied_to(name, day) }
+  claim if succeeds {
+    not @is_tied_to(name, day) and not @calendar.on(day).is_confirmed(name)
+  }
 
   if @calendar.on(day).status(name) is some(:committed | :confirmed) { fail Refusal.binding(day) }
   @check_is_untied(name, day)
 }
 
 fn Book.check_may_cancel(self, name: Name, day: Date) {
+  claim if succeeds {
+    not @is_tied_to(name, day) and @calendar.on(day).is_confirmed(name)
+  }
+
   line = @calendar.on(day)
   if line.status(name) != :confirmed { fail Refusal.not_confirmed(day) }
   if line.is_final(name) { fail Refusal.bound(day) }
@@ -529,8 +550,10 @@ fn Book.check_is_untied(self, name: Name, day: Date) {
 // With no `days`, a confirmation or a release is about those that the hold owes, if it owes any.
 fn Book.answered_days(self, selection: Selection, with_standby: Bool = false) -> Days {
   claim if succeeds {
-    every day: Date { result.dates.has(day) == @is_answered(selection, day) }
-      and every day in result.dates { day >= @now.date }
+    every day: Date {
+      (with_standby and @calendar.on(day).is_on_standby(selection.hold))
+        or result.dates.has(day) == @is_answered(selection, day)
+    } and every day in result.dates { day >= @now.date }
   }
 
   if selection.days is none {
@@ -550,9 +573,17 @@ fn Book.selected_days(
   with_standby: Bool = false,
 ) -> Days {
   claim if succeeds {
-    @selects(selection, result)
-      and every day in result.dates { day >= @now.date and @calendar.on(day).has(selection.hold) }
+    every day: Date {
+      if with_standby and @calendar.on(day).is_on_standby(selection.hold) {
+        not result.dates.has(day) or day >= @now.date
+      } else {
+        (not result.dates.has(day) or (day >= @now.date and @calendar.on(day).has(selection.hold)))
+          and (status is not :tentative or result.dates.has(day) == @is_selected(selection, day))
+      }
+    }
   }
+
+  claim if succeeds and selection.days is some(named) { result == named }
 
   name = selection.hold
   upcoming = @upcoming_days(name)

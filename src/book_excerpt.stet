@@ -12,11 +12,12 @@ pub fn Book.excerpt(self, name: Name, days: Days) -> Book {
   for at, day in reached {
     invariant every known, entry in holds { identical(@holds.get(known), some(entry)) }
     invariant every done in reached[..at] {
-      every place in calendar.on(done).places { holds.has(place.hold.name) }
+      (every place in calendar.on(done).places { holds.has(place.hold.name) })
+        and every waiting in calendar.on(done).standby { holds.has(waiting.hold.name) }
     }
 
     spec so_far = holds
-    places = calendar.on(day).places
+    places = calendar.on(day).places + calendar.on(day).standby
     for place_at, place in places {
       invariant every known, entry in holds { identical(@holds.get(known), some(entry)) }
       invariant every known, _ in so_far { holds.has(known) }

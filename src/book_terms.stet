@@ -2,11 +2,11 @@
 part of book
 
 // Of the challengers that had lost no day in `was`, each that's now first on all of its days is
-// confirmed on them.
+// confirmed on them for good.
 pub spec fn Book.has_bound_winners_of(self, was: Book) -> Bool {
   every earlier in was.challenges {
     if earlier.would_bind() and earlier.has_won_all(@calendar, @now.date) {
-      @calendar.has_confirmed(earlier.hold, earlier.days)
+      @calendar.has_bound(earlier.hold, earlier.days)
     }
   }
 }
@@ -20,9 +20,9 @@ pub spec fn Book.keeps_bonds_of(self, was: Book, today: Date) -> Bool {
   }
 }
 
-// Whether a hold has confirmed these days, or has a running challenge that would bind it to them.
+// Whether a hold is bound to these days, or has a running challenge that would bind it to them.
 pub spec fn Book.binds(self, name: Name, days: Days) -> Bool {
-  @calendar.has_confirmed(name, days) or any running in @challenges {
+  @calendar.has_bound(name, days) or any running in @challenges {
     running.hold == name and running.days == days and running.would_bind()
   }
 }
@@ -49,12 +49,36 @@ pub spec fn Book.is_answered(self, selection: Selection, day: Date) -> Bool {
   @is_selected(selection, day)
 }
 
-// Whether an action asks to give up this hold's day.
+// Whether an action asks to give up this hold's day, in the way that its status calls for.
 pub spec fn Book.gives_up(self, action: Action, name: Name, day: Date) -> Bool {
+  if @calendar.on(day).is_confirmed(name) { return @cancels(action, name, day) }
   day >= @now.date and match action {
     :release(asked) => asked.hold == name and @is_answered(asked, day)
     :shift(asked) => asked.hold == name and not asked.days.dates.has(day)
     else => false
+  }
+}
+
+// Whether an action asks to cancel this hold's day, in a studio that allows that.
+pub spec fn Book.cancels(self, action: Action, name: Name, day: Date) -> Bool {
+  @rules.cancellations
+    and day >= @now.date
+    and action is :cancel(asked)
+    and asked.hold == name
+    and if asked.days is some(named) { named.dates.has(day) }
+}
+
+// Each hold that was confirmed in `was` still is, unless it canceled the day by this action, and
+// neither was bound to take it nor could still have become so by its challenge.
+pub spec fn Book.keeps_bookings_of(self, was: Book, action: Action) -> Bool {
+  every name: Name {
+    every day: Date {
+      if was.calendar.on(day).is_confirmed(name) and not @calendar.on(day).is_confirmed(name) {
+        was.cancels(action, name, day)
+          and not was.calendar.on(day).is_final(name)
+          and not was.is_tied_to(name, day)
+      }
+    }
   }
 }
 

@@ -25,14 +25,18 @@ pub spec fn Calendar.is_thinned_from(self, was: Calendar) -> Bool {
 // Nobody has joined but this hold, and only on these days.
 pub spec fn Calendar.adds_only(self, was: Calendar, hold: Hold, days: Days) -> Bool {
   every day: Date {
-    every place in @on(day).places {
+    (every place in @on(day).places {
       was.on(day).has_hold(place.hold) or (place.hold == hold and days.dates.has(day))
-    }
+    })
+      and every waiting in @on(day).standby {
+        was.on(day).knows(waiting.hold) or (waiting.hold == hold and days.dates.has(day))
+      }
   }
 }
 
-pub spec fn Calendar.has_confirmed(self, name: Name, days: Days) -> Bool {
-  every day in days.dates { @on(day).is_confirmed(name) }
+// Whether a hold is confirmed on these days, and can't cancel any of them.
+pub spec fn Calendar.has_bound(self, name: Name, days: Days) -> Bool {
+  every day in days.dates { @on(day).is_confirmed(name) and @on(day).is_final(name) }
 }
 
 // Whether a hold has lost a day, other than to a confirmation ahead of it.
@@ -119,13 +123,15 @@ pub fn Calendar.days(self) -> Days {
 // A calendar with just these days, and just these holds on each.
 pub fn Calendar.only(self, kept: Map<Date, Set<Name>>) -> Calendar {
   claim every day: Date {
-    every place in result.on(day).places { @on(day).places.has(place) }
+    (every place in result.on(day).places { @on(day).places.has(place) })
+      and every waiting in result.on(day).standby { @on(day).standby.has(waiting) }
   }
 
   var lines = Map<Date, Line>()
   for day, names in kept {
     invariant every done, line in lines {
-      every place in line.places { @on(done).places.has(place) }
+      (every place in line.places { @on(done).places.has(place) })
+        and every waiting in line.standby { @on(done).standby.has(waiting) }
     }
 
     lines[day] = @on(day).only(names)
@@ -137,13 +143,13 @@ pub fn Calendar.only(self, kept: Map<Date, Set<Name>>) -> Calendar {
 pub fn Calendar.join(edit self, hold: Frozen<Hold>, days: Days) {
   proved require every day in days.dates { not @on(day).is_closed_to(hold) }
   claim @is_fair_after(old self)
-  claim every day in days.dates { @on(day).has(hold.name) }
+  claim every day in days.dates { @on(day).has_turn(hold.name) }
   claim @adds_only(old self, hold, days)
   claim @drops_nobody(old self) and @promises_nothing(old self)
 
   for at, day in days.dates {
     invariant every other: Date {
-      identical(@on(other), (old self).on(other)) or @on(other).has(hold.name)
+      identical(@on(other), (old self).on(other)) or @on(other).has_turn(hold.name)
     }
 
     invariant @is_fair_after(old self)
@@ -152,7 +158,7 @@ pub fn Calendar.join(edit self, hold: Frozen<Hold>, days: Days) {
       every name: Name { not (old self).on(other).has(name) or @on(other).has(name) }
     }
 
-    invariant every done in days.dates[..at] { @on(done).has(hold.name) }
+    invariant every done in days.dates[..at] { @on(done).has_turn(hold.name) }
 
     @lines.get_or_insert(day, Line.new()).join(hold)
   }
@@ -178,7 +184,9 @@ pub fn Calendar.commit(edit self, name: Name, days: Days, is_final: Bool) {
   claim @is_thinned_from(old self)
   claim @drops_nobody(old self) and @promises_only(old self, name, days)
   claim every day in days.dates {
-    not (old self).on(day).is_first(name) or @on(day).is_confirmed(name)
+    if (old self).on(day).is_first(name) {
+      @on(day).is_confirmed(name) and (not is_final or @on(day).is_final(name))
+    }
   }
 
   for at, day in days.dates {
@@ -186,7 +194,8 @@ pub fn Calendar.commit(edit self, name: Name, days: Days, is_final: Bool) {
     invariant @is_thinned_from(old self)
     invariant every other: Date {
       if days.dates[..at].has(other) {
-        not (old self).on(other).is_first(name) or @on(other).is_confirmed(name)
+        not (old self).on(other).is_first(name)
+          or (@on(other).is_confirmed(name) and (not is_final or @on(other).is_final(name)))
       } else {
         identical(@on(other), (old self).on(other))
       }
@@ -201,8 +210,32 @@ pub fn Calendar.commit(edit self, name: Name, days: Days, is_final: Bool) {
 }
 
 pub fn Calendar.cancel(edit self, name: Name, days: Days, max_holds: Positive?) {
-  for day in days.dates {
+  proved require every day in days.dates { @on(day).is_confirmed(name) }
+  claim @is_fair_after(old self) and every day: Date { @on(day).adds_nobody((old self).on(day)) }
+  claim @drops_only(old self, name, days) and @promises_nothing(old self)
+
+  for at, day in days.dates {
+    invariant every other: Date {
+      days.dates[..at].has(other) or identical(@on(other), (old self).on(other))
+    }
+
+    invariant @is_fair_after(old self)
+    invariant every other: Date { @on(other).adds_nobody((old self).on(other)) }
+    invariant @drops_only(old self, name, days) and @promises_nothing(old self)
+
+    prove identical(@on(day), (old self).on(day))
+    spec before = self
     @lines.get_or_insert(day, Line.new()).cancel(name, max_holds)
+    prove every other: Date { other == day or identical(@on(other), before.on(other)) }
+    prove every hold: Name {
+      every other: Date {
+        if other != day and @has_dropped(old self, hold, other) {
+          before.has_dropped(old self, hold, other)
+        }
+      }
+    }
+
+    prove every hold: Name { hold == name or not @has_dropped(old self, hold, day) }
   }
 }
 

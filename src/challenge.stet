@@ -61,13 +61,13 @@ pub spec fn Challenge.is_bound_ahead(self, calendar: Calendar, name: Name, day: 
   @would_bind() and @days.dates.has(day) and calendar.on(day).is_ahead(@hold, name)
 }
 
-// Whether it asked for this day and had lost none, and the challenger is now confirmed on them all.
+// Whether it asked for this day and had lost none, and the challenger is now bound to them all.
 pub spec fn Challenge.has_won(self, calendar: Calendar, name: Name, day: Date) -> Bool {
   @hold == name
     and @kind is :direct
     and @days.dates.has(day)
     and (every asked in @days.dates { @remaining.dates.has(asked) })
-    and calendar.has_confirmed(name, @days)
+    and calendar.has_bound(name, @days)
 }
 
 // Whether this is what has become of an earlier challenge, which can only have lost days.

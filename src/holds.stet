@@ -242,6 +242,9 @@ fn standby_orders(book: Book) -> List<Order> {
 // Deadlines that are linked have the same excerpt, so they're forecast together.
 fn choices(book: Book) -> List<Choice> {
   claim result.map(open => open.deadline) == outlook.deadlines(book)
+  claim every running in book.challenges {
+    outlook.is_announced(result.map(open => open.deadline), book, running)
+  }
 
   deadlines = outlook.deadlines(book)
   var found = Map<Deadline, Choice>()

@@ -37,6 +37,32 @@ pub type Line {
   claim every i, a in @places {
     every j, b in @places { i == j or can_coexist(a, b) }
   }
+  // A commitment can never be canceled.
+  claim every place in @places {
+    place.status is not :standby
+      and (place.status is :confirmed or place.is_final == (place.status is :committed))
+  }
+  // A hold is only on standby while one of its stages is taken, and none of them for good.
+  claim every waiting in @standby {
+    waiting.status is :standby and may_wait(@places, waiting.hold)
+  }
+  // It's there once, and in its turn.
+  claim every i, a in @standby {
+    every j, b in @standby { i == j or a.hold.name != b.hold.name }
+  }
+  claim every j in 0..@standby.size {
+    every i in 0..j { @standby[i].turn <= @standby[j].turn }
+  }
+  claim (every place in @places { place.turn < @next_turn })
+    and every waiting in @standby { waiting.turn < @next_turn }
+
+spec fn may_wait(places: [Place], hold: Hold) -> Bool {
+  (any place in places { place.status is :confirmed and are_rivals(place.hold, hold) })
+    and every place in places {
+      place.hold.name != hold.name
+        and not (place.status is :confirmed and place.is_final and are_rivals(place.hold, hold))
+    }
+}
 
 spec fn can_coexist(a: Place, b: Place) -> Bool {
   a.hold.name != b.hold.name and not (a.status is :confirmed and are_rivals(a.hold, b.hold))
@@ -75,6 +101,18 @@ pub spec fn Line.has_hold(self, hold: Hold) -> Bool {
   any place in @places { place.hold == hold }
 }
 
+// Whether a hold is in line or on standby.
+pub spec fn Line.knows(self, hold: Hold) -> Bool {
+  @has_hold(hold) or any waiting in @standby { waiting.hold == hold }
+}
+
+// Whether both holds are on standby, and `a` has the earlier turn.
+pub spec fn Line.waits_before(self, a: Name, b: Name) -> Bool {
+  any j in 0..@standby.size {
+    @standby[j].hold.name == b and any i in 0..j { @standby[i].hold.name == a }
+  }
+}
+
 // Whether a hold has committed to the day, or confirmed it.
 pub spec fn Line.is_promised(self, name: Name) -> Bool {
   any place in @places { place.hold.name == name and place.status is not :tentative }
@@ -106,24 +144,49 @@ pub spec fn Line.keeps_ranks_of(self, was: Line) -> Bool {
   }
 }
 
+// Nobody has come back from standby ahead of an earlier turn.
+pub spec fn Line.keeps_turns_of(self, was: Line) -> Bool {
+  every a: Name {
+    every b: Name { not (was.waits_before(a, b) and @is_before(b, a)) }
+  }
+}
+
+// Whether a confirmed hold has left the line, and its confirmation wasn't final.
+pub spec fn Line.has_canceled(self, was: Line, name: Name) -> Bool {
+  was.is_confirmed(name) and not was.is_final(name) and not @has(name)
+}
+
 // No confirmed hold has lost the day, and a commitment stands unless a hold ahead has confirmed.
+// The one exception is a cancellation. What was final stays so.
 pub spec fn Line.keeps_promises_of(self, was: Line) -> Bool {
   every name: Name {
-    (not was.is_confirmed(name) or @is_confirmed(name))
-      and (not was.is_promised(name) or @is_promised(name) or @has_beaten(was, name))
+    @has_canceled(was, name)
+      or ((not was.is_confirmed(name) or @is_confirmed(name))
+        and (not was.is_promised(name) or @is_promised(name) or @has_beaten(was, name))
+        and (not was.is_final(name) or @is_final(name) or not @has(name)))
   }
 }
 
 pub spec fn Line.is_fair_after(self, was: Line) -> Bool {
   @keeps_ranks_of(was)
+    and @keeps_turns_of(was)
     and @keeps_promises_of(was)
     and every place in @places { was.has_hold(place.hold) or not was.has(place.hold.name) }
 }
 
-// The same, and nobody has joined either. Unlike `is_fair_after`, this carries over several
-// changes.
+// The same, and nobody has joined or canceled either. Unlike `is_fair_after`, this carries over
+// several changes.
 pub spec fn Line.is_thinned_from(self, was: Line) -> Bool {
-  @is_fair_after(was) and every place in @places { was.has_hold(place.hold) }
+  @is_fair_after(was)
+    and (every place in @places { was.has_hold(place.hold) })
+    and (every waiting in @standby { was.knows(waiting.hold) })
+    and every name: Name { not was.is_confirmed(name) or @is_confirmed(name) }
+}
+
+// Whether each hold that's in line or on standby was one or the other in `was`.
+pub spec fn Line.adds_nobody(self, was: Line) -> Bool {
+  (every place in @places { was.knows(place.hold) })
+    and every waiting in @standby { was.knows(waiting.hold) }
 }
 
 // Nobody is confirmed over the head of another hold: all that were ahead of it have left the line.
@@ -191,6 +254,7 @@ pub fn Line.rivals_of(self, name: Name) -> List<Name> {
 // The line with just these holds in it, or on standby for one of them.
 pub fn Line.only(self, names: Set<Name>) -> Line {
   claim every place in result.places { @places.has(place) }
+  claim every waiting in result.standby { @standby.has(waiting) }
 
   kept = Line { places: @places.filter(place => names.has(place.hold.name)), next_turn: @next_turn }
   standby = @standby.filter(place => names.has(place.hold.name) and kept.is_taken_from(place.hold))
@@ -218,7 +282,7 @@ pub fn Line.is_taken_from(self, hold: Hold) -> Bool {
 pub fn Line.is_closed_to(self, hold: Hold) -> Bool {
   @places.any(
     place => place.status is :confirmed and place.is_final and are_rivals(place.hold, hold)
-  ) and not @has(hold.name)
+  ) and not @has_turn(hold.name)
 }
 
 pub fn Line.is_held_by(self, production: Name, stage: Name) -> Bool {
@@ -232,11 +296,16 @@ pub fn Line.is_full(self, stage: Name, max_holds: Positive?) -> Bool {
 // Puts a hold at the back, or on standby if the day is taken. One that has a turn already keeps it.
 pub fn Line.join(edit self, hold: Frozen<Hold>) {
   proved require not @is_closed_to(hold)
-  claim @is_fair_after(old self) and @has(hold.name)
+  claim @is_fair_after(old self) and @has_turn(hold.name)
+  claim if not (old self).has_turn(hold.name) and not (old self).is_taken_from(hold) {
+    @has(hold.name)
+  }
+
+  claim every waiting in @standby { waiting.hold == hold or (old self).knows(waiting.hold) }
   claim every place in @places { place.hold == hold or (old self).has_hold(place.hold) }
   claim every name: Name { @has(name) or not (old self).has(name) }
   claim every name: Name { not @has_new_promise(old self, name) }
-  claim if (old self).has(hold.name) { identical(self, old self) }
+  claim if (old self).has_turn(hold.name) { identical(self, old self) }
 
   if @has_turn(hold.name) { return }
   if @is_taken_from(hold) {
@@ -276,7 +345,7 @@ pub fn Line.clear_the_way(edit self, name: Name) {
 // is always final, since it forces those ahead to answer.
 pub fn Line.commit(edit self, name: Name, is_final: Bool) {
   claim @is_thinned_from(old self)
-  claim if (old self).is_first(name) { @is_confirmed(name) }
+  claim if (old self).is_first(name) { @is_confirmed(name) and (not is_final or @is_final(name)) }
   claim every other: Name { other == name or not @has_new_promise(old self, other) }
   claim every other: Name { not @has_dropped(old self, other) }
 
@@ -290,12 +359,27 @@ pub fn Line.commit(edit self, name: Name, is_final: Bool) {
   }
 }
 
-// Takes a hold out of the line, unless its place is final. Each hold on standby whose stages are
-// then free comes back in its turn, or is out if it can't line up.
+// Takes a confirmed hold out of the line, unless that's final. Each hold on standby whose stages
+// are then free comes back in its turn, or is out if it can't line up.
 pub fn Line.cancel(edit self, name: Name, max_holds: Positive?) {
+  proved require @is_confirmed(name)
+  claim @is_fair_after(old self) and @adds_nobody(old self)
+  claim every other: Name { not @has_new_promise(old self, other) }
+  claim every other: Name { other == name or not @has_dropped(old self, other) }
+
   waiting = replace(edit @standby, [])
   @places.retain(place => place.hold.name != name or place.is_final)
-  for place in waiting {
+  spec stayed = @places
+  for at, place in waiting {
+    invariant stayed.is_prefix_of(@places)
+    invariant every back in @places[stayed.size..] {
+      back.status is :tentative and any done in waiting[..at] { done.hold == back.hold }
+    }
+
+    invariant every still in @standby { waiting[..at].has(still) }
+    invariant @keeps_turns_of(old self)
+
+    prove not @has_turn(place.hold.name)
     if @is_taken_from(place.hold) {
       @standby.push(place)
     } else if @has_room_for(place.hold, max_holds) {
@@ -320,7 +404,8 @@ fn Line.honor_commitments(edit self) {
 
 fn Line.confirm(edit self, at: Int, is_final: Bool) {
   require 0 <= at < @places.size
-  proved require @is_clear(at)
+  proved require @is_clear(at) and (is_final or not @places[at].is_final)
+  claim not is_final or @is_final((old @places)[at].hold.name)
   claim @is_thinned_from(old self) and @is_confirmed((old @places)[at].hold.name)
   claim every name: Name {
     name == (old @places)[at].hold.name or not @has_new_promise(old self, name)

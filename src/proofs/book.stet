@@ -41,3 +41,9 @@ proof fn wins_carry_over(first: Book, second: Book, third: Book) {
   require second.promises_only_to_winners(first) and third.promises_only_to_winners(second)
   claim third.promises_only_to_winners(first)
 }
+
+// Nobody is ahead of a confirmed hold, so it can only have lost the day by giving it up.
+proof fn only_canceling_ends_a_booking(was: Book, now: Book, action: Action) {
+  require now.calendar.is_fair_after(was.calendar) and now.drops_only_the_willing(was, action)
+  claim now.keeps_bookings_of(was, action)
+}
