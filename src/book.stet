@@ -161,8 +161,10 @@ pub fn Book.apply(edit self, action: Action) fails Refusal {
   // No decided challenge is left running, so each winner must have been confirmed.
   proof winners_are_bound(old self, self)
 
-  // The action lets nobody overtake, and settling only thins the lines and the challenges.
+  // The action lets nobody overtake.
   proof actions_bring_no_overtaking(old self, acted, action)
+
+  // Nor does settling, which only thins the lines and the challenges.
   proof time_brings_no_overtaking(acted, self)
 }
 

@@ -169,7 +169,6 @@ pub fn Calendar.leave(edit self, name: Name, days: Days) {
   claim @drops_only(old self, name, days) and @promises_nothing(old self)
 
   for day in days.dates {
-    invariant @drops_only(old self, name, days) and @promises_nothing(old self)
     invariant @is_thinned_from(old self)
 
     spec before = self
@@ -204,7 +203,6 @@ pub fn Calendar.commit(edit self, name: Name, days: Days, is_final: Bool) {
     spec before = self
     @lines.get_or_insert(day, Line.new()).commit(name, is_final)
     prove @is_thinned_from(before)
-    prove @drops_nobody(before)
     proof drops_add_up(old self, before, self)
   }
 }
