@@ -39,6 +39,7 @@ Times are on the studio's own clock, as in `2027-02-01T09:00`. Days are dates an
 | `short_notice` | Other `answer_hours`, if the first challenged day with somebody ahead is at most `within_days` away |
 | `closed_weekdays`, `holidays` | Days whose hours don't count toward a deadline. They can still be held |
 | `max_holds` | How many holds may line up for one stage on one day |
+| `cancellations` | If `true`, a hold may cancel a confirmed day, and those behind it wait on standby |
 
 **The history** has one JSON event on each line ([example](example/history.jsonl)). Each has its
 time in `at`, a hold's name in `hold`, and one of these in `do`.
@@ -49,8 +50,9 @@ time in `at`, a hold's name in `hold`, and one of these in `do`.
 | `extend` | `days` | Lines up last for more days |
 | `shift` | `days` | Moves to those days, and keeps its rank on any that it already had |
 | `challenge` | `days`, optional | Makes everyone ahead confirm or release. If it wins every day, it's confirmed |
-| `confirm` | `days`, optional | Takes the days, and the holds behind it drop out |
+| `confirm` | `days`, optional | Takes the days, and the holds behind it drop out or go on standby |
 | `release` | `days`, optional | Gives the days up |
+| `cancel` | `days`, optional | Gives up confirmed days, and brings back the holds on standby for them |
 
 A `hold`, `extend` or `shift` can't line up for a day more than 3,660 days after the event's date.
 
@@ -68,6 +70,25 @@ confirm, it must do so by TIME", which in JSON is the choice's `confirm_by`.
 While a challenger may still win all of its days, a challenge from behind for one of them can't fall
 due sooner. It's put back to the same deadline, and is refused if that's too late for its own first
 day. A challenger that misses a deadline still loses the day.
+
+### Cancellations and standby
+
+Unless the rules say `"cancellations": true`, every confirmation is final, and nobody is on standby.
+
+A `cancel` with no `days`, or null, is about all of the hold's confirmed days from today on. A hold
+can't cancel a day that it's *bound* to take, which is one of a challenge that it won in full, or
+one that it committed to while it wasn't first. Nor can it while it may still win that challenge.
+
+A hold goes on *standby* for a day that it loses to a confirmation, or asks for while it's taken,
+unless one of its stages is taken by a hold that's bound. It has no rank there, and owes no answer.
+A `release` may name those days, and one with no `days` gives them up too, unless the hold owes an
+answer. A `shift` drops those that it doesn't name.
+
+After a `cancel`, each standby hold whose stages are all free lines up last, as tentative. Turns go
+by when each last lined up for the day, or asked for it while it was taken. If there's no room, or
+its production already holds one of the stages, it's out. The report's `Standby` says who is
+waiting, and `Cancellations` says whom to tell ([example](cases/coming-back.txt)). In JSON they're
+`standby` and `cancellations`, which are left out when they're empty.
 
 ## The library
 
@@ -98,21 +119,30 @@ To take one event at a time, keep a `Book` (src/book.stet), and call its `advanc
 `outlook.of_action` forecasts any action, such as an answer for only some of the days. It copies the
 book, so to try many confirmations or releases in a large one, give it `book.excerpt(hold, days)`.
 `outlook.of_silence` gives what's linked to one deadline, and `outlook.of_silences` the whole book.
+A forecast leaves out holds that are already on standby, but that of a `cancel` has those that would
+come back.
 
 ## What's proved, and what's tested
 
 **Proved of the book,** for every action and every passing of time:
-- A stage has at most one confirmed hold on a day, and a confirmed day is never lost.
+- A stage has at most one confirmed hold on a day. A confirmed day is only lost if its own hold
+  cancels it, from today on, in a studio that allows that.
+- A hold can't cancel a day that it has committed to or is bound to by a win, or one of a challenge
+  that it may still win in full.
+- A hold is only on standby while another has confirmed one of its stages, and none that's bound
+  has. It isn't in line meanwhile. It comes back behind everyone in line, and ahead of any that
+  come back with it from later in that day's standby. Giving it the right turn is only tested.
 - Nobody gets ahead of a hold that was already in that day's line. So an extension or a shift
   carries no rank onto its new dates.
 - A challenge binds its challenger to the days that it names. If it names none, those are all of its
   tentative days from today on. If it has lost none of them, and is first on them all, it's
-  confirmed on them all. That's proved until its first day is over. If time jumps beyond that in one
+  bound to take them all. That's proved until its first day is over. If time jumps beyond that in one
   step, as for a report weeks after the last event, it's only tested. While it may still win them
   all, it can't release or shift off any of them.
-- A hold only loses a day by releasing it or shifting off it, by missing a deadline for that day, or
-  because a hold ahead of it on one of its stages is confirmed. An answer at the deadline isn't
-  late. A hold that has committed can only lose the day in the last way, and never turns tentative.
+- A hold only loses its place in line by releasing, canceling or shifting off the day, by missing a
+  deadline for it, or because a hold ahead of it on one of its stages is confirmed. An answer at the
+  deadline isn't late. A hold that has committed can only lose the day in the last way, and never
+  turns tentative while it's in line.
 - A hold only commits to a day or is confirmed on it if it has won every day of its challenge, or
   has confirmed the day itself, while it was first or owed an answer. Nobody is confirmed while a
   hold that was ahead of it is still in line.
@@ -125,7 +155,8 @@ book, so to try many confirmations or releases in a large one, give it `book.exc
   of it on its days that may still win all of theirs, and no further. So such a challenger never
   owes an answer for one of its days before its own deadline.
 - While a hold owes an answer, a `confirm` with no `days` takes none but those that it owes, and a
-  `release` gives up none but those. Any others follow from winning a challenge, or being beaten.
+  `release` leaves the line on none but those. Any others follow from winning a challenge, or being
+  beaten.
 - On each day, a hold is in line for all of the stages that it asked for, with one status, or for
   none.
 - An action that's refused changes nothing.
@@ -142,9 +173,12 @@ rule out a panic or an endless loop. And they don't say that `replay` gives the 
 events.
 
 **Only tested,** by examples and against a separate slow model, on thousands of random histories
-with random rules, closed days, holidays, and productions that have two holds:
+with random rules, closed days, holidays, and productions that have two holds, both with
+cancellations and without:
 - Which actions are accepted, and that each then does what the table says. That includes that an
   answer with no `days` covers every day that's owed.
+- Who goes on standby, in what turn, and who stays, leaves, comes back or is put out. That a hold
+  which isn't bound can cancel, and the report's `Standby` and `Cancellations`.
 - That a challenge from behind never falls due first on a day that the challenger ahead has
   committed to. The proof covers just the challenges that are made after that challenger's.
 - Which deadlines have a warning, and its hour. Its exact minute is compared with trying each one.
@@ -157,8 +191,9 @@ with random rules, closed days, holidays, and productions that have two holds:
 - That `replay` takes the events in order up to its time, and lists those that were refused.
 
 **Only tested by examples:** the reason for a refusal, the limit of 3,660 days, reading, printing
-and the exit codes, ten years of a large studio's history, and the time that a busy studio's
-forecasts take. The model has only whole hours, three stages and five days.
+and the exit codes, ten years of a large studio's history, a ten-year cancellation with 100 holds on
+standby, and the time that a busy studio's forecasts take. The model has only whole hours, three
+stages and five days.
 
 **Checked on every call:** `replay` rejects a history that's out of order, and `Book.advance_to`
 panics if it's asked to go back in time.
