@@ -135,10 +135,10 @@ come back.
 - Nobody gets ahead of a hold that was already in that day's line. So an extension or a shift
   carries no rank onto its new dates.
 - A challenge binds its challenger to the days that it names. If it names none, those are all of its
-  tentative days from today on. If it has lost none of them, and is first on them all, it's
-  bound to take them all. That's proved until its first day is over. If time jumps beyond that in one
-  step, as for a report weeks after the last event, it's only tested. While it may still win them
-  all, it can't release or shift off any of them.
+  tentative days from today on. If it has lost none of them, and is first on them all, it's bound to
+  take them all. That's proved until its first day is over. If time jumps beyond that in one step,
+  as for a report weeks after the last event, it's only tested. While it may still win them all, it
+  can't release or shift off any of them.
 - A hold only loses its place in line by releasing, canceling or shifting off the day, by missing a
   deadline for it, or because a hold ahead of it on one of its stages is confirmed. An answer at the
   deadline isn't late. A hold that has committed can only lose the day in the last way, and never
