@@ -1,13 +1,12 @@
 # Notes
 
 ## Open questions
-- **Why is a `cancel` refused for a day that a hold has committed to, but is still waiting for?**
-  Here it's "it hasn't confirmed DAY", the first reason that fits, and a `cancel` with no `days`
-  passes over that day. "It's bound to take DAY" begins once the day is confirmed.
-- **May an `extend` or `shift` name a past day for which the hold was on standby?** It may name one
-  for which it was in line. Standby isn't in line, so here it's refused, since the day has passed.
-- **Which stages list a hold that's on standby for several?** Here all of them do, as in `Order`,
-  even one that's free.
+- **What should a `grant` do to a challenge from behind that would then fall due first?** The ticket
+  moves only the granter's own challenges, which would break rule 9: the holds ahead would lose the
+  day at the other deadline, and so would the granter. Here that challenge is put back to `until`
+  too, without its challenger's consent, as it would be if it were made after the grant. If it asked
+  for a day that begins before `until`, the grant is refused. Refusing every such grant would also
+  keep rule 9.
 
 ## Rules that must always hold
 1. A stage has at most one confirmed production per day.
@@ -23,6 +22,8 @@
 10. I'm on standby only while one of my stages is taken. I come back behind everyone in line, and
     ahead of any later turn that comes back with me.
 11. Canceling never frees a challenger from a day that it's bound to take.
+12. A `grant` never shortens anyone's time to answer.
+13. Answers to a challenge are due by the time that its first day begins.
 
 ## Other rules that a user would notice
 - The holds behind a confirmation leave the line. It's final, unless the studio allows cancellations
@@ -32,12 +33,17 @@
 - A `cancel` is refused first if the studio allows none, and then for the same unknown hold, lack of
   days, or day past or not held as a `confirm`. After that its earliest day that can't be canceled
   refuses it: one that's unconfirmed, bound, or in a challenge that it may still win in full.
+- A day that a hold has committed to, but is still waiting for, is unconfirmed and not yet bound. A
+  `cancel` that names it gets "it hasn't confirmed DAY", and one with no `days` passes over it.
 - A hold goes on standby for a day that it loses to a confirmation, or asks for while it's taken.
   Any commitment ends. One that misses a deadline doesn't go on standby.
 - Nobody waits for a stage whose confirmation is final. A request is refused, and a hold that's in
   line or already on standby is out.
 - Standby has no rank and owes no answer. `max_holds` and the rule against holding a stage twice
   neither count it nor limit it. For `confirm`, `challenge` and `cancel`, a standby day isn't held.
+- An `extend` or `shift` may name a past day for which the hold was in line. One for which it was
+  on standby is refused as past.
+- A hold that's on standby for several stages is listed under each, even one that's free.
 - Turns go by when each hold last lined up for that day, or asked for it while it was taken. Coming
   back is lining up. Asking again while on standby keeps the turn.
 - A `release` may name standby days, and one with no `days` gives them up too, unless the hold owes
@@ -75,6 +81,15 @@
   even for a challenger that has committed to the day.
 - When a hold commits to several days at once, each day's deadline is worked out and put back by
   itself. So putting back never refuses a confirmation.
+- A `grant` is about its hold's challenges, direct or passed on, that are waiting for a tentative
+  hold's answer. Each that's due before `until` becomes due then, even on a closed day. It may be
+  repeated, up to the exact time of the deadline.
+- If a challenge that a `grant` moves may still win all of its days, each challenge from behind for
+  one of them that's due before `until` moves too, and so on down the line. No other does. So a hold
+  that was granted time may still owe an answer sooner to another challenger, even a later one.
+- A `grant` is refused for an unknown hold, then if nobody owes it an answer, then if it would give
+  no more time, then if a challenge of its own that would move asked for a day that begins before
+  `until`, and last if one from behind did. A day counts even if it has since been won or lost.
 - While a hold owes any answer, a `confirm` or `release` with no `days`, or null, is about exactly
   the days that it owes, to anyone.
 - A hold can't challenge for a day on which it owes an answer, or is already challenging. A day
