@@ -1,12 +1,12 @@
 // The studio's book: who holds what at one time, and the actions that change that.
-part book_excerpt, book_terms, proofs/book, proofs/fairness
+part book_excerpt, book_grant, book_terms, proofs/book, proofs/fairness
 
 import time { Date }
 import ./calendar { Calendar }
 import ./challenge { Challenge, Kind, Verdict }
 import ./change { Change, Position, position_in }
 import ./days { Days, WallTime }
-import ./events { Action, NewDates, NewHold, Refusal, Selection }
+import ./events { Action, Grant, NewDates, NewHold, Refusal, Selection }
 import ./line { Hold, Status }
 import ./studio { Name, Rules }
 
@@ -212,6 +212,7 @@ fn Book.act(edit self, action: Action) {
     :release(selection) => @release(selection.hold, @answered_days(selection, with_standby: true))
     :challenge(selection) => @challenge(selection.hold, @selected_days(selection))
     :cancel(selection) => @cancel(selection)
+    :grant(request) => @grant(request)
   }
 }
 

@@ -88,6 +88,11 @@ pub fn Challenge.awaits_answer(self, calendar: Calendar, name: Name, day: Date) 
   @remaining.has(day) and calendar.on(day).undecided_ahead_of(@hold).has(name)
 }
 
+// Whether anybody still owes it an answer.
+pub fn Challenge.is_waiting(self, calendar: Calendar) -> Bool {
+  @remaining.dates.any(day => not calendar.on(day).undecided_ahead_of(@hold).is_empty())
+}
+
 // Whether a challenge from this hold for this day has to wait for this one.
 pub fn Challenge.goes_before(self, calendar: Calendar, name: Name, day: Date) -> Bool {
   claim result == @is_bound_ahead(calendar, name, day)

@@ -23,9 +23,11 @@ pub type Action =
   | release(Selection)    // Gives them up.
   | challenge(Selection)  // Makes those ahead confirm or release them.
   | cancel(Selection)     // Gives up days that it has confirmed.
+  | grant(Grant)          // Gives those whom it has challenged more time to answer.
 
 pub data NewHold { hold: Name, production: Name, stages: Stages, days: Days }
 pub data NewDates { hold: Name, days: Days }
+pub data Grant { hold: Name, until: WallTime }
 
 // With no `days`, this means each day from today on that the hold has yet to confirm. But while
 // it owes an answer, a confirmation or a release means just the days that it owes. Otherwise a
@@ -54,6 +56,9 @@ pub type Refusal =
   | no_cancellations
   | not_confirmed(Date)
   | bound(Date)
+  | nobody_owes
+  | no_more_time
+  | due_by_start(Date)
 
 pub Refusal is Json
 
@@ -79,6 +84,9 @@ pub Refusal is Shown {
       :no_cancellations => "the studio allows no cancellations"
       :not_confirmed(day) => "it hasn't confirmed {day}"
       :bound(day) => "it's bound to take {day}"
+      :nobody_owes => "nobody owes it an answer"
+      :no_more_time => "that would give no more time"
+      :due_by_start(day) => "answers are due by the start of {day}"
     }
   }
 }

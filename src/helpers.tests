@@ -2,7 +2,7 @@
 import time { Date }
 import ./book { Book }
 import ./days { Days, WallTime }
-import ./events { Action, NewDates, NewHold, Selection }
+import ./events { Action, Grant, NewDates, NewHold, Selection }
 import ./studio { Name, Rules }
 
 pub fn at(text: Str) -> WallTime { WallTime.read("2027-{text}") else panic("not a time") }
@@ -32,6 +32,8 @@ pub fn release(name: Name, days: [Int] = []) -> Action { :release(select(name, d
 pub fn challenge(name: Name, days: [Int] = []) -> Action { :challenge(select(name, days)) }
 
 pub fn cancel(name: Name, days: [Int] = []) -> Action { :cancel(select(name, days)) }
+
+pub fn grant(name: Name, until: Str) -> Action { :grant(Grant { hold: name, until: at(until) }) }
 
 fn select(name: Name, days: [Int]) -> Selection {
   Selection { hold: name, days: if days.is_empty() { none } else { in_march(days) } }

@@ -49,6 +49,23 @@ test "each case prints its report" with scenarios {
   expect_case("no-room")
   expect_case("no-revival")
   expect_case("cancellation-json", "--json")
+  expect_case("grant", "--at 2027-02-05T09:00")
+  expect_case("grant-again")
+  expect_case("grant-too-late", exit_code: 1)
+  expect_case("grant-refusals", exit_code: 1)
+  expect_case("grant-several", exit_code: 1)
+  expect_case("grant-warning")
+  expect_case("grant-passed-on", "--at 2027-02-09T09:00", exit_code: 1)
+}
+
+test "--json goes by the time that was granted" with scenarios {
+  scenarios.run(main, autostart: false, files: cases, () => {
+    report = run_command("grant-refusals.json grant-refusals.jsonl --json").stdout
+    expect report.contains(`"deadline":"2027-03-02T00:00"`)
+    expect report.contains(`"due":"2027-03-02T00:00"`)
+    expect wording.describe(json.decode_strict<Report>(report))
+      == run_command("grant-refusals.json grant-refusals.jsonl").stdout
+  })
 }
 
 test "--json has confirm_by only if there's a warning" with scenarios {
@@ -110,6 +127,9 @@ test "bad input gives no report, and the exit code is 2" with scenarios {
       .starts_with("history, line 2: ")
     expect complaint("rules -", start + `"do": "release", "days": "March"}`)
       .contains("must be dates")
+    expect complaint("rules -", start + `"do": "grant"}`).contains("until")
+    expect complaint("rules -", start + `"do": "grant", "until": "2027-02-06"}`)
+      .contains("must be a time")
   })
 }
 

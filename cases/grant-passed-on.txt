@@ -1,0 +1,32 @@
+As of 2027-02-09T09:00
+
+Order
+  Stage A
+    2027-02-12: pilot (Pilot) is hold 1 and committed; feature (Feature) is hold 2
+  Stage B
+    2027-02-12: series (Series) is hold 1; pilot (Pilot) is hold 2 and committed
+
+Running challenges
+  feature is challenging for 2027-02-12, and is bound if it wins every day
+  pilot is challenging for 2027-02-12, and has committed to any day that it wins
+
+Deadlines
+  series must answer pilot by 2027-02-10T17:00 for 2027-02-12
+    If it confirms:
+      series is confirmed on 2027-02-12
+      pilot is out on 2027-02-12
+      feature is confirmed on 2027-02-12
+      feature wins all of 2027-02-12, and is bound
+    If it releases:
+      series is out on 2027-02-12
+      pilot is confirmed on 2027-02-12
+      feature is out on 2027-02-12
+      feature wins none of 2027-02-12
+    If nobody answers by then:
+      series is out on 2027-02-12
+      pilot is confirmed on 2027-02-12
+      feature is out on 2027-02-12
+      feature wins none of 2027-02-12
+
+Refused
+  event 7: nobody owes it an answer

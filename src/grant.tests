@@ -1,0 +1,71 @@
+import time { Date }
+import ./book { Book }
+import ./days { WallTime }
+import ./helpers { at, book_of, challenge, confirm, grant, hold, order, release }
+import ./outlook
+
+// Each answer that's owed, as who owes it, to whom and by when.
+fn owed(book: Book) -> List<Text> {
+  outlook.deadlines(book).map(open => "{open.hold} to {open.challenger} by {open.due}")
+}
+
+fn deadlines(book: Book) -> List<WallTime> { book.challenges.map(running => running.deadline) }
+
+// a and b have until 09:00 on February 3 to answer c.
+fn challenged() -> Book {
+  book_of([hold("a", "A", [1, 2]), hold("b", "A", [2]), hold("c", "A", [1, 2]), challenge("c")])
+}
+
+test "everyone who was asked has until the new time, and silence then loses the days" {
+  var book = challenged()
+  book.apply(grant("c", "02-06T12:00"))
+  book.advance_to(at("02-06T12:00"))
+  expect owed(book) == ["a to c by 2027-02-06T12:00", "b to c by 2027-02-06T12:00"]
+  book.advance_to(at("02-06T12:01"))
+  expect order(book, "A", 2) == "c!" and book.verdicts[0].at == at("02-06T12:00")
+}
+
+test "a day that the challenger has won or lost still limits the time" {
+  var book = challenged()
+  book.apply(each(confirm("a", [1]), release("a", [1])))
+  expect book.apply(grant("c", "03-01T00:01")) fails :due_by_start(Date { day: 1, .. })
+  book.apply(grant("c", "03-01T00:00"))
+  expect deadlines(book) == [at("03-01T00:00")]
+}
+
+test "a challenge that nobody has to answer neither moves nor limits the time" {
+  // c's challenge for March 1 is only waiting for `both`, which has committed.
+  var book = book_of([
+    hold("a", "A", [1]),
+    hold("both", "A B", [1, 9]),
+    hold("c", "B", [1, 9]),
+    challenge("c", [1]),
+    confirm("both"),
+  ])
+  expect book.apply(grant("c", "02-06T12:00")) fails :nobody_owes
+  book.apply(challenge("c", [9]))
+  book.apply(grant("c", "03-05T12:00"))
+  expect deadlines(book) == [at("02-03T09:00"), at("02-03T09:00"), at("03-05T12:00")]
+}
+
+test "a grant doesn't put off the answer that's owed to a challenger ahead" {
+  var book = book_of([hold("a", "A", [1]), hold("b", "A", [1]), hold("c", "A", [1])])
+  for action in [challenge("b"), challenge("c"), grant("c", "02-06T12:00")] { book.apply(action) }
+  expect owed(book) == ["a to b by 2027-02-03T09:00", "b to c by 2027-02-06T12:00"]
+}
+
+test "a commitment asks those ahead for an answer in the usual time, whatever was granted" {
+  var book = challenged()
+  book.apply(grant("c", "02-06T12:00"))
+  book.apply(confirm("b"))
+  expect owed(book) == ["a to b by 2027-02-03T09:00", "a to c by 2027-02-06T12:00"]
+}
+
+test "a later challenge from behind waits for the time that was granted" {
+  var book = challenged()
+  for action in [grant("c", "02-06T12:00"), hold("d", "A", [1]), challenge("d")] {
+    book.apply(action)
+  }
+
+  expect deadlines(book) == [at("02-06T12:00"), at("02-06T12:00")]
+}
