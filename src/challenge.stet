@@ -103,6 +103,11 @@ pub fn Challenge.goes_before(self, calendar: Calendar, name: Name, day: Date) ->
     and @can_win_all()
 }
 
+// Whether another challenge has to wait for this one, on any of its remaining days.
+pub fn Challenge.holds_up(self, calendar: Calendar, other: Challenge) -> Bool {
+  other.remaining.dates.any(day => @goes_before(calendar, other.hold, day))
+}
+
 pub fn Challenge.is_decided(self, calendar: Calendar) -> Bool {
   @remaining.dates.all(day => calendar.on(day).is_first(@hold))
 }

@@ -69,3 +69,57 @@ test "a later challenge from behind waits for the time that was granted" {
 
   expect deadlines(book) == [at("02-06T12:00"), at("02-06T12:00")]
 }
+
+// b challenges a for March 8 and 9, and then c challenges them both for March 8, and x for March 3.
+fn challenged_from_behind() -> Book {
+  holds = [hold("a", "A", [8, 9]), hold("b", "A", [8, 9]), hold("x", "A", [3])]
+  book_of(holds[..] + [challenge("b"), hold("c", "A", [3, 8]), challenge("c")])
+}
+
+test "a challenge from behind is put back too, so it can't take the time or the day" {
+  var book = challenged_from_behind()
+  book.apply(grant("b", "02-06T12:00"))
+  book.advance_to(at("02-06T12:00"))
+  expect order(book, "A", 8) == "a b c"
+  book.advance_to(at("02-06T12:01"))
+  expect order(book, "A", 8) == "b!" and order(book, "A", 9) == "b!"
+}
+
+test "so is a challenge that's behind that one, on a day that the granter doesn't hold" {
+  var book = challenged_from_behind()
+  for action in [hold("d", "A", [3]), challenge("d"), grant("b", "02-06T12:00")] {
+    book.apply(action)
+  }
+
+  expect deadlines(book) == List.filled(3, at("02-06T12:00"))
+}
+
+test "so is a challenge from behind that was passed on" {
+  holds = [hold("a", "A", [8]), hold("b", "A", [8]), hold("both", "A B", [8]), hold("c", "B", [8])]
+  var book = book_of(holds[..] + [challenge("b"), challenge("c"), confirm("both")])
+  book.apply(grant("b", "02-06T12:00"))
+  expect deadlines(book) == [at("02-06T12:00"), at("02-03T09:00"), at("02-06T12:00")]
+}
+
+test "a challenge from behind keeps a later deadline" {
+  var book = challenged_from_behind()
+  book.apply(grant("c", "02-10T12:00"))
+  book.apply(grant("b", "02-06T12:00"))
+  expect deadlines(book) == [at("02-06T12:00"), at("02-10T12:00")]
+}
+
+test "a challenger that has lost a day holds up nobody" {
+  var book = challenged_from_behind()
+  book.apply(confirm("a", [9]))
+  book.apply(grant("b", "03-05T12:00"))
+  expect deadlines(book) == [at("03-05T12:00"), at("02-03T09:00")]
+}
+
+test "a grant is refused if a challenge from behind can't wait, after its own days are checked" {
+  var book = challenged_from_behind()
+  expect book.apply(grant("b", "03-08T00:01")) fails :due_by_start(Date { day: 8, .. })
+  expect book.apply(grant("b", "03-03T00:01")) fails :due_by_start(Date { day: 3, .. })
+  expect deadlines(book) == List.filled(2, at("02-03T09:00"))
+  book.apply(grant("b", "03-03T00:00"))
+  expect deadlines(book) == List.filled(2, at("03-03T00:00"))
+}
