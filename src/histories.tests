@@ -3,7 +3,7 @@ import random
 import ./book { Book }
 import ./challenge { Verdict }
 import ./days { Days }
-import ./events { Action, Event, NewHold }
+import ./events { Action, Event, Grant, NewHold }
 import ./helpers
 import ./model { Ending, Model, Step, Verb, all_days, all_stages, date, start_of, wall_time }
 import ./outlook
@@ -23,6 +23,7 @@ pub fn action_for(step: Step) -> Action {
     :release => helpers.release(step.name, step.days)
     :challenge => helpers.challenge(step.name, step.days)
     :cancel => helpers.cancel(step.name, step.days)
+    :grant => :grant(Grant { hold: step.name, until: wall_time(step.until) })
   }
 }
 
@@ -57,10 +58,37 @@ pub fn random_step(edit rng: random.Rng, model: Model) -> Step {
     production: Name("p{number % 6}"),  // Two of the productions have two holds each.
     stages: if stages.is_empty() { ["A"] } else { stages },
     days: all_days.filter(_ => rng.below(3) == 0),
+    until: rng.below(start_of(9)),
   }
 
   if model.needs.size < 5 {
     return Step { ..step, verb: :hold, days: all_days.filter(day => not step.days.has(day)) }
+  }
+
+  // Challenges should often wait behind one another, and for more than the days that they share.
+  shared = all_days.filter(day => {
+    model.demands.any(demand => {
+      demand.is_bound and demand.days.has(day) and model.ahead(step.name, day).has(demand.name)
+    })
+  })
+
+  if not shared.is_empty() and rng.below(2) == 0 {
+    days = all_days.filter(day => {
+      model.holds(step.name, day)
+        and model.due(step.name, day) is none
+        and (shared.has(day) or step.days.has(day))
+    })
+
+    return Step { ..step, verb: :challenge, days }
+  }
+
+  // A challenger often gives time until a deadline or the start of a day, or an hour from one.
+  if rng.below(10) < model.demands.size {
+    demand = one_of(edit rng, model.demands)
+    other = one_of(edit rng, model.demands)
+    near = one_of(edit rng, [demand.due + 6, other.due, start_of(other.first_day)])
+    until = max(near + rng.between(-1, 1), 0)
+    return Step { ..step, verb: :grant, name: demand.name, until }
   }
 
   // Where they can be canceled, bookings should come and go.
@@ -191,6 +219,10 @@ fn expect_same(book: Book, model: Model) {
   expect book.verdicts.map(verdict => verdict.is_binding())
     == model.endings.map(ending => ending.is_bound)
 
+  // A deadline that nobody has to meet still holds up the challenges behind it.
+  expect book.challenges.filter(open => not open.has_expired).map(open => open.deadline)
+    == model.demands.filter(demand => demand.due >= 0).map(demand => wall_time(demand.due))
+
   running = book.challenges.filter(challenge => challenge.kind is :direct)
   asking = model.demands.filter(demand => not demand.asked.is_empty())
   expect running.map(challenge => (challenge.hold, challenge.days, challenge.remaining))
@@ -280,4 +312,28 @@ test "the histories reach commitments, binding wins, and days that go by undecid
   }
 
   expect commitments >= 1000 and binding_wins >= 200 and days_gone_by >= 20
+}
+
+test "a grant shortens nobody's time, and often moves commitments and challenges from behind" {
+  set_time_limit(120s)
+  var own = 0, passed_on = 0, behind = 0
+  for seed in 0..2000 {
+    var trial = Trial(seed)
+    for _ in 0..60 {
+      trial.take_random_step()
+      step = random_step(edit trial.rng, trial.model)
+      if step.verb != :grant { continue }
+      before = copy trial.book
+      trial.take_step(step)
+      expect trial.book.calendar == before.calendar
+      for at, running in trial.book.challenges {
+        expect running.deadline >= before.challenges[at].deadline
+        if running.deadline == before.challenges[at].deadline { continue }
+        if running.hold == step.name { own += 1 } else { behind += 1 }
+        if running.kind is :passed_on { passed_on += 1 }
+      }
+    }
+  }
+
+  expect own >= 1000 and passed_on >= 100 and behind >= 100
 }

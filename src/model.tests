@@ -20,11 +20,26 @@ pub fn wall_time(hour: Int) -> WallTime {
   WallTime.read("{date(day_at(hour))}T{(hour % 24).zero_pad(2)}:00") else panic("that's a time")
 }
 
-pub type Verb = hold | extend | shift | confirm | release | challenge | cancel
-pub data Step { verb: Verb, name: Name, production: Name, stages: List<Name>, days: List<Int> }
+pub type Verb = hold | extend | shift | confirm | release | challenge | cancel | grant
+
+pub data Step {
+  verb: Verb,
+  name: Name,
+  production: Name,
+  stages: List<Name>,
+  days: List<Int>,
+  until: Int = 0,
+}
 
 // `asked` is empty for a demand that follows from a commitment, since that gets no verdict.
-pub data Demand { name: Name, asked: List<Int>, days: List<Int>, due: Int, is_bound: Bool }
+pub data Demand {
+  name: Name,
+  asked: List<Int>,
+  first_day: Int,
+  days: List<Int>,
+  due: Int,
+  is_bound: Bool,
+}
 
 pub data Ending { name: Name, asked: List<Int>, won: List<Int>, hour: Int, is_bound: Bool }
 
@@ -261,6 +276,7 @@ fn Model.allows(edit self, step: Step) -> Bool {
     :confirm => is_valid and @promise(name, chosen)
     :challenge => is_valid and @demand(name, chosen)
     :cancel => @rules.cancellations and is_valid and @call_off(name, chosen)
+    :grant => @give_time(name, step.until)
   }
 }
 
@@ -331,7 +347,8 @@ fn Model.promise(edit self, name: Name, days: [Int]) -> Bool {
   }
 
   for due, together in waiting {
-    @demands.push(Demand { name, asked: [], days: together, due, is_bound: false })
+    first_day = together[0]
+    @demands.push(Demand { name, asked: [], first_day, days: together, due, is_bound: false })
   }
 
   true
@@ -345,6 +362,26 @@ fn Model.demand(edit self, name: Name, days: [Int]) -> Bool {
   if asking.any(own => own.days.any(day => days.has(day))) { return false }
   usual = @new_due(contested, days[0]) else return false
   due = @in_turn(name, days, usual) else return false
-  @demands.push(Demand { name, asked: days, days, due, is_bound: true })
+  @demands.push(Demand { name, asked: days, first_day: days[0], days, due, is_bound: true })
   true
+}
+
+fn Model.give_time(edit self, name: Name, until: Int) -> Bool {
+  var has_moved = false
+  for at, demand in copy @demands {
+    is_owed = demand.days.any(day => @ahead(name, day).any(n => not @promised.has((n, day))))
+    if demand.name == name and is_owed and demand.due < until {
+      @demands[at].due = until
+      has_moved = true
+    }
+  }
+
+  // Every demand then waits its turn as a new one would. No chain is longer than all of them.
+  for _ in 0..@demands.size {
+    for at, demand in copy @demands {
+      @demands[at].due = @in_turn(demand.name, demand.days, demand.due) else return false
+    }
+  }
+
+  has_moved and @demands.all(demand => demand.due <= start_of(demand.first_day))
 }
