@@ -1,5 +1,5 @@
 // The studio's book: who holds what at one time, and the actions that change that.
-part book_excerpt, book_grant, book_terms, proofs/book, proofs/fairness
+part book_excerpt, book_grant, book_terms, proofs/book, proofs/fairness, proofs/grant
 
 import time { Date }
 import ./calendar { Calendar }
@@ -140,12 +140,20 @@ pub fn Book.apply(edit self, action: Action) fails Refusal {
   // A hold only commits to a day, or is confirmed on it, by its own word or by winning a challenge.
   claim @promises_only_to_takers(old self, action)
 
-  // No deadline moves, and no hold's stages change. New ones are as the rules and the request say.
-  claim @keeps_deadlines_of(old self) and @keeps_needs_of(old self)
+  // No hold's stages change, and a new one's are as the request says.
+  claim @keeps_needs_of(old self)
   claim if succeeds and action is :hold(request) { @needs(request.hold, request.stages) }
 
-  // Only a hold's own challenge or confirmation starts a clock for it, so no other restarts one.
-  claim @starts_only_for(old self, action)
+  // Only a grant moves a deadline. Only a hold's own challenge or confirmation starts a clock for
+  // it, which runs as the rules say.
+  claim if succeeds and action is :grant(request) {
+    @follows_grant(old self, request)
+  } else {
+    @keeps_deadlines_of(old self) and @starts_only_for(old self, action)
+  }
+
+  // A grant never shortens anyone's time to answer.
+  claim if action is :grant(_) { @hurries_nobody(old self) }
 
   // No challenger that may still win every day has to answer for one before its own deadline.
   claim if (old self).is_orderly() { @is_orderly() }
@@ -163,12 +171,13 @@ pub fn Book.apply(edit self, action: Action) fails Refusal {
 
   // The action lets nobody overtake.
   proof actions_bring_no_overtaking(old self, acted, action)
+  proof grants_carry_over(old self, acted, self, action)
 
   // Nor does settling, which only thins the lines and the challenges.
   proof time_brings_no_overtaking(acted, self)
 }
 
-// What every action leaves alone.
+// What every action but a grant leaves alone.
 spec fn Book.follows(self, was: Book) -> Bool {
   @calendar.is_fair_after(was.calendar) and was.challenges.is_prefix_of(@challenges)
 }
@@ -181,7 +190,12 @@ fn Book.act(edit self, action: Action) {
       and every day in newest.days.dates { day >= @now.date }
   }
 
-  claim if fails { identical(self, old self) } else { @follows(old self) }
+  claim if fails { identical(self, old self) } else { @calendar.is_fair_after(old @calendar) }
+  claim if succeeds and action is :grant(request) {
+    @has_granted(old self, request)
+  } else {
+    (old @challenges).is_prefix_of(@challenges) and @keeps_deadlines_of(old self)
+  }
 
   claim @drops_only_the_willing(old self, action)
 
@@ -193,7 +207,7 @@ fn Book.act(edit self, action: Action) {
     }
   }
 
-  claim @keeps_deadlines_of(old self) and @keeps_needs_of(old self)
+  claim @keeps_needs_of(old self)
   claim every at, running in @challenges { at < old @challenges.size or can_start(action, running) }
   claim if succeeds and action is :hold(request) { @needs(request.hold, request.stages) }
   claim if succeeds {

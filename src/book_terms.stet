@@ -201,6 +201,42 @@ pub spec fn can_start(action: Action, running: Challenge) -> Bool {
   }
 }
 
+// Whether each running challenge is what has become of one in `was`, and is due when this grant
+// says.
+pub spec fn Book.follows_grant(self, was: Book, request: Grant) -> Bool {
+  every running in @challenges {
+    any earlier in was.challenges {
+      running.continues(Challenge { ..earlier, deadline: running.deadline })
+        and was.may_grant(request, earlier, running.deadline)
+    }
+  }
+}
+
+// A challenge that's due before `until` becomes due then, if it's the hold's own and somebody owes
+// it an answer. Any other can only do so if it's behind a bound one that's also due before then.
+pub spec fn Book.may_grant(self, request: Grant, running: Challenge, deadline: WallTime) -> Bool {
+  if running.deadline >= request.until { return deadline == running.deadline }
+  if running.hold == request.hold and running.asks_anyone(@calendar) {
+    return deadline == request.until
+  }
+
+  deadline == running.deadline
+    or (deadline == request.until and any ahead in @challenges {
+      ahead.deadline < request.until and ahead.is_bound_ahead_of(@calendar, running)
+    })
+}
+
+// Whenever a hold would be late with an answer, it would have been in `was` too.
+pub spec fn Book.hurries_nobody(self, was: Book) -> Bool {
+  every time: WallTime {
+    every name: Name {
+      every day: Date {
+        not @is_late_at(time, name, day) or was.is_late_at(time, name, day)
+      }
+    }
+  }
+}
+
 // A hold only challenges for days that it has, and directly only for those that it doesn't owe.
 pub spec fn Book.may_start(self, running: Challenge) -> Bool {
   not running.days.dates.is_empty()

@@ -61,6 +61,18 @@ pub spec fn Challenge.is_bound_ahead(self, calendar: Calendar, name: Name, day: 
   @would_bind() and @days.dates.has(day) and calendar.on(day).is_ahead(@hold, name)
 }
 
+// Whether anybody owes it an answer.
+pub spec fn Challenge.asks_anyone(self, calendar: Calendar) -> Bool {
+  any day in @remaining.dates {
+    any name: Name { @asks(calendar, name, day) }
+  }
+}
+
+// Whether it may still win all of its days, and another is challenging from behind for one of them.
+pub spec fn Challenge.is_bound_ahead_of(self, calendar: Calendar, other: Challenge) -> Bool {
+  any day in other.remaining.dates { @is_bound_ahead(calendar, other.hold, day) }
+}
+
 // Whether it asked for this day and had lost none, and the challenger is now bound to them all.
 pub spec fn Challenge.has_won(self, calendar: Calendar, name: Name, day: Date) -> Bool {
   @hold == name
@@ -90,6 +102,8 @@ pub fn Challenge.awaits_answer(self, calendar: Calendar, name: Name, day: Date) 
 
 // Whether anybody still owes it an answer.
 pub fn Challenge.is_waiting(self, calendar: Calendar) -> Bool {
+  claim result == @asks_anyone(calendar)
+
   @remaining.dates.any(day => not calendar.on(day).undecided_ahead_of(@hold).is_empty())
 }
 
@@ -105,6 +119,8 @@ pub fn Challenge.goes_before(self, calendar: Calendar, name: Name, day: Date) ->
 
 // Whether another challenge has to wait for this one, on any of its remaining days.
 pub fn Challenge.holds_up(self, calendar: Calendar, other: Challenge) -> Bool {
+  claim result == @is_bound_ahead_of(calendar, other)
+
   other.remaining.dates.any(day => @goes_before(calendar, other.hold, day))
 }
 

@@ -59,13 +59,18 @@ proof fn time_brings_no_overtaking(was: Book, now: Book) {
 }
 
 // A new challenge is put back to those ahead of it, and a hold that has already been asked for a
-// day can't challenge for it.
+// day can't challenge for it. A grant puts back those behind along with its own.
 proof fn actions_bring_no_overtaking(was: Book, now: Book, action: Action) {
-  require now.keeps_deadlines_of(was) and now.starts_only_for(was, action)
+  require if action is :grant(request) {
+    now.has_granted(was, request)
+  } else {
+    now.keeps_deadlines_of(was) and now.starts_only_for(was, action)
+  }
+
   require now.calendar.is_fair_after(was.calendar)
   claim if was.is_orderly() { now.has_no_overtaking() }
 
-  if not was.is_orderly() { return }
+  if not was.is_orderly() or action is :grant(_) { return }
   prove every mine in now.challenges {
     every other in now.challenges {
       every day in mine.days.dates {
