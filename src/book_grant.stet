@@ -17,7 +17,6 @@ fn Book.grant(edit self, request: Grant) {
   }
 
   for count, at in moved {
-    invariant @challenges.size == old @challenges.size
     invariant every other, earlier in old @challenges {
       @challenges[other] == Challenge {
         ..earlier,

@@ -53,7 +53,6 @@ proof fn moving_together_keeps_order(was: Book, now: Book, moved: [Int], due: Wa
     }
   } by {
     if mine.would_bind() and other.asks(now.calendar, mine.hold, day) {
-      prove was.challenges[j].asks(was.calendar, was.challenges[i].hold, day)
       prove was.challenges[i].is_bound_ahead(was.calendar, was.challenges[j].hold, day)
       prove was.holds_up(i, j)
       prove was.challenges[i].deadline <= was.challenges[j].deadline
@@ -68,7 +67,6 @@ proof fn grants_carry_over(was: Book, granted: Book, now: Book, action: Action) 
   claim if action is :grant(request) { now.follows_grant(was, request) and now.hurries_nobody(was) }
 
   :grant(request) = action else return
-  prove now.follows_grant(was, request)
   following_a_grant_hurries_nobody(was, now, request)
 }
 
