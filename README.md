@@ -53,6 +53,7 @@ time in `at`, a hold's name in `hold`, and one of these in `do`.
 | `confirm` | `days`, optional | Takes the days, and the holds behind it drop out or go on standby |
 | `release` | `days`, optional | Gives the days up |
 | `cancel` | `days`, optional | Gives up confirmed days, and brings back the holds on standby for them |
+| `grant` | `until`, a time | Gives those whom it has challenged until then to answer |
 
 A `hold`, `extend` or `shift` can't line up for a day more than 3,660 days after the event's date.
 
@@ -70,6 +71,19 @@ confirm, it must do so by TIME", which in JSON is the choice's `confirm_by`.
 While a challenger may still win all of its days, a challenge from behind for one of them can't fall
 due sooner. It's put back to the same deadline, and is refused if that's too late for its own first
 day. A challenger that misses a deadline still loses the day.
+
+### More time to answer
+
+A `grant` moves each of its hold's challenges, direct or passed on, that's still waiting for a
+tentative hold's answer and is due before `until` ([example](cases/grant.jsonl)). That time is taken
+as written, even on a closed day. A challenger may grant time again, up to the deadline itself. It's
+refused if nobody owes it an answer, if it would give no more time, or if a challenge that would
+move asked for a day that begins before `until`.
+
+Challenges from behind still can't fall due before one that may win all of its days. So a `grant`
+puts those back to `until` too, and any that wait behind them, and is refused if that's too late for
+one of their first days. **Other challengers' deadlines stand,** so a hold that was given time may
+still owe an answer sooner to someone else, as the report shows.
 
 ### Cancellations and standby
 
@@ -146,14 +160,19 @@ come back.
 - A hold only commits to a day or is confirmed on it if it has won every day of its challenge, or
   has confirmed the day itself, while it was first or owed an answer. Nobody is confirmed while a
   hold that was ahead of it is still in line.
-- Only a hold's own challenge or confirmation sets a deadline for those ahead of it. No other action
-  moves one, and nor does time. It's later than the challenge, and no later than the start of its
-  first day. But one that's passed on too late for a full time to answer has the start of that day.
+- Only a hold's own challenge or confirmation sets a deadline for those ahead of it. Only a `grant`
+  moves one, and time doesn't. It's later than the challenge, and no later than the start of its
+  first day, even after a `grant`. But one that's passed on too late for a full time to answer has
+  the start of that day.
+- A `grant` never shortens anyone's time to answer. If it's accepted, each of its hold's challenges
+  that's owed an answer, and is due before `until`, becomes due then. Any other deadline stays, or
+  moves later to `until`, and only if it's behind a challenger that may still win all of its days
+  and was also due before then.
 - A challenge's hours are those for its first day on which somebody is ahead. Adding days on which
   nobody is ahead doesn't change its deadline, if it's still accepted.
 - A new challenge, direct or passed on, is put back to the latest deadline of the challengers ahead
   of it on its days that may still win all of theirs, and no further. So such a challenger never
-  owes an answer for one of its days before its own deadline.
+  owes an answer for one of its days before its own deadline, even after a `grant`.
 - While a hold owes an answer, a `confirm` with no `days` takes none but those that it owes, and a
   `release` leaves the line on none but those. Any others follow from winning a challenge, or being
   beaten.
@@ -180,7 +199,9 @@ cancellations and without:
 - Who goes on standby, in what turn, and who stays, leaves, comes back or is put out. That a hold
   which isn't bound can cancel, and the report's `Standby` and `Cancellations`.
 - That a challenge from behind never falls due first on a day that the challenger ahead has
-  committed to. The proof covers just the challenges that are made after that challenger's.
+  committed to. The proof covers just the challenges that are made after that challenger's, as
+  they're made.
+- That a `grant` puts back no more challenges than it has to, and changes no line.
 - Which deadlines have a warning, and its hour. Its exact minute is compared with trying each one.
 - How a deadline's hours are counted, that it's enforced, and that every challenge comes to an end.
 - That a report lists no other deadlines, and has the exact time and challenger for each.
@@ -192,8 +213,8 @@ cancellations and without:
 
 **Only tested by examples:** the reason for a refusal, the limit of 3,660 days, reading, printing
 and the exit codes, ten years of a large studio's history, a ten-year cancellation with 100 holds on
-standby, and the time that a busy studio's forecasts take. The model has only whole hours, three
-stages and five days.
+standby, a `grant` that puts back 200 challenges, and the time that a busy studio's forecasts take.
+The model has only whole hours, three stages and five days.
 
 **Checked on every call:** `replay` rejects a history that's out of order, and `Book.advance_to`
 panics if it's asked to go back in time.
