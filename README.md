@@ -143,9 +143,9 @@ come back.
   cancels it, from today on, in a studio that allows that.
 - A hold can't cancel a day that it has committed to or is bound to by a win, or one of a challenge
   that it may still win in full.
-- A hold is only on standby while another has confirmed one of its stages, and none that's bound
-  has. It isn't in line meanwhile. It comes back behind everyone in line, and ahead of any that
-  come back with it from later in that day's standby. Giving it the right turn is only tested.
+- A hold is only on standby while another has confirmed one of its stages, and never while that one
+  is bound to take the day. It isn't in line meanwhile. It comes back behind everyone in line, and
+  those that come back together keep their standby order. Putting them in that order is only tested.
 - Nobody gets ahead of a hold that was already in that day's line. So an extension or a shift
   carries no rank onto its new dates.
 - A challenge binds its challenger to the days that it names. If it names none, those are all of its
@@ -160,22 +160,23 @@ come back.
 - A hold only commits to a day or is confirmed on it if it has won every day of its challenge, or
   has confirmed the day itself, while it was first or owed an answer. Nobody is confirmed while a
   hold that was ahead of it is still in line.
-- Only a hold's own challenge or confirmation sets a deadline for those ahead of it. Only a `grant`
-  moves one, and time doesn't. It's later than the challenge, and no later than the start of its
-  first day, even after a `grant`. But one that's passed on too late for a full time to answer has
-  the start of that day.
-- A `grant` never shortens anyone's time to answer. If it's accepted, each of its hold's challenges
-  that's owed an answer, and is due before `until`, becomes due then. Any other deadline stays, or
-  moves later to `until`, and only if it's behind a challenger that may still win all of its days
-  and was also due before then.
-- A challenge's hours are those for its first day on which somebody is ahead. Adding days on which
-  nobody is ahead doesn't change its deadline, if it's still accepted.
-- A new challenge, direct or passed on, is put back to the latest deadline of the challengers ahead
-  of it on its days that may still win all of theirs, and no further. So such a challenger never
-  owes an answer for one of its days before its own deadline, even after a `grant`.
-- While a hold owes an answer, a `confirm` with no `days` takes none but those that it owes, and a
-  `release` leaves the line on none but those. Any others follow from winning a challenge, or being
-  beaten.
+- Only a hold's own challenge or confirmation sets a deadline for those ahead of it, and only a
+  `grant` moves that deadline.
+- Answers to a challenge are due by the start of its first day, even after a `grant`. They're due
+  later than the challenge was made, unless it's passed on too late for a full time to answer. Then
+  they're due at the start of that day.
+- A `grant` itself never shortens anyone's time to answer. If it's accepted, each of its hold's
+  challenges that's owed an answer, and is due before `until`, becomes due then. Another challenge
+  can only move later, to `until`, and only if it's behind a challenger that may still win all of
+  its days and was also due before then.
+- A direct challenge's hours are those for its first day on which somebody is ahead. Adding days on
+  which nobody is ahead doesn't change its deadline, if it's still accepted.
+- A challenger that may still win all of its days never owes an answer for one of them before its
+  own deadline, even after a `grant`. A new challenge from behind, direct or passed on, is put back
+  to the latest such deadline on its days, and no further.
+- While a hold owes an answer, a `confirm` with no `days` takes only days that it owes, and a
+  `release` with none gives up its place only on those. It may still gain others by winning a
+  challenge, or lose them to a confirmation ahead of it.
 - On each day, a hold is in line for all of the stages that it asked for, with one status, or for
   none.
 - An action that's refused changes nothing.
@@ -191,6 +192,11 @@ every action, or enforced no deadline, would meet them. They cover calls that re
 rule out a panic or an endless loop. And they don't say that `replay` gives the book the right
 events.
 
+**It isn't proved that a hold keeps the time that it was given.** The rules above are about each
+challenge's own deadline, and a hold owes its answer by the soonest. A later challenge or commitment
+can ask for the same day sooner. Today even the challenger that granted the time can do that, by
+confirming, which is a bug ([REVIEWS.md](REVIEWS.md)).
+
 **Only tested,** by examples and against a separate slow model, on thousands of random histories
 with random rules, closed days, holidays, and productions that have two holds, both with
 cancellations and without:
@@ -203,7 +209,8 @@ cancellations and without:
   they're made.
 - That a `grant` puts back no more challenges than it has to, and changes no line.
 - Which deadlines have a warning, and its hour. Its exact minute is compared with trying each one.
-- How a deadline's hours are counted, that it's enforced, and that every challenge comes to an end.
+- Whether short notice applies, how a deadline's hours are counted, that it's enforced, and that
+  every challenge comes to an end.
 - That a report lists no other deadlines, and has the exact time and challenger for each.
 - That a commitment is reported for just the days that are still undecided.
 - Verdicts, including that a day which goes by undecided counts as lost.
