@@ -71,3 +71,53 @@ otherwise, pilot, feature and advert hold March 1 in that order, as above.
 7. **A hold can be put off standby with no word.** With cancellations, feature confirms a day, and
    advert goes on standby. Feature then wins a challenge that includes the day. Advert vanishes from
    the report, and no forecast said that it would.
+
+## 2027-01-08, a second look at the same code (8247b3c)
+
+**No new bug was found.** The one above is still there.
+
+**Tried,** where the first review didn't look:
+- 1,500 random histories across a year's end, on four stages. Each was replayed without its refused
+  events, with more of them, nine weeks later, mixed with another on other stages, and with every
+  stage doubled and listed in another order. The answers always agreed. Nobody was newly asked with
+  less than the rules' shorter time to answer, or had both of its answers refused.
+- Answers that are sent twice, or that cross with another hold's.
+- A `Book` kept by a caller, with forecasts on an excerpt compared with those on the whole.
+- Latin-1, UTF-16, half a surrogate pair, Persian and emoji names, a line of 20 MB, more near misses
+  of times and ranges, swapped arguments, a folder, pipes, and closed input and output. Each was
+  read correctly or refused.
+- Size. Ten years of 40 stages, with 95,000 events, take 0.6 s. One challenge for 20 stages for a
+  year, with 1,040 holds ahead, takes 2.3 s. It prints 57 MB, since each deadline is linked to all.
+
+### For the owner to decide
+
+These follow from the rules in README.md and NOTES.md, and were seen, but could hurt a user. The
+numbers go on from the list above. There are 48 hours to answer.
+
+8. **A bare answer that's in time can give up the whole shoot.** This is 6 again, but README.md
+   warns only of an answer that's late, and here pilot has two days to spare:
+
+       {"at": "2027-02-01T09:00", "do": "hold", "hold": "pilot", "production": "P", "stages": ["A"], "days": "2027-03-01..2027-03-20"}
+       {"at": "2027-02-01T09:00", "do": "hold", "hold": "series", "production": "S", "stages": ["B"], "days": "2027-03-01"}
+       {"at": "2027-02-01T09:00", "do": "hold", "hold": "feature", "production": "F", "stages": ["A", "B"], "days": "2027-03-01"}
+       {"at": "2027-02-02T09:00", "do": "challenge", "hold": "feature"}
+       {"at": "2027-02-02T10:00", "do": "confirm", "hold": "series"}
+       {"at": "2027-02-02T10:05", "do": "release", "hold": "pilot"}
+
+   Pilot was asked for March 1 alone. Series ends the challenge five minutes before it answers, so
+   it loses all 20 days, and the exit code is 0. A `confirm` there books all 20 for good. The same
+   happens with no series, if pilot's answer is entered twice.
+9. **A challenger can cut its own deadline short with no `grant`.** This is like the bug above, but
+   the ticket says that such histories keep their answers. Short notice is 2 hours within 7 days,
+   and pilot, feature and advert hold March 1. Feature challenges on February 21 at 17:00, and
+   advert at 18:00. Pilot is told to answer feature by February 23 at 17:00. Feature confirms on
+   February 22 at 01:00, so pilot is out at 03:00, and its `confirm` at 09:00 is refused.
+10. **Confirming can stop being possible with no warning.** On March 1, series holds C, then pilot A
+    and D, feature A and B, advert B, and promo C and D. Promo and advert challenge on February 26
+    at 12:00. Feature is told to answer by February 28 at 12:00, with no "To confirm" line, since
+    pilot owes promo an answer. Series confirms on February 27 at 09:00, which ends that. Feature's
+    `confirm` at 10:00 is refused as too late for pilot, so it can only lose the day.
+11. **An excerpt forecasts too little of a bare answer.** Pilot owes March 1 to feature, and March
+    10 to advert. On `book.excerpt` for the first of those, `outlook.of_action` says that a `release`
+    with no `days` loses only March 1. It really loses both. README.md recommends the excerpt, and
+    doesn't say that the answer has to name its days.
