@@ -58,6 +58,11 @@ test "each case prints its report" with scenarios {
   expect_case("grant-passed-on", "--at 2027-02-09T09:00", exit_code: 1)
 }
 
+test "an answer with no days that's crossed, late or doubled takes and loses nothing"
+    with scenarios {
+  expect_case(each("bare-crossed", "bare-late-or-doubled"), exit_code: 1)
+}
+
 test "--json goes by the time that was granted" with scenarios {
   scenarios.run(main, autostart: false, files: cases, () => {
     report = run_command("grant-refusals.json grant-refusals.jsonl --json").stdout
