@@ -1,0 +1,32 @@
+// What must never happen to a hold, going by what it was told, on random histories.
+import ./days { Days }
+import ./events { Action, Selection }
+import ./histories { Trial }
+import ./outlook
+import ./studio { Name }
+
+fn answers(name: Name, days: Days?) -> List<Action> {
+  [:confirm(Selection { hold: name, days }), :release(Selection { hold: name, days })]
+}
+
+test "once a hold has been told to answer, its answer with no days is only about days it owes" {
+  set_time_limit(120s)
+  var trial = Trial(each(0..300), cancellations: each(false, true)), told = Set<Name>()
+  for _ in 0..50 {
+    trial.take_random_step()
+    deadlines = outlook.deadlines(trial.book)
+    told.extend(deadlines.map(open => open.hold))
+    for name in told {
+      owed = deadlines.filter(open => open.hold == name).flat_map(open => open.days.dates)
+      named = answers(name, Days.of(owed))
+      for at, bare in answers(name, none) {
+        outcome = outlook.of_action(trial.book, bare)
+        if owed.is_empty() {
+          expect outcome is :refused(_)
+        } else {
+          expect outcome == outlook.of_action(trial.book, named[at])
+        }
+      }
+    }
+  }
+}
