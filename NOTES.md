@@ -24,6 +24,8 @@
 11. Canceling never frees a challenger from a day that it's bound to take.
 12. A `grant` never shortens anyone's time to answer.
 13. Answers to a challenge are due by the time that its first day begins.
+14. Once I've owed an answer, my `confirm` or `release` with no `days` is only ever about days that
+    I owe.
 
 ## Other rules that a user would notice
 - The holds behind a confirmation leave the line. It's final, unless the studio allows cancellations
@@ -46,8 +48,8 @@
 - A hold that's on standby for several stages is listed under each, even one that's free.
 - Turns go by when each hold last lined up for that day, or asked for it while it was taken. Coming
   back is lining up. Asking again while on standby keeps the turn.
-- A `release` may name standby days, and one with no `days` gives them up too, unless the hold owes
-  an answer. A `shift` drops those that it doesn't name.
+- A `release` may name standby days, and one with no `days` gives them up too, unless the hold has
+  ever owed an answer. A `shift` drops those that it doesn't name.
 - After a `cancel`, each standby hold with no stage still taken lines up last, in turn, as
   tentative. It's out if there's no room, or its production already holds one of the stages. Coming
   back doesn't revive a challenge.
@@ -91,7 +93,8 @@
   no more time, then if a challenge of its own that would move asked for a day that begins before
   `until`, and last if one from behind did. A day counts even if it has since been won or lost.
 - While a hold owes any answer, a `confirm` or `release` with no `days`, or null, is about exactly
-  the days that it owes, to anyone.
+  the days that it owes, to anyone. If it owes none but once did, that's refused, even if it has no
+  days left.
 - A hold can't challenge for a day on which it owes an answer, or is already challenging. A day
   that it committed to stops counting as challenged once it's confirmed.
 - A challenger can't release or shift off its days while it may still win them all. It still has to

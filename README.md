@@ -58,10 +58,9 @@ time in `at`, a hold's name in `hold`, and one of these in `do`.
 A `hold`, `extend` or `shift` can't line up for a day more than 3,660 days after the event's date.
 
 While a hold owes any answer, a `confirm` or `release` with no `days`, or null, is about exactly the
-days that it owes, to anyone. Otherwise, and for a `challenge`, it's about all of the hold's
-tentative days from today on. **So a late answer with no `days` covers every tentative day:** once
-its deadline has passed and it owes nothing, a bare `release` gives up the rest of the shoot, and a
-bare `confirm` takes it. Name the days if an answer may be late.
+days that it owes, to anyone. If it owes none but once did, it has to name its days, so an answer
+that's late or entered twice is refused. For a hold that has never owed an answer, and for a
+`challenge`, no `days` means all of the hold's tentative days from today on.
 
 A hold that isn't first can confirm only if it has been challenged. It's then *committed*: it
 challenges those ahead of it in turn, and takes each day that they give up. They need a full time to
@@ -95,8 +94,8 @@ one that it committed to while it wasn't first. Nor can it while it may still wi
 
 A hold goes on *standby* for a day that it loses to a confirmation, or asks for while it's taken,
 unless one of its stages is taken by a hold that's bound. It has no rank there, and owes no answer.
-A `release` may name those days, and one with no `days` gives them up too, unless the hold owes an
-answer. A `shift` drops those that it doesn't name.
+A `release` may name those days, and one with no `days` gives them up too, unless the hold has ever
+owed an answer. A `shift` drops those that it doesn't name.
 
 After a `cancel`, each standby hold whose stages are all free lines up last, as tentative. Turns go
 by when each last lined up for the day, or asked for it while it was taken. If there's no room, or

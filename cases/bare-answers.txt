@@ -2,7 +2,7 @@ As of 2027-03-02T10:00
 
 Order
   Stage A
-    2027-04-05..2027-04-06, 2027-04-08..2027-04-09: drama (Drama) is confirmed
+    2027-04-05..2027-04-06, 2027-04-08..2027-04-09: drama (Drama) is hold 1
     2027-04-07: advert (Advert) is confirmed
   Stage B
     2027-04-05, 2027-04-07..2027-04-08: feature (Feature) is hold 1
@@ -12,3 +12,6 @@ Order
 Decided challenges
   2027-03-02T09:00: advert wins all of 2027-04-07, and is bound
   2027-03-02T09:00: promo wins none of 2027-04-06
+
+Refused
+  event 10: it owes no answer, so it has to name its days

@@ -21,6 +21,7 @@ pub type Book {
   pub readonly verdicts: List<Verdict> = [],
   pub readonly cancellations: List<Cancellation> = [],
   holds: Map<Name, Entry> = Map(),
+  ever_asked: Set<Name> = Set(),  // The holds that owe an answer, or once did.
 }
   // A hold needs the same stages on each of its days, and its entry leaves none of those days out.
   claim every name, entry in @holds {
@@ -161,6 +162,7 @@ pub fn Book.apply(edit self, action: Action) fails Refusal {
   @act(action)
   spec acted = self
   @settle()
+  if action is :challenge(asking) | :confirm(asking) { @remember_who_owes(asking.hold) }
   proof calendar.thinning_stays_fair(old @calendar, acted.calendar, @calendar)
   proof calendar.drops_add_up(old @calendar, acted.calendar, @calendar)
 
@@ -520,6 +522,15 @@ fn Book.owes_answer(self, name: Name, day: Date) -> Bool {
   @challenges.any(running => running.awaits_answer(@calendar, name, day))
 }
 
+fn Book.remember_who_owes(edit self, challenger: Name) {
+  for running in @challenges {
+    if running.hold != challenger { continue }
+    for day in running.remaining.dates {
+      @ever_asked.extend(@calendar.on(day).undecided_ahead_of(challenger))
+    }
+  }
+}
+
 fn Book.check_may_join(self, hold: Hold, day: Date) {
   line = @calendar.on(day)
   if line.has(hold.name) { return }
@@ -576,6 +587,9 @@ fn Book.answered_days(self, selection: Selection, with_standby: Bool = false) ->
   if selection.days is none {
     owed = @upcoming_days(selection.hold).filter(day => @owes_answer(selection.hold, day))
     if not owed.is_empty() { return owed }
+
+    // It may be meant for a challenge that's over, and so not for the rest of the shoot.
+    if @ever_asked.has(selection.hold) { fail Refusal.needs_days }
   }
 
   @selected_days(selection, :tentative, with_standby)

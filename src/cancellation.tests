@@ -133,7 +133,7 @@ test "coming back revives neither a commitment nor a challenge" {
   holds = [hold("a", "A", [1]), hold("b", "A", [1]), hold("c", "A", [1])]
   var book = lenient(holds[..] + [challenge("c"), confirm("b"), confirm("a"), cancel("a")])
   expect order(book, "A", 1) == "b c" and book.challenges.is_empty()
-  for action in [confirm("b"), cancel("b")] { book.apply(action) }
+  for action in [confirm("b", [1]), cancel("b")] { book.apply(action) }
   expect order(book, "A", 1) == "c"
 }
 
@@ -173,11 +173,12 @@ test "a release or a shift gives up standby" {
   expect standby_for_three_days(book).join(",") == left
 }
 
-test "a release with no days keeps standby while the hold owes an answer" {
+test "a release with no days keeps standby once the hold has owed an answer" {
   var book = waiting_for_a_booking()
   for action in [challenge("c"), release("b")] { book.apply(action) }
   expect standby_for_three_days(book) == ["b c", "b c", ""]
-  book.apply(release("b"))
+  expect book.apply(release("b")) fails :needs_days
+  book.apply(release("b", [1, 2]))
   expect standby_for_three_days(book) == ["c", "c", ""]
 }
 

@@ -48,12 +48,20 @@ test "an answer with no days is about all that the hold owes, to anyone, and no 
   expect first_three_days(book).join(" ") == orders
 }
 
-test "a late answer with no days covers every tentative day" {
+test "a late answer has to name its days" {
   var book = challenged()
   book.apply(extend("a", [4]))
   book.advance_to(at("02-03T09:01"))
-  book.apply(release("a"))
+  expect book.apply(each(confirm("a"), release("a"))) fails :needs_days
+  book.apply(release("a", [3, 4]))
   expect [2, 3, 4].map(day => order(book, "A", day)) == ["b!", "", ""]
+}
+
+test "a hold that has owed an answer is told to name its days, even if it has none left" {
+  var book = challenged()
+  book.apply(release("a", [1, 2, 3]))
+  expect book.apply(each(confirm("a"), release("a"))) fails :needs_days
+  expect book.apply(each(challenge("a"), release("b"))) fails :no_days
 }
 
 test "silence loses the challenged days, and no others" {

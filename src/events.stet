@@ -29,8 +29,8 @@ pub data NewHold { hold: Name, production: Name, stages: Stages, days: Days }
 pub data NewDates { hold: Name, days: Days }
 pub data Grant { hold: Name, until: WallTime }
 
-// With no `days`, this means each day from today on that the hold has yet to confirm. But while
-// it owes an answer, a confirmation or a release means just the days that it owes. Otherwise a
+// With no `days`, this means each day from today on that the hold has yet to confirm. But once it
+// has owed an answer, a confirmation or a release means just the days that it owes. Until then a
 // release means its days on standby too. A cancellation means those that it has confirmed.
 pub data Selection { hold: Name, days: Days? = none }
 
@@ -59,6 +59,7 @@ pub type Refusal =
   | nobody_owes
   | no_more_time
   | due_by_start(Date)
+  | needs_days
 
 pub Refusal is Json
 
@@ -87,6 +88,7 @@ pub Refusal is Shown {
       :nobody_owes => "nobody owes it an answer"
       :no_more_time => "that would give no more time"
       :due_by_start(day) => "answers are due by the start of {day}"
+      :needs_days => "it owes no answer, so it has to name its days"
     }
   }
 }

@@ -20,7 +20,7 @@ test "a report is of one time, and leaves out later events" {
 }
 
 test "a late answer is refused, and the replay carries on" {
-  history = late_answer() + [Event(at("02-05T09:00"), confirm("a"))]
+  history = late_answer() + [Event(at("02-05T09:00"), confirm("a", [1, 3]))]
   report = replay(plain_rules, history, at("02-06T09:00"))
   expect report.refused == [Refused { event: 4, reason: :not_held(march(2)) }]
   expect report.order("A", march(1)) == [Holder { hold: "a", production: "a", status: :confirmed }]

@@ -37,7 +37,7 @@ test "each case prints its report" with scenarios {
   expect_case("short-notice", exit_code: 1)
   expect_case("overtaking", "--at 2027-03-04T09:00")
   expect_case("overtaking-passed-on", "--at 2027-03-02T13:00", exit_code: 1)
-  expect_case("bare-answers")
+  expect_case("bare-answers", exit_code: 1)
   expect_case("warning")
   expect_case("linked-silence")
   expect_case("slipped-year", exit_code: 1)

@@ -54,6 +54,7 @@ pub data Model {
   committed: Set<(Name, Int)> = Set(),  // The promises that were made while somebody was ahead.
   waiting: Set<(Name, Int)> = Set(),    // Those on standby.
   arrivals: List<(Name, Int)> = [],     // Every time that a hold has taken a turn for a day.
+  have_owed: Set<Name> = Set(),
   demands: List<Demand> = [],
   endings: List<Ending> = [],
 }
@@ -241,6 +242,10 @@ pub fn Model.after(self, step: Step) -> Model? {
   var next = copy self
   if not next.allows(step) { return none }
   while next.settle_one() {}
+  for name in next.needs.keys() {
+    if all_days.any(day => next.due(name, day) is not none) { next.have_owed.add(name) }
+  }
+
   next
 }
 
@@ -259,7 +264,7 @@ fn Model.allows(edit self, step: Step) -> Bool {
   owing = all_days.filter(day => @due(name, day) is not none)
   chosen = if not step.days.is_empty() {
     copy step.days
-  } else if step.verb is :confirm | :release and not owing.is_empty() {
+  } else if step.verb is :confirm | :release and @have_owed.has(name) {
     owing
   } else if step.verb == :cancel {
     held.filter(day => @booked.has((name, day)))
