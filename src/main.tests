@@ -63,6 +63,11 @@ test "an answer with no days that's crossed, late or doubled takes and loses not
   expect_case(each("bare-crossed", "bare-late-or-doubled"), exit_code: 1)
 }
 
+test "a challenger that confirms takes back no time" with scenarios {
+  expect_case("confirm-after-grant")
+  expect_case("confirm-at-short-notice", "--at 2027-02-22T09:00")
+}
+
 test "--json goes by the time that was granted" with scenarios {
   scenarios.run(main, autostart: false, files: cases, () => {
     report = run_command("grant-refusals.json grant-refusals.jsonl --json").stdout
