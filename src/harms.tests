@@ -1,5 +1,7 @@
 // What must never happen to a hold, going by what it was told, on random histories.
-import ./days { Days }
+import time { Date }
+import ./book { Book }
+import ./days { Days, WallTime }
 import ./events { Action, Selection }
 import ./histories { Trial }
 import ./outlook
@@ -27,6 +29,35 @@ test "once a hold has been told to answer, its answer with no days is only about
           expect outcome == outlook.of_action(trial.book, named[at])
         }
       }
+    }
+  }
+}
+
+data Debt { hold: Name, challenger: Name, day: Date }
+
+// When each answer is due to each challenger, even if another has asked for it sooner.
+fn debts(book: Book) -> Map<Debt, WallTime> {
+  var found = Map<Debt, WallTime>()
+  for running in book.challenges.sorted_by(running => running.deadline) {
+    for day in running.remaining.dates {
+      for hold in book.calendar.on(day).undecided_ahead_of(running.hold) {
+        debt = Debt { hold, challenger: running.hold, day }
+        if not found.has(debt) { found[debt] = running.deadline }
+      }
+    }
+  }
+
+  found
+}
+
+test "nothing brings forward the deadline of an answer that a challenger is waiting for" {
+  set_time_limit(120s)
+  var trial = Trial(each(0..1000), cancellations: each(false, true))
+  for _ in 0..50 {
+    before = debts(trial.book)
+    trial.take_random_step()
+    for debt, due in debts(trial.book) {
+      if before.get(debt) is some(was_due) { expect due >= was_due }
     }
   }
 }
