@@ -26,6 +26,8 @@
 13. Answers to a challenge are due by the time that its first day begins.
 14. Once I've owed an answer, my `confirm` or `release` with no `days` is only ever about days that
     I owe.
+15. While a challenger is waiting for my answer for a day, nothing that it does brings my deadline
+    to it forward.
 
 ## Other rules that a user would notice
 - The holds behind a confirmation leave the line. It's final, unless the studio allows cancellations
@@ -81,6 +83,8 @@
   directly challenging for one of the same days and may still win all of its own, if that's later.
   If it then falls after the new challenge's first day begins, it's refused as too late. It waits
   even for a challenger that has committed to the day.
+- As a challenge is passed on for a day, it's also put back to its own hold's running challenge for
+  that day, even one that has lost other days. One that has lost that very day doesn't count.
 - When a hold commits to several days at once, each day's deadline is worked out and put back by
   itself. So putting back never refuses a confirmation.
 - A `grant` is about its hold's challenges, direct or passed on, that are waiting for a tentative

@@ -69,7 +69,8 @@ confirm, it must do so by TIME", which in JSON is the choice's `confirm_by`.
 
 While a challenger may still win all of its days, a challenge from behind for one of them can't fall
 due sooner. It's put back to the same deadline, and is refused if that's too late for its own first
-day. A challenger that misses a deadline still loses the day.
+day. A challenger that misses a deadline still loses the day. One that commits takes back no time:
+what it passes on for a day falls due no sooner than its own running challenge for that day.
 
 ### More time to answer
 
@@ -193,8 +194,7 @@ events.
 
 **It isn't proved that a hold keeps the time that it was given.** The rules above are about each
 challenge's own deadline, and a hold owes its answer by the soonest. A later challenge or commitment
-can ask for the same day sooner. Today even the challenger that granted the time can do that, by
-confirming, which is a bug ([REVIEWS.md](REVIEWS.md)).
+by another challenger can ask for the same day sooner.
 
 **Only tested,** by examples and against a separate slow model, on thousands of random histories
 with random rules, closed days, holidays, and productions that have two holds, both with

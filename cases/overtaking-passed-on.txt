@@ -41,7 +41,6 @@ Deadlines
   feature must answer pilot by 2027-03-03T09:00 for 2027-03-09
     If it confirms:
       feature is hold 2 and committed on 2027-03-09
-      drama must answer feature by 2027-03-02T15:00 for 2027-03-09
     If it releases:
       that would be refused: its own challenge for 2027-03-09 is still running
     If nobody answers by then:

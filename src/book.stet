@@ -353,7 +353,15 @@ fn Book.passed_on_deadline(self, name: Name, day: Date) -> WallTime {
   }
 
   if not @owes_answer(name, day) { fail Refusal.not_first(day) }
-  if @rules.deadline(@now, day) is some(usual) { return @put_back(usual, name, day) }
+  if @rules.deadline(@now, day) is some(usual) {
+    // It can't take back time that it has already given for the day.
+    var deadline = @put_back(usual, name, day)
+    for own in @challenges {
+      if own.deadline > deadline and own.is_pressing(name, day) { deadline = own.deadline }
+    }
+
+    return deadline
+  }
 
   // It's too late to ask anyone new, but those who already owe an answer need no more time. No
   // challenge for this day falls due after it begins, so there's nothing to wait for either.

@@ -265,10 +265,18 @@ pub spec fn Book.is_first_contested(self, name: Name, days: Days, contested: Dat
     and every day in days.dates { day >= contested or @calendar.on(day).is_first(name) }
 }
 
-// If it's too late for a full time to answer, it's the start of the day.
+// It's the latest of the usual deadline and those of the challenges that it has to wait for. If
+// it's too late for a full time to answer, the usual one is the start of the day.
 pub spec fn Book.is_due_for_commitment(self, name: Name, day: Date, deadline: WallTime) -> Bool {
   opaque
-  @is_put_back(@rules.deadline(@now, day) else WallTime.start_of(day), name, [day], deadline)
+  usual = @rules.deadline(@now, day) else WallTime.start_of(day)
+  usual <= deadline
+    and (every other in @challenges {
+      not other.delays_commitment(@calendar, name, day) or other.deadline <= deadline
+    })
+    and (deadline == usual or any other in @challenges {
+      other.deadline == deadline and other.delays_commitment(@calendar, name, day)
+    })
 }
 
 // Whether `deadline` is the latest of `usual` and those of the challenges that this hold would

@@ -61,6 +61,11 @@ pub spec fn Challenge.is_bound_ahead(self, calendar: Calendar, name: Name, day: 
   @would_bind() and @days.dates.has(day) and calendar.on(day).is_ahead(@hold, name)
 }
 
+// Whether that's so, or it's this hold's own challenge for the day.
+pub spec fn Challenge.delays_commitment(self, calendar: Calendar, name: Name, day: Date) -> Bool {
+  @is_bound_ahead(calendar, name, day) or (@hold == name and @remaining.dates.has(day))
+}
+
 // Whether anybody owes it an answer.
 pub spec fn Challenge.asks_anyone(self, calendar: Calendar) -> Bool {
   any day in @remaining.dates {

@@ -54,11 +54,22 @@ test "a grant doesn't put off the answer that's owed to a challenger ahead" {
   expect owed(book) == ["a to b by 2027-02-03T09:00", "b to c by 2027-02-06T12:00"]
 }
 
-test "a commitment asks those ahead for an answer in the usual time, whatever was granted" {
+test "a commitment asks those ahead for an answer in the usual time, whatever others granted" {
   var book = challenged()
   book.apply(grant("c", "02-06T12:00"))
   book.apply(confirm("b"))
   expect owed(book) == ["a to b by 2027-02-03T09:00", "a to c by 2027-02-06T12:00"]
+}
+
+test "a challenger that commits leaves the time that it gave for a day, even if it has lost one" {
+  var book = book_of([hold("a", "A", [1, 2, 3]), hold("both", "A B", [1, 2, 3])])
+  granted = [challenge("both", [1, 2]), grant("both", "02-06T12:00"), confirm("a", [1])]
+  for action in granted[..] + [hold("c", "B", [2, 3]), challenge("c"), confirm("both")] {
+    book.apply(action)
+  }
+
+  expect outlook.deadlines(book).map(open => "{open.hold} for {open.days} by {open.due}")
+    == ["a for 2027-03-03 by 2027-02-03T09:00", "a for 2027-03-02 by 2027-02-06T12:00"]
 }
 
 test "a later challenge from behind waits for the time that was granted" {

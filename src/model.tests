@@ -343,7 +343,9 @@ fn Model.promise(edit self, name: Name, days: [Int]) -> Bool {
       all_know = @ahead(name, day).all(n => @promised.has((n, day)) or @due(n, day) is not none)
       usual = @new_due(day, day)
       if @due(name, day) is none or (usual is none and not all_know) { return false }
-      due = @in_turn(name, [day], usual else start_of(day)) else return false
+      var due = @in_turn(name, [day], usual else start_of(day)) else return false
+      given = @demands.filter(own => own.name == name and own.days.has(day)).map(own => own.due)
+      due = max(due, given.max() else due)
       waiting.get_or_insert(due, []).push(day)
       @committed.add((name, day))
     }
