@@ -68,6 +68,10 @@ test "a challenger that confirms takes back no time" with scenarios {
   expect_case("confirm-at-short-notice", "--at 2027-02-22T09:00")
 }
 
+test "a grant ties up no challenger that never agreed" with scenarios {
+  expect_case(each("grant-waiting-behind", "grant-after-committing"), exit_code: 1)
+}
+
 test "--json goes by the time that was granted" with scenarios {
   scenarios.run(main, autostart: false, files: cases, () => {
     report = run_command("grant-refusals.json grant-refusals.jsonl --json").stdout

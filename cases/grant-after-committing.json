@@ -1,0 +1,1 @@
+{"stages": ["A", "B"], "answer_hours": 48}

@@ -1,0 +1,44 @@
+As of 2027-02-03T10:05
+
+Order
+  Stage A
+    2027-09-01: pilot (Pilot) is hold 1; feature (Feature) is hold 2; advert (Advert) is hold 3
+
+Running challenges
+  feature is challenging for 2027-09-01, and is bound if it wins every day
+  advert is challenging for 2027-09-01, and is bound if it wins every day
+
+Deadlines
+  pilot must answer feature by 2027-02-08T12:00 for 2027-09-01
+    If it confirms:
+      pilot is confirmed on 2027-09-01
+      feature is out on 2027-09-01
+      advert is out on 2027-09-01
+      feature wins none of 2027-09-01
+      advert wins none of 2027-09-01
+    If it releases:
+      pilot is out on 2027-09-01
+      feature is confirmed on 2027-09-01
+      advert is out on 2027-09-01
+      feature wins all of 2027-09-01, and is bound
+      advert wins none of 2027-09-01
+    If nobody answers by then:
+      pilot is out on 2027-09-01
+      feature is confirmed on 2027-09-01
+      advert is out on 2027-09-01
+      feature wins all of 2027-09-01, and is bound
+      advert wins none of 2027-09-01
+  feature must answer advert by 2027-02-08T12:00 for 2027-09-01
+    If it confirms:
+      feature is hold 2 and committed on 2027-09-01
+    If it releases:
+      that would be refused: its own challenge for 2027-09-01 is still running
+    If nobody answers by then:
+      pilot is out on 2027-09-01
+      feature is confirmed on 2027-09-01
+      advert is out on 2027-09-01
+      feature wins all of 2027-09-01, and is bound
+      advert wins none of 2027-09-01
+
+Refused
+  event 6: advert is waiting behind it, and has to grant the time first
