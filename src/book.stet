@@ -156,6 +156,9 @@ pub fn Book.apply(edit self, action: Action) fails Refusal {
   // A grant never shortens anyone's time to answer.
   claim if action is :grant(_) { @hurries_nobody(old self) }
 
+  // Nor does it move the deadline of an answer that's owed to anybody else.
+  claim if action is :grant(request) { @delays_only(old self, request.hold) }
+
   // No challenger that may still win every day has to answer for one before its own deadline.
   claim if (old self).is_orderly() { @is_orderly() }
 

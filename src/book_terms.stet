@@ -237,6 +237,15 @@ pub spec fn Book.hurries_nobody(self, was: Book) -> Bool {
   }
 }
 
+// Each other hold's challenge that's owed an answer is due when it was in `was`.
+pub spec fn Book.delays_only(self, was: Book, granter: Name) -> Bool {
+  every running in @challenges {
+    if running.hold != granter and running.asks_anyone(@calendar) {
+      any earlier in was.challenges { running.continues(earlier) }
+    }
+  }
+}
+
 // A hold only challenges for days that it has, and directly only for those that it doesn't owe.
 pub spec fn Book.may_start(self, running: Challenge) -> Bool {
   not running.days.dates.is_empty()
