@@ -1,12 +1,7 @@
 # Notes
 
 ## Open questions
-- **What should a `grant` do to a challenge from behind that would then fall due first?** The ticket
-  moves only the granter's own challenges, which would break rule 9: the holds ahead would lose the
-  day at the other deadline, and so would the granter. Here that challenge is put back to `until`
-  too, without its challenger's consent, as it would be if it were made after the grant. If it asked
-  for a day that begins before `until`, the grant is refused. Refusing every such grant would also
-  keep rule 9.
+None.
 
 ## Rules that must always hold
 1. A stage has at most one confirmed production per day.
@@ -28,6 +23,7 @@
     I owe.
 15. While a challenger is waiting for my answer for a day, nothing that it does brings my deadline
     to it forward.
+16. Nobody else's `grant` moves the deadline of an answer that's owed to me.
 
 ## Other rules that a user would notice
 - The holds behind a confirmation leave the line. It's final, unless the studio allows cancellations
@@ -95,7 +91,9 @@
   that was granted time may still owe an answer sooner to another challenger, even a later one.
 - A `grant` is refused for an unknown hold, then if nobody owes it an answer, then if it would give
   no more time, then if a challenge of its own that would move asked for a day that begins before
-  `until`, and last if one from behind did. A day counts even if it has since been won or lost.
+  `until`, then if it would move another hold's challenge that's owed an answer, and last if one
+  from behind asked for such a day. A day counts even if it has since been won or lost. The hold
+  that's named as waiting has the oldest such challenge, however far down the line that is.
 - While a hold owes any answer, a `confirm` or `release` with no `days`, or null, is about exactly
   the days that it owes, to anyone. If it owes none but once did, that's refused, even if it has no
   days left.

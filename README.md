@@ -81,9 +81,14 @@ refused if nobody owes it an answer, if it would give no more time, or if a chal
 move asked for a day that begins before `until`.
 
 Challenges from behind still can't fall due before one that may win all of its days. So a `grant`
-puts those back to `until` too, and any that wait behind them, and is refused if that's too late for
-one of their first days. **Other challengers' deadlines stand,** so a hold that was given time may
-still owe an answer sooner to someone else, as the report shows.
+puts those back to `until` too, and any that wait behind them. It's refused if one of them is
+another hold's and is still owed an answer, since that hold has to grant the time first
+([example](cases/grant-waiting-behind.jsonl)), or if `until` is too late for one of their first
+days. That has limits:
+- **Other challengers' deadlines stand,** so a hold that was given time may still owe an answer
+  sooner to someone else, as the report shows.
+- Two challengers that each wait behind the other can block each other's grants.
+- One that challenges after a grant, or waits on a committed hold, still waits for the granted time.
 
 ### Cancellations and standby
 

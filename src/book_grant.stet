@@ -11,6 +11,7 @@ fn Book.grant(edit self, request: Grant) {
   if own.is_empty() { fail Refusal.no_more_time }
   @check_may_fall_due(own, request.until)
   moved = @with_those_behind(own, request.until)
+  @check_none_waits_but(request.hold, moved)
   @check_may_fall_due(moved, request.until)
   prove every at, running in @challenges {
     @may_grant(request, running, if moved.has(at) { request.until } else { running.deadline })
@@ -95,6 +96,19 @@ fn Book.with_those_behind(self, positions: [Int], due: WallTime) -> List<Int> {
   }
 
   found.keys()
+}
+
+// Only a challenger itself can put off an answer that it's owed.
+fn Book.check_none_waits_but(self, granter: Name, positions: [Int]) {
+  claim succeeds == every at in positions {
+    @challenges[at].hold == granter or not @challenges[at].asks_anyone(@calendar)
+  }
+
+  waiting = positions.filter(at => {
+    @challenges[at].hold != granter and @challenges[at].is_waiting(@calendar)
+  })
+
+  if waiting.min() is some(oldest) { fail Refusal.waiting_behind(@challenges[oldest].hold) }
 }
 
 // Every day that these challenges asked for counts, even one that has since been won or lost.

@@ -213,11 +213,12 @@ pub spec fn Book.follows_grant(self, was: Book, request: Grant) -> Bool {
 }
 
 // A challenge that's due before `until` becomes due then, if it's the hold's own and somebody owes
-// it an answer. Any other can only do so if it's behind a bound one that's also due before then.
+// it an answer. Any other can only do so if it's owed none, and is behind a bound one that's also
+// due before then.
 pub spec fn Book.may_grant(self, request: Grant, running: Challenge, deadline: WallTime) -> Bool {
   if running.deadline >= request.until { return deadline == running.deadline }
-  if running.hold == request.hold and running.asks_anyone(@calendar) {
-    return deadline == request.until
+  if running.asks_anyone(@calendar) {
+    return deadline == if running.hold == request.hold { request.until } else { running.deadline }
   }
 
   deadline == running.deadline

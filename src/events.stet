@@ -60,6 +60,7 @@ pub type Refusal =
   | no_more_time
   | due_by_start(Date)
   | needs_days
+  | waiting_behind(Name)
 
 pub Refusal is Json
 
@@ -89,6 +90,7 @@ pub Refusal is Shown {
       :no_more_time => "that would give no more time"
       :due_by_start(day) => "answers are due by the start of {day}"
       :needs_days => "it owes no answer, so it has to name its days"
+      :waiting_behind(hold) => "{hold} is waiting behind it, and has to grant the time first"
     }
   }
 }

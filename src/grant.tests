@@ -1,8 +1,9 @@
 import time { Date }
 import ./book { Book }
 import ./days { WallTime }
-import ./helpers { at, book_of, challenge, confirm, grant, hold, order, release }
+import ./helpers { at, book_of, challenge, confirm, extend, grant, hold, order, release }
 import ./outlook
+import ./studio { Name }
 
 // Each answer that's owed, as who owes it, to whom and by when.
 fn owed(book: Book) -> List<Text> {
@@ -87,8 +88,11 @@ fn challenged_from_behind() -> Book {
   book_of(holds[..] + [challenge("b"), hold("c", "A", [3, 8]), challenge("c")])
 }
 
-test "a challenge from behind is put back too, so it can't take the time or the day" {
+test "a challenger from behind has to grant the time first, and then can't take it or the day" {
   var book = challenged_from_behind()
+  expect book.apply(grant("b", "02-06T12:00")) fails :waiting_behind("c")
+  book.apply(grant("c", "02-06T12:00"))
+  expect book.apply(grant("b", "02-06T12:01")) fails :waiting_behind("c")
   book.apply(grant("b", "02-06T12:00"))
   book.advance_to(at("02-06T12:00"))
   expect order(book, "A", 8) == "a b c"
@@ -96,19 +100,11 @@ test "a challenge from behind is put back too, so it can't take the time or the 
   expect order(book, "A", 8) == "b!" and order(book, "A", 9) == "b!"
 }
 
-test "so is a challenge that's behind that one, on a day that the granter doesn't hold" {
-  var book = challenged_from_behind()
-  for action in [hold("d", "A", [3]), challenge("d"), grant("b", "02-06T12:00")] {
-    book.apply(action)
-  }
-
-  expect deadlines(book) == List.filled(3, at("02-06T12:00"))
-}
-
-test "so is a challenge from behind that was passed on" {
+test "so has one whose challenge was passed on" {
   holds = [hold("a", "A", [8]), hold("b", "A", [8]), hold("both", "A B", [8]), hold("c", "B", [8])]
   var book = book_of(holds[..] + [challenge("b"), challenge("c"), confirm("both")])
-  book.apply(grant("b", "02-06T12:00"))
+  expect book.apply(grant("b", "02-06T12:00")) fails :waiting_behind("both")
+  for action in [grant("both", "02-06T12:00"), grant("b", "02-06T12:00")] { book.apply(action) }
   expect deadlines(book) == [at("02-06T12:00"), at("02-03T09:00"), at("02-06T12:00")]
 }
 
@@ -126,11 +122,45 @@ test "a challenger that has lost a day holds up nobody" {
   expect deadlines(book) == [at("03-05T12:00"), at("02-03T09:00")]
 }
 
-test "a grant is refused if a challenge from behind can't wait, after its own days are checked" {
+test "the granter's days are checked first, and a waiting challenger before its own days" {
   var book = challenged_from_behind()
   expect book.apply(grant("b", "03-08T00:01")) fails :due_by_start(Date { day: 8, .. })
+  expect book.apply(grant("b", "03-03T00:01")) fails :waiting_behind("c")
+}
+
+// b challenges a for March 8 and 9, and c challenges b alone for March 8, and has March 3 to
+// itself. Once b has committed, nobody owes c an answer.
+fn answered_from_behind() -> Book {
+  holds = [hold("a", "A", [8, 9]), hold("b", "A B", [8, 9]), hold("c", "B", [3, 8])]
+  book_of(holds[..] + [challenge("b"), challenge("c"), confirm("b")])
+}
+
+test "a challenge from behind that's owed no answer is put back, unless it can't wait" {
+  var book = answered_from_behind()
   expect book.apply(grant("b", "03-03T00:01")) fails :due_by_start(Date { day: 3, .. })
-  expect deadlines(book) == List.filled(2, at("02-03T09:00"))
+  expect deadlines(book) == List.filled(3, at("02-03T09:00"))
   book.apply(grant("b", "03-03T00:00"))
-  expect deadlines(book) == List.filled(2, at("03-03T00:00"))
+  expect deadlines(book) == List.filled(3, at("03-03T00:00"))
+}
+
+test "the refusal names the oldest waiting challenge, even on a day that the granter doesn't hold" {
+  var book = answered_from_behind()
+  for action in [hold("near", "B", [9]), hold("far", "B", [3])] { book.apply(action) }
+  (older, newer) = each((Name("near"), Name("far")), (Name("far"), Name("near")))
+  for action in [challenge(older), challenge(newer)] { book.apply(action) }
+  for name in [older, newer] {
+    expect outlook.of_action(book, grant("b", "02-06T12:00")) == :refused(:waiting_behind(name))
+    book.apply(grant(name, "02-06T12:00"))
+  }
+
+  book.apply(grant("b", "02-06T12:00"))
+  expect deadlines(book) == List.filled(5, at("02-06T12:00"))
+}
+
+test "two challengers that each wait behind the other block each other's grants" {
+  holds = [hold("a", "A", [1, 2]), hold("b", "A", [1]), hold("c", "A", [1, 2]), extend("b", [2])]
+  challenges = [challenge("b", [1]), challenge("c", [2]), challenge("b", [2]), challenge("c", [1])]
+  var book = book_of(holds[..] + challenges)
+  expect book.apply(grant("b", "02-06T12:00")) fails :waiting_behind("c")
+  expect book.apply(grant("c", "02-06T12:00")) fails :waiting_behind("b")
 }

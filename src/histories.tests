@@ -145,6 +145,7 @@ pub fn Trial.new(seed: Int, cancellations: Bool = false) -> Trial {
   rules = Rules { ..random_rules(edit rng), cancellations }
   var trial = Trial { rng, book: Book.new(rules, wall_time(0)), model: Model { rules } }
   if seed % 8 == 0 { trial.pass_a_challenge_on_late() }
+  if seed % 8 == 1 { trial.commit_while_challenging() }
   trial
 }
 
@@ -161,6 +162,18 @@ fn Trial.pass_a_challenge_on_late(edit self) {
   due = @model.due("h1", later[0]) else return
   @wait(due - @model.hour)
   @take_step(Step { ..second, verb: :confirm })
+}
+
+// A grant can only put back a challenge that's owed no answer, which is rare by chance too.
+fn Trial.commit_while_challenging(edit self) {
+  days = [one_of(edit @rng, [3, 4]), 8]
+  first = Step { verb: :hold, name: "h0", production: "p0", stages: ["A"], days }
+  second = Step { ..first, name: "h1", production: "p1", stages: ["A", "B"] }
+  others = all_days.filter(day => day == 8 or @rng.chance(0.3))
+  third = Step { ..first, name: "h2", production: "p2", stages: ["B"], days: others }
+  for step in [first, second, third] { @take_step(step) }
+  for step in [second, third] { @take_step(Step { ..step, verb: :challenge }) }
+  @take_step(Step { ..second, verb: :confirm, days: [] })
 }
 
 pub fn Trial.wait(edit self, hours: Int) {

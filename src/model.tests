@@ -373,11 +373,14 @@ fn Model.demand(edit self, name: Name, days: [Int]) -> Bool {
   true
 }
 
+fn Model.is_owed(self, demand: Demand) -> Bool {
+  demand.days.any(day => @ahead(demand.name, day).any(n => not @promised.has((n, day))))
+}
+
 fn Model.give_time(edit self, name: Name, until: Int) -> Bool {
   var has_moved = false
   for at, demand in copy @demands {
-    is_owed = demand.days.any(day => @ahead(name, day).any(n => not @promised.has((n, day))))
-    if demand.name == name and is_owed and demand.due < until {
+    if demand.name == name and @is_owed(demand) and demand.due < until {
       @demands[at].due = until
       has_moved = true
     }
@@ -387,6 +390,7 @@ fn Model.give_time(edit self, name: Name, until: Int) -> Bool {
   for _ in 0..@demands.size {
     for at, demand in copy @demands {
       @demands[at].due = @in_turn(demand.name, demand.days, demand.due) else return false
+      if demand.name != name and @is_owed(demand) and @demands[at] != demand { return false }
     }
   }
 
