@@ -72,6 +72,10 @@ test "a grant ties up no challenger that never agreed" with scenarios {
   expect_case(each("grant-waiting-behind", "grant-after-committing"), exit_code: 1)
 }
 
+test "a hold is warned even if the one ahead owes somebody else an answer" with scenarios {
+  expect_case("warning-other-challenger")
+}
+
 test "--json goes by the time that was granted" with scenarios {
   scenarios.run(main, autostart: false, files: cases, () => {
     report = run_command("grant-refusals.json grant-refusals.jsonl --json").stdout

@@ -1,0 +1,1 @@
+{"stages": ["A", "B", "C", "D"], "answer_hours": 48}
