@@ -103,17 +103,39 @@ fn first_refusal(model: Model, answer: Step, due: WallTime) -> Int? {
   none
 }
 
-test "a hold is warned just when confirming would stop being possible before its deadline" {
+// The same, were any one of its challengers the only one left. A day doesn't count for a challenger
+// with whom it would be refused already.
+fn first_risk(model: Model, answer: Step, due: WallTime) -> Int? {
+  var hours = List<Int>()
+  for day in answer.days {
+    for demand in model.demands {
+      alone = Model { ..model, demands: model.demands.filter(own => own.name == demand.name) }
+      hour = first_refusal(alone, Step { ..answer, days: [day] }, due) else continue
+      if hour > model.hour { hours.push(hour) }
+    }
+  }
+
+  hours.min()
+}
+
+test "a hold is warned just when confirming could stop being possible before its deadline" {
   set_time_limit(120s)
-  var warnings = 0
+  var warnings = 0, precautions = 0
   for seed in 0..700 {
     var trial = Trial(seed)
     for _ in 0..30 {
       trial.take_random_step()
       for choice in Report.of(trial.book).choices {
-        refused_at = first_refusal(trial.model, confirmation(choice.deadline), choice.deadline.due)
+        answer = confirmation(choice.deadline)
+        refused_at = first_refusal(trial.model, answer, choice.deadline.due)
         if refused_at is some(hour) and hour > trial.model.hour {
           warnings += 1
+          expect choice.confirm_by is some(last) and last < wall_time(hour)
+        }
+
+        if refused_at != trial.model.hour
+            and first_risk(trial.model, answer, choice.deadline.due) is some(hour) {
+          if refused_at != hour { precautions += 1 }
           expect choice.confirm_by is some(last) and wall_time(hour - 1) <= last < wall_time(hour)
         } else {
           expect choice.confirm_by is none
@@ -122,7 +144,7 @@ test "a hold is warned just when confirming would stop being possible before its
     }
   }
 
-  expect warnings >= 100
+  expect warnings >= 100 and precautions >= 20
 }
 
 test "silence can be forecast until any time, whether it's past or still to come" {
