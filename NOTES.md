@@ -71,10 +71,11 @@ None.
 - A challenge's hours are chosen by the first of its days on which somebody is ahead. It's refused
   if they wouldn't be over when its very first day begins.
 - So is a commitment to a day, unless everyone ahead has committed or already owes an answer.
-- A deadline warns when confirming will stop being possible for that reason. Going by the lines as
-  they stand, take its days on which a tentative hold ahead owes no answer. The warning gives the
-  last minute of the unbroken stretch, from now, in which a full time to answer fits before each of
-  them. It's only given if confirming is accepted now, and that minute is before the deadline.
+- A deadline warns when confirming could stop being possible for that reason. Take its days that a
+  tentative hold ahead doesn't owe to every challenger that the warned hold owes them to, and leave
+  out any before which a full time to answer doesn't fit now. The warning gives the last minute of
+  the unbroken stretch, from now, in which a full time to answer fits before each of the rest. It's
+  only given if confirming is accepted now, and that minute is before the deadline.
 - A new challenge, direct or passed on, is put back to the deadline of any hold ahead that's
   directly challenging for one of the same days and may still win all of its own, if that's later.
   If it then falls after the new challenge's first day begins, it's refused as too late. It waits

@@ -65,7 +65,9 @@ that's late or entered twice is refused. For a hold that has never owed an answe
 A hold that isn't first can confirm only if it has been challenged. It's then *committed*: it
 challenges those ahead of it in turn, and takes each day that they give up. They need a full time to
 answer, so confirming can stop being possible before the deadline. The report then warns "To
-confirm, it must do so by TIME", which in JSON is the choice's `confirm_by`.
+confirm, it must do so by TIME", which in JSON is the choice's `confirm_by`. That's the last safe
+time. A later `confirm` is still accepted while all those ahead owe somebody an answer, but another
+hold can end that at any moment. A day whose safe time has already passed gets no warning.
 
 While a challenger may still win all of its days, a challenge from behind for one of them can't fall
 due sooner. It's put back to the same deadline, and is refused if that's too late for its own first

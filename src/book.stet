@@ -373,8 +373,19 @@ fn Book.passed_on_deadline(self, name: Name, day: Date) -> WallTime {
 }
 
 // Whether a tentative hold that's ahead of this one owes no answer for the day.
-pub fn Book.has_unasked_ahead(self, name: Name, day: Date) -> Bool {
+fn Book.has_unasked_ahead(self, name: Name, day: Date) -> Bool {
   @calendar.on(day).undecided_ahead_of(name).any(other => not @owes_answer(other, day))
+}
+
+// Whether that would be so, were one of this hold's challengers the only one left.
+pub fn Book.may_have_unasked_ahead(self, name: Name, day: Date) -> Bool {
+  line = @calendar.on(day)
+  ahead = line.undecided_ahead_of(name)
+  @challenges.any(running => {
+    if not running.remaining.has(day) { return false }
+    asked = Set.of(line.undecided_ahead_of(running.hold))
+    asked.has(name) and ahead.any(other => not asked.has(other))
+  })
 }
 
 // Delays a new deadline for this day until that of each challenger ahead that may still win all of

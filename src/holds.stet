@@ -81,7 +81,7 @@ pub spec fn Report.warns_all_in(self, book: Book) -> Bool {
 // A running deadline, and what comes of giving one answer for all of its days.
 pub data Choice {
   deadline: Deadline,
-  confirm_by: WallTime? = none,  // The last minute to confirm, if that's before the deadline.
+  confirm_by: WallTime? = none,  // The last safe minute to confirm, if that's before the deadline.
   confirm: Outcome,
   release: Outcome,
   silence: Effects,
@@ -274,13 +274,9 @@ fn choice(affected: Book, deadline: Deadline, silence: Effects) -> Choice {
 }
 
 // A hold that can confirm now may not be able to later, if that would pass the challenge on to
-// someone who no longer has a full time to answer.
+// someone who no longer has a full time to answer. A day is left out if it's too late for that now.
 fn confirm_by(book: Book, deadline: Deadline) -> WallTime? {
-  days = deadline.days.dates.filter(day => book.has_unasked_ahead(deadline.hold, day))
-  limits = days.map(day => {
-    book.rules.last_minute_to_ask(book.now, day) else panic("it can confirm now")
-  })
-
-  last = try limits.min()
+  days = deadline.days.dates.filter(day => book.may_have_unasked_ahead(deadline.hold, day))
+  last = try days.filter_map(day => book.rules.last_minute_to_ask(book.now, day)).min()
   if last < deadline.due { last } else { none }
 }
