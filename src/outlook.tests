@@ -105,3 +105,18 @@ test "silence shows what's linked by a challenge's other days, and allows for ea
     == [out("a", [1]), stands("both", [1, 2], :confirmed, 1), out("x", [2]), out("c", [2])]
   expect silence.verdicts.map(verdict => verdict.hold) == ["both", "c"]
 }
+
+test "an excerpt forecasts an answer only if it names its days" {
+  var book =
+    book_of([hold("pilot", "A", [1, 10]), hold("feature", "A", [1]), hold("advert", "A", [10])])
+  book.advance_to(at("02-02T09:00"))
+  for action in [challenge("feature"), challenge("advert")] { book.apply(action) }
+  excerpt = book.excerpt("pilot", in_march([1]))
+  expect of_action(excerpt, each(release("pilot"), confirm("pilot"))) is :refused(reason)
+    and "{reason}" == "an excerpt needs the days to be named"
+
+  named = accepted(excerpt, release("pilot", [1]))
+  expect named.changes == [out("pilot", [1]), stands("feature", [1], :confirmed, 1)]
+  expect named == accepted(book, release("pilot", [1]))
+  expect accepted(book, release("pilot")).changes.has(out("pilot", [1, 10]))
+}
