@@ -182,6 +182,14 @@ test "an answer for any days has the same effects in an excerpt as in the whole 
       outcome = outlook.of_action(excerpt, answer)
       expect outcome == outlook.of_action(trial.book, answer)
     }
+
+    // With no days, it may be about some that the excerpt leaves out.
+    for name, _ in trial.model.needs {
+      for answer in [helpers.confirm(name), helpers.release(name)] {
+        expect outlook.of_action(excerpt, answer) is :refused(reason)
+          and (name != step.name or "{reason}" == "an excerpt needs the days to be named")
+      }
+    }
   }
 }
 
