@@ -98,6 +98,8 @@ None.
 - While a hold owes any answer, a `confirm` or `release` with no `days`, or null, is about exactly
   the days that it owes, to anyone. If it owes none but once did, that's refused, even if it has no
   days left.
+- An excerpt knows only the hold that it was taken for, and those in its lines or on their standby.
+  Any other is refused as unknown, even with no `days`.
 - A hold can't challenge for a day on which it owes an answer, or is already challenging. A day
   that it committed to stops counting as challenged once it's confirmed.
 - A challenger can't release or shift off its days while it may still win them all. It still has to

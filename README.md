@@ -139,6 +139,7 @@ fn main() {
 To take one event at a time, keep a `Book` (src/book.stet), and call its `advance_to` and `apply`.
 `outlook.of_action` forecasts any action, such as an answer for only some of the days. It copies the
 book, so to try many confirmations or releases in a large one, give it `book.excerpt(hold, days)`.
+An answer there has to name its days, which should be among those. One with no `days` is refused.
 `outlook.of_silence` gives what's linked to one deadline, and `outlook.of_silences` the whole book.
 A forecast leaves out holds that are already on standby, but that of a `cancel` has those that would
 come back.

@@ -22,6 +22,7 @@ pub type Book {
   pub readonly cancellations: List<Cancellation> = [],
   holds: Map<Name, Entry> = Map(),
   ever_asked: Set<Name> = Set(),  // The holds that owe an answer, or once did.
+  is_excerpt: Bool = false,
 }
   // A hold needs the same stages on each of its days, and its entry leaves none of those days out.
   claim every name, entry in @holds {
@@ -608,6 +609,7 @@ fn Book.answered_days(self, selection: Selection, with_standby: Bool = false) ->
 
   if selection.days is none {
     owed = @upcoming_days(selection.hold).filter(day => @owes_answer(selection.hold, day))
+    if @is_excerpt { fail Refusal.excerpt_needs_days }  // It may owe days that were left out.
     if not owed.is_empty() { return owed }
 
     // It may be meant for a challenge that's over, and so not for the rest of the shoot.

@@ -3,7 +3,7 @@ part of book
 
 // A book of just what's linked to this hold on these days. Confirming or releasing them has the
 // same effects there as in this one, and so has time, on what it keeps. It's only for trying those,
-// since the days and holds that it leaves out look free.
+// since the days and holds that it leaves out look free. An answer there has to name its days.
 pub fn Book.excerpt(self, name: Name, days: Days) -> Book {
   calendar = @calendar.only(@reach(name, days))
   var holds = Map<Name, Entry>()
@@ -31,7 +31,7 @@ pub fn Book.excerpt(self, name: Name, days: Days) -> Book {
     running.remaining.dates.any(day => calendar.on(day).has(running.hold))
   })
 
-  Book { rules: @rules, now: @now, calendar, challenges, holds }
+  Book { rules: @rules, now: @now, calendar, challenges, holds, is_excerpt: true }
 }
 
 // The holds that an answer can affect on each day. A change to one reaches its rivals on that day,

@@ -61,6 +61,7 @@ pub type Refusal =
   | due_by_start(Date)
   | needs_days
   | waiting_behind(Name)
+  | excerpt_needs_days
 
 pub Refusal is Json
 
@@ -91,6 +92,7 @@ pub Refusal is Shown {
       :due_by_start(day) => "answers are due by the start of {day}"
       :needs_days => "it owes no answer, so it has to name its days"
       :waiting_behind(hold) => "{hold} is waiting behind it, and has to grant the time first"
+      :excerpt_needs_days => "an excerpt needs the days to be named"
     }
   }
 }

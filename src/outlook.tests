@@ -120,3 +120,12 @@ test "an excerpt forecasts an answer only if it names its days" {
   expect named == accepted(book, release("pilot", [1]))
   expect accepted(book, release("pilot")).changes.has(out("pilot", [1, 10]))
 }
+
+test "an excerpt asks for the days before any other reason, of each hold that it knows" {
+  holds = [hold("a", "A", [1]), hold("b", "A", [1]), hold("apart", "B", [1])]
+  book = book_of(holds[..] + [challenge("b"), release("a")])
+  name = Name(each("a", "b"))
+  excerpt = book.excerpt(name, in_march([1]))
+  expect of_action(excerpt, release(name)) == :refused(:excerpt_needs_days)
+  expect of_action(excerpt, each(release("nobody"), release("apart"))) == :refused(:unknown_hold)
+}
