@@ -358,13 +358,7 @@ fn Book.passed_on_deadline(self, name: Name, day: Date) -> WallTime {
 
   if not @owes_answer(name, day) { fail Refusal.not_first(day) }
   if @rules.deadline(@now, day) is some(usual) {
-    // It can't take back time that it has already given for the day.
-    var deadline = @put_back(usual, name, day)
-    for own in @challenges {
-      if own.deadline > deadline and own.is_pressing(name, day) { deadline = own.deadline }
-    }
-
-    return deadline
+    return @keep_time_given(@put_back(usual, name, day), name, day)
   }
 
   // It's too late to ask anyone new, but those who already owe an answer need no more time. No
@@ -399,6 +393,21 @@ fn Book.put_back(self, usual: WallTime, name: Name, day: Date) -> WallTime {
     if running.deadline > deadline and running.goes_before(@calendar, name, day) {
       deadline = running.deadline
     }
+  }
+
+  deadline
+}
+
+// Delays a new deadline for this day until that of the hold's own challenge for it, if it has one.
+fn Book.keep_time_given(self, usual: WallTime, name: Name, day: Date) -> WallTime {
+  claim result >= usual
+  claim every own in @challenges { not own.presses(name, day) or own.deadline <= result }
+  claim result == usual
+    or any own in @challenges { own.presses(name, day) and own.deadline == result }
+
+  var deadline = usual
+  for own in @challenges {
+    if own.deadline > deadline and own.is_pressing(name, day) { deadline = own.deadline }
   }
 
   deadline
@@ -546,6 +555,8 @@ fn Book.owes_answer(self, name: Name, day: Date) -> Bool {
 }
 
 fn Book.remember_who_owes(edit self, challenger: Name) {
+  claim identical(self, Book { ..old self, ever_asked: @ever_asked })
+
   for running in @challenges {
     if running.hold != challenger { continue }
     for day in running.remaining.dates {

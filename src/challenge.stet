@@ -51,6 +51,11 @@ pub spec fn Challenge.has_won_all(self, calendar: Calendar, today: Date) -> Bool
   every day in @days.dates { day >= today and calendar.on(day).is_first(@hold) }
 }
 
+// Whether it's this hold's challenge, and is still running for this day.
+pub spec fn Challenge.presses(self, name: Name, day: Date) -> Bool {
+  @hold == name and @remaining.dates.has(day)
+}
+
 // Whether it's waiting for this hold's answer about this day.
 pub spec fn Challenge.asks(self, calendar: Calendar, name: Name, day: Date) -> Bool {
   @remaining.dates.has(day) and calendar.on(day).is_undecided_ahead(name, @hold)
@@ -63,7 +68,7 @@ pub spec fn Challenge.is_bound_ahead(self, calendar: Calendar, name: Name, day: 
 
 // Whether that's so, or it's this hold's own challenge for the day.
 pub spec fn Challenge.delays_commitment(self, calendar: Calendar, name: Name, day: Date) -> Bool {
-  @is_bound_ahead(calendar, name, day) or (@hold == name and @remaining.dates.has(day))
+  @is_bound_ahead(calendar, name, day) or @presses(name, day)
 }
 
 // Whether anybody owes it an answer.

@@ -65,14 +65,16 @@ proof fn grants_carry_over(was: Book, granted: Book, now: Book, action: Action) 
   require if action is :grant(request) { granted.has_granted(was, request) }
   require now.continues(granted) and now.calendar.is_thinned_from(granted.calendar)
   claim if action is :grant(request) { now.follows_grant(was, request) and now.hurries_nobody(was) }
+  claim if action is :grant(request) { now.delays_only(was, request.hold) }
 
   :grant(request) = action else return
-  following_a_grant_hurries_nobody(was, now, request)
+  following_a_grant_harms_nobody(was, now, request)
 }
 
-proof fn following_a_grant_hurries_nobody(was: Book, now: Book, request: Grant) {
+proof fn following_a_grant_harms_nobody(was: Book, now: Book, request: Grant) {
   require now.follows_grant(was, request) and now.calendar.is_thinned_from(was.calendar)
   claim now.hurries_nobody(was)
+  claim now.delays_only(was, request.hold)
 
   prove every name: Name {
     every challenger: Name {
