@@ -160,6 +160,9 @@ pub fn Book.apply(edit self, action: Action) fails Refusal {
   // Nor does it move the deadline of an answer that's owed to anybody else.
   claim if action is :grant(request) { @delays_only(old self, request.hold) }
 
+  // While a hold is challenging for a day, no action brings its deadline for that day forward.
+  claim @takes_back_no_time(old self)
+
   // No challenger that may still win every day has to answer for one before its own deadline.
   claim if (old self).is_orderly() { @is_orderly() }
 
@@ -181,6 +184,8 @@ pub fn Book.apply(edit self, action: Action) fails Refusal {
 
   // Nor does settling, which only thins the lines and the challenges.
   proof time_brings_no_overtaking(acted, self)
+
+  proof actions_take_back_no_time(old self, self, action)
 }
 
 // What every action but a grant leaves alone.
@@ -466,7 +471,7 @@ fn Book.challenge(edit self, name: Name, days: Days) {
     if @owes_answer(name, day) { fail Refusal.owes_answer(day) }
   }
 
-  prove every day in days.dates { not @is_asked(name, day) }
+  prove every day in days.dates { not @is_asked(name, day) and not @is_challenging(name, day) }
   deadline = @direct_deadline(name, days)
   started = Challenge { hold: name, kind: :direct, days, remaining: days, deadline }
   prove @may_start(started)

@@ -247,13 +247,36 @@ pub spec fn Book.delays_only(self, was: Book, granter: Name) -> Bool {
   }
 }
 
-// A hold only challenges for days that it has, and directly only for those that it doesn't owe.
+pub spec fn Book.is_challenging(self, name: Name, day: Date) -> Bool {
+  any running in @challenges { running.presses(name, day) }
+}
+
+// Whether a hold has a challenge for this day that's due by `time`.
+pub spec fn Book.is_challenging_by(self, time: WallTime, name: Name, day: Date) -> Bool {
+  any running in @challenges { running.presses(name, day) and running.deadline <= time }
+}
+
+// No hold that was challenging for a day in `was` has a challenge for it that's due any sooner.
+pub spec fn Book.takes_back_no_time(self, was: Book) -> Bool {
+  every running in @challenges {
+    every day in running.remaining.dates {
+      if was.is_challenging(running.hold, day) {
+        was.is_challenging_by(running.deadline, running.hold, day)
+      }
+    }
+  }
+}
+
+// A hold only challenges for days that it has, and directly only for those that it doesn't owe and
+// isn't challenging for already.
 pub spec fn Book.may_start(self, running: Challenge) -> Bool {
   not running.days.dates.is_empty()
     and (every day in running.days.dates { @calendar.on(day).has(running.hold) })
     and match running.kind {
       :direct => @is_due_for_challenge(running.hold, running.days, running.deadline)
-        and every day in running.days.dates { not @is_asked(running.hold, day) }
+        and every day in running.days.dates {
+          not @is_asked(running.hold, day) and not @is_challenging(running.hold, day)
+        }
       :passed_on => every day in running.days.dates {
         @is_due_for_commitment(running.hold, day, running.deadline)
       }

@@ -117,3 +117,14 @@ proof fn falls_due_first(
     }
   }
 }
+
+// A hold's second challenge for a day can only be passed on, and that waits for its first.
+proof fn actions_take_back_no_time(was: Book, now: Book, action: Action) {
+  require if action is :grant(request) {
+    now.follows_grant(was, request)
+  } else {
+    now.keeps_deadlines_of(was)
+  }
+
+  claim now.takes_back_no_time(was)
+}
