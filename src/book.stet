@@ -1,5 +1,11 @@
 // The studio's book: who holds what at one time, and the actions that change that.
-part book_excerpt, book_grant, book_terms, proofs/book, proofs/fairness, proofs/grant
+part book_excerpt
+part book_grant
+part book_terms
+part proofs/answers
+part proofs/book
+part proofs/fairness
+part proofs/grant
 
 import time { Date }
 import ./calendar { Calendar }
@@ -52,7 +58,7 @@ spec fn is_listed(holds: Map<Name, Entry>, hold: Hold, day: Date) -> Bool {
 }
 
 pub fn Book.new(take rules: Rules, now: WallTime) -> Book {
-  claim result.is_orderly()
+  claim result.is_orderly() and result.knows_who_owes()
 
   Book { rules, now }
 }
@@ -79,6 +85,9 @@ pub fn Book.advance_to(edit self, later: WallTime) {
 
   // No challenger that may still win every day has to answer for one before its own deadline.
   claim if (old self).is_orderly() { @is_orderly() }
+
+  // A hold that has ever owed an answer is remembered.
+  claim @keeps_record_of(old self)
 
   while @next_to_expire(later) is some(at) {
     // The claims hold after each deadline, and the lemmas below carry them on to the next.
@@ -107,6 +116,7 @@ pub fn Book.advance_to(edit self, later: WallTime) {
   proof bonds_carry_over(old self, unsettled, self, later.date, later.date)
   proof lateness_carries_over(old self, unsettled, self, later)
   proof time_brings_no_overtaking(old self, self)
+  proof time_asks_nobody(old self, self)
 }
 
 // Takes an action at the book's present time.
@@ -166,6 +176,9 @@ pub fn Book.apply(edit self, action: Action) fails Refusal {
   // No challenger that may still win every day has to answer for one before its own deadline.
   claim if (old self).is_orderly() { @is_orderly() }
 
+  // A hold that has ever owed an answer is remembered.
+  claim @keeps_record_of(old self)
+
   @act(action)
   spec acted = self
   @settle()
@@ -186,6 +199,7 @@ pub fn Book.apply(edit self, action: Action) fails Refusal {
   proof time_brings_no_overtaking(acted, self)
 
   proof actions_take_back_no_time(old self, self, action)
+  proof only_the_actor_asks(old self, self, action)
 }
 
 // What every action but a grant leaves alone.
@@ -561,10 +575,26 @@ fn Book.owes_answer(self, name: Name, day: Date) -> Bool {
 
 fn Book.remember_who_owes(edit self, challenger: Name) {
   claim identical(self, Book { ..old self, ever_asked: @ever_asked })
+  claim every name in old @ever_asked { @ever_asked.has(name) }
+  claim every running in @challenges {
+    running.hold != challenger or running.asks_only(@calendar, @ever_asked)
+  }
 
-  for running in @challenges {
+  for at, running in @challenges {
+    invariant every done in @challenges[..at] {
+      done.hold != challenger or done.asks_only(@calendar, @ever_asked)
+    }
+
     if running.hold != challenger { continue }
-    for day in running.remaining.dates {
+    spec so_far = @ever_asked
+    for day_at, day in running.remaining.dates {
+      invariant every name in so_far { @ever_asked.has(name) }
+      invariant every done in running.remaining.dates[..day_at] {
+        every name: Name {
+          not @calendar.on(done).is_undecided_ahead(name, challenger) or @ever_asked.has(name)
+        }
+      }
+
       @ever_asked.extend(@calendar.on(day).undecided_ahead_of(challenger))
     }
   }

@@ -39,10 +39,11 @@ pub spec fn Book.selects(self, selection: Selection, days: Days) -> Bool {
 }
 
 // Whether a confirmation or a release is about this day. With no `days`, it's about those from
-// today on that the hold owes, if there are any.
+// today on that the hold owes, if it has ever owed any.
 pub spec fn Book.is_answered(self, selection: Selection, day: Date) -> Bool {
   if selection.days is none
-      and any owed: Date { owed >= @now.date and @is_asked(selection.hold, owed) } {
+      and (@ever_asked.has(selection.hold)
+        or any owed: Date { owed >= @now.date and @is_asked(selection.hold, owed) }) {
     return day >= @now.date and @is_asked(selection.hold, day)
   }
 
@@ -133,6 +134,20 @@ pub spec fn Book.may_promise(self, name: Name, day: Date) -> Bool {
 
 pub spec fn Book.is_asked(self, name: Name, day: Date) -> Bool {
   any running in @challenges { running.asks(@calendar, name, day) }
+}
+
+// Whether each hold that owes an answer is known to have owed one.
+pub spec fn Book.knows_who_owes(self) -> Bool {
+  opaque
+  every name: Name {
+    every day: Date { not @is_asked(name, day) or @ever_asked.has(name) }
+  }
+}
+
+// The book has forgotten nobody who had owed an answer in `was`, and has missed nobody since.
+pub spec fn Book.keeps_record_of(self, was: Book) -> Bool {
+  (every name in was.ever_asked { @ever_asked.has(name) })
+    and if was.is_orderly() and was.knows_who_owes() { @knows_who_owes() }
 }
 
 // Whether a hold has won every day of a challenge that was running in `was`, this one among them.

@@ -78,6 +78,14 @@ pub spec fn Challenge.asks_anyone(self, calendar: Calendar) -> Bool {
   }
 }
 
+pub spec fn Challenge.asks_only(self, calendar: Calendar, names: Set<Name>) -> Bool {
+  every day in @remaining.dates {
+    every name: Name {
+      not calendar.on(day).is_undecided_ahead(name, @hold) or names.has(name)
+    }
+  }
+}
+
 // Whether it may still win all of its days, and another is challenging from behind for one of them.
 pub spec fn Challenge.is_bound_ahead_of(self, calendar: Calendar, other: Challenge) -> Bool {
   any day in other.remaining.dates { @is_bound_ahead(calendar, other.hold, day) }

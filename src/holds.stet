@@ -119,7 +119,7 @@ data Played { book: Book, refused: List<Refused> }
 
 // The history has to be in order of time.
 fn play(rules: Rules, history: [Event], now: WallTime) -> Played {
-  claim result.book.is_orderly()
+  claim result.book.is_orderly() and result.book.knows_who_owes()
 
   start = if history.first() is some(first) and first.at < now { first.at } else { now }
   var book = Book.new(rules, start), refused = List<Refused>()
