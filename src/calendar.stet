@@ -169,8 +169,6 @@ pub fn Calendar.leave(edit self, name: Name, days: Days) {
   claim @drops_only(old self, name, days) and @promises_nothing(old self)
 
   for day in days.dates {
-    invariant @is_thinned_from(old self)
-
     spec before = self
     @lines.get_or_insert(day, Line.new()).leave(name)
     prove @is_thinned_from(before)

@@ -53,7 +53,6 @@ proof fn moving_together_keeps_order(was: Book, now: Book, moved: [Int], due: Wa
     }
   } by {
     if mine.would_bind() and other.asks(now.calendar, mine.hold, day) {
-      prove was.challenges[i].is_bound_ahead(was.calendar, was.challenges[j].hold, day)
       prove was.holds_up(i, j)
       prove was.challenges[i].deadline <= was.challenges[j].deadline
     }
