@@ -67,7 +67,9 @@ challenges those ahead of it in turn, and takes each day that they give up. They
 answer, so confirming can stop being possible before the deadline. The report then warns "To
 confirm, it must do so by TIME", which in JSON is the choice's `confirm_by`. That's the last safe
 time. A later `confirm` is still accepted while all those ahead owe somebody an answer, but another
-hold can end that at any moment. A day whose safe time has already passed gets no warning.
+hold can end that at any moment. There's no warning for a day whose safe time has passed, or that
+those ahead owe to all of the hold's own challengers ([NOTES.md](NOTES.md) has a case that this
+misses).
 
 While a challenger may still win all of its days, a challenge from behind for one of them can't fall
 due sooner. It's put back to the same deadline, and is refused if that's too late for its own first
@@ -176,13 +178,17 @@ come back.
 - A `grant` itself never shortens anyone's time to answer. If it's accepted, each of its hold's
   challenges that's owed an answer, and is due before `until`, becomes due then. Another challenge
   can only move later, to `until`, and only if it's behind a challenger that may still win all of
-  its days and was also due before then.
+  its days and was also due before then. It never moves another hold's challenge that's owed an
+  answer.
+- While a hold is challenging for a day, nothing brings its deadline for that day forward, not even
+  its own confirmation.
 - A direct challenge's hours are those for its first day on which somebody is ahead. Adding days on
   which nobody is ahead doesn't change its deadline, if it's still accepted.
 - A challenger that may still win all of its days never owes an answer for one of them before its
   own deadline, even after a `grant`. A new challenge from behind, direct or passed on, is put back
-  to the latest such deadline on its days, and no further.
-- While a hold owes an answer, a `confirm` with no `days` takes only days that it owes, and a
+  to the latest such deadline on its days. It only goes further if it's passed on, to the deadline
+  of its own hold's challenge for that day.
+- Once a hold has owed an answer, a `confirm` with no `days` takes only days that it owes, and a
   `release` with none gives up its place only on those. It may still gain others by winning a
   challenge, or lose them to a confirmation ahead of it.
 - On each day, a hold is in line for all of the stages that it asked for, with one status, or for
@@ -200,15 +206,16 @@ every action, or enforced no deadline, would meet them. They cover calls that re
 rule out a panic or an endless loop. And they don't say that `replay` gives the book the right
 events.
 
-**It isn't proved that a hold keeps the time that it was given.** The rules above are about each
-challenge's own deadline, and a hold owes its answer by the soonest. A later challenge or commitment
+**A hold may not keep all the time that it was given.** The rules above are about its deadline to
+each challenger, and it owes its answer by the soonest. A later challenge or commitment
 by another challenger can ask for the same day sooner.
 
 **Only tested,** by examples and against a separate slow model, on thousands of random histories
 with random rules, closed days, holidays, and productions that have two holds, both with
 cancellations and without:
 - Which actions are accepted, and that each then does what the table says. That includes that an
-  answer with no `days` covers every day that's owed.
+  answer with no `days` covers every day that's owed, and that it's refused on an excerpt, or if the
+  hold owes none but once did.
 - Who goes on standby, in what turn, and who stays, leaves, comes back or is put out. That a hold
   which isn't bound can cancel, and the report's `Standby` and `Cancellations`.
 - That a challenge from behind never falls due first on a day that the challenger ahead has
