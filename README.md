@@ -180,8 +180,8 @@ come back.
   can only move later, to `until`, and only if it's behind a challenger that may still win all of
   its days and was also due before then. It never moves another hold's challenge that's owed an
   answer.
-- While a hold is challenging for a day, nothing brings its deadline for that day forward, not even
-  its own confirmation.
+- While a hold is challenging for a day, nothing brings forward the time by which others have to
+  answer it for that day, not even its own confirmation.
 - A direct challenge's hours are those for its first day on which somebody is ahead. Adding days on
   which nobody is ahead doesn't change its deadline, if it's still accepted.
 - A challenger that may still win all of its days never owes an answer for one of them before its
