@@ -1,14 +1,5 @@
 # Notes
 
-## Open questions
-- **Should a warning allow for challenges that are passed on later?** It goes by the hold's present
-  challengers, as the ticket says, so confirming can still stop being possible with no warning. On
-  March 1, series holds C, then pilot A, feature A and B, advert B, and promo all three, with 48
-  hours to answer. Promo challenges on February 26. On the morning of the 27th advert commits, and
-  series confirms, which puts promo out. Feature still owes advert, and pilot owes nobody, so
-  feature's `confirm` is refused as too late. Warning whenever a tentative hold is ahead would cover
-  that, but would add warnings that are seldom needed.
-
 ## Rules that must always hold
 1. A stage has at most one confirmed production per day.
 2. Extending a hold never carries its rank onto the new dates.

@@ -68,8 +68,11 @@ answer, so confirming can stop being possible before the deadline. The report th
 confirm, it must do so by TIME", which in JSON is the choice's `confirm_by`. That's the last safe
 time. A later `confirm` is still accepted while all those ahead owe somebody an answer, but another
 hold can end that at any moment. There's no warning for a day whose safe time has passed, or that
-those ahead owe to all of the hold's own challengers ([NOTES.md](NOTES.md) has a case that this
-misses).
+those ahead owe to all of the hold's own challengers. The warning goes by the hold's present
+challengers, so confirming can still stop being possible with no warning.
+
+A deadline is an exact instant. If it's 09:00, an answer at 09:00:00 is in time, and one at 09:00:30
+is late.
 
 While a challenger may still win all of its days, a challenge from behind for one of them can't fall
 due sooner. It's put back to the same deadline, and is refused if that's too late for its own first
@@ -105,7 +108,8 @@ one that it committed to while it wasn't first. Nor can it while it may still wi
 A hold goes on *standby* for a day that it loses to a confirmation, or asks for while it's taken,
 unless one of its stages is taken by a hold that's bound. It has no rank there, and owes no answer.
 A `release` may name those days, and one with no `days` gives them up too, unless the hold has ever
-owed an answer. A `shift` drops those that it doesn't name.
+owed an answer. A `shift` drops those that it doesn't name. If the hold that has the day becomes
+bound, those on standby for it drop off, and neither the report nor a forecast says so.
 
 After a `cancel`, each standby hold whose stages are all free lines up last, as tentative. Turns go
 by when each last lined up for the day, or asked for it while it was taken. If there's no room, or
