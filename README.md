@@ -27,6 +27,9 @@ A report is as of the last event, or of `--at`. A history of `-` is read from st
 event that breaks a rule is skipped and listed, and the exit code is then 1. It's 2 for input that
 can't be read or isn't in order of time, and 3 if the output was lost.
 
+Each file in cases/ is another example, with its command, its history and its report. You can run it
+as it is, as in `sh cases/grant.txt`.
+
 Times are on the studio's own clock, as in `2027-02-01T09:00`. Days are dates and ranges, as in
 `"2027-03-01..2027-03-05, 2027-03-08"`.
 
@@ -82,7 +85,7 @@ what it passes on for a day falls due no sooner than its own running challenge f
 ### More time to answer
 
 A `grant` moves each of its hold's challenges, direct or passed on, that's still waiting for a
-tentative hold's answer and is due before `until` ([example](cases/grant.jsonl)). That time is taken
+tentative hold's answer and is due before `until` ([example](cases/grant.txt)). That time is taken
 as written, even on a closed day. A challenger may grant time again, up to the deadline itself. It's
 refused if nobody owes it an answer, if it would give no more time, or if a challenge that would
 move asked for a day that begins before `until`.
@@ -90,7 +93,7 @@ move asked for a day that begins before `until`.
 Challenges from behind still can't fall due before one that may win all of its days. So a `grant`
 puts those back to `until` too, and any that wait behind them. It's refused if one of them is
 another hold's and is still owed an answer, since that hold has to grant the time first
-([example](cases/grant-waiting-behind.jsonl)), or if `until` is too late for one of their first
+([example](cases/grant-waiting-behind.txt)), or if `until` is too late for one of their first
 days. That has limits:
 - **Other challengers' deadlines stand,** so a hold that was given time may still owe an answer
   sooner to someone else, as the report shows.

@@ -1,3 +1,14 @@
+# A challenger that confirms takes back no time, even if short notice has since begun.
+exec tmp/main cases/rules/short-notice.json - --at 2027-02-22T09:00 <<'END'
+{"at": "2027-02-01T09:00", "do": "hold", "hold": "pilot", "production": "Pilot", "stages": ["A"], "days": "2027-03-01"}
+{"at": "2027-02-01T09:00", "do": "hold", "hold": "feature", "production": "Feature", "stages": ["A"], "days": "2027-03-01"}
+{"at": "2027-02-01T09:00", "do": "hold", "hold": "advert", "production": "Advert", "stages": ["A"], "days": "2027-03-01"}
+{"at": "2027-02-21T17:00", "do": "challenge", "hold": "feature"}
+{"at": "2027-02-21T18:00", "do": "challenge", "hold": "advert"}
+{"at": "2027-02-22T01:00", "do": "confirm", "hold": "feature"}
+END
+
+# It exits with 0, and prints:
 As of 2027-02-22T09:00
 
 Order

@@ -1,3 +1,18 @@
+# A grant is refused for an unknown hold, if nobody owes it an answer, if it gives no more time, or
+# if it runs into the first day.
+exec tmp/main cases/rules/weekends-closed.json - <<'END'
+{"at": "2027-02-01T09:00", "do": "hold", "hold": "pilot", "production": "Pilot", "stages": ["A"], "days": "2027-03-01..2027-03-03"}
+{"at": "2027-02-01T10:00", "do": "hold", "hold": "feature", "production": "Feature", "stages": ["A"], "days": "2027-03-02..2027-03-04"}
+{"at": "2027-02-02T15:00", "do": "challenge", "hold": "feature"}
+{"at": "2027-02-03T11:00", "do": "grant", "hold": "advert", "until": "2027-02-08T10:00"}
+{"at": "2027-02-03T11:00", "do": "grant", "hold": "pilot", "until": "2027-02-08T10:00"}
+{"at": "2027-02-03T11:00", "do": "grant", "hold": "feature", "until": "2027-02-04T15:00"}
+{"at": "2027-02-03T11:00", "do": "grant", "hold": "feature", "until": "2027-02-01T15:00"}
+{"at": "2027-02-03T11:00", "do": "grant", "hold": "feature", "until": "2027-03-02T00:01"}
+{"at": "2027-02-03T11:00", "do": "grant", "hold": "feature", "until": "2027-03-02T00:00"}
+END
+
+# It exits with 1, and prints:
 As of 2027-02-03T11:00
 
 Order

@@ -1,3 +1,13 @@
+# A hold is warned if the time that it was granted goes beyond the last safe time to confirm.
+exec tmp/main cases/rules/weekends-closed.json - <<'END'
+{"at": "2027-02-01T09:00", "do": "hold", "hold": "series", "production": "Series", "stages": ["B"], "days": "2027-02-12"}
+{"at": "2027-02-01T09:30", "do": "hold", "hold": "pilot", "production": "Pilot", "stages": ["A", "B"], "days": "2027-02-12"}
+{"at": "2027-02-01T10:00", "do": "hold", "hold": "feature", "production": "Feature", "stages": ["A"], "days": "2027-02-12"}
+{"at": "2027-02-02T15:00", "do": "challenge", "hold": "feature"}
+{"at": "2027-02-03T11:00", "do": "grant", "hold": "feature", "until": "2027-02-11T12:00"}
+END
+
+# It exits with 0, and prints:
 As of 2027-02-03T11:00
 
 Order

@@ -1,3 +1,12 @@
+# A challenger gives the hold ahead of it more time to answer, until a day that's closed.
+exec tmp/main cases/rules/weekends-closed.json - --at 2027-02-05T09:00 <<'END'
+{"at": "2027-02-01T09:00", "do": "hold", "hold": "pilot", "production": "Pilot", "stages": ["A"], "days": "2027-03-01..2027-03-03"}
+{"at": "2027-02-01T10:00", "do": "hold", "hold": "feature", "production": "Feature", "stages": ["A"], "days": "2027-03-02..2027-03-04"}
+{"at": "2027-02-02T15:00", "do": "challenge", "hold": "feature"}
+{"at": "2027-02-03T11:00", "do": "grant", "hold": "feature", "until": "2027-02-06T12:00"}
+END
+
+# It exits with 0, and prints:
 As of 2027-02-05T09:00
 
 Order

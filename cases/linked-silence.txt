@@ -1,3 +1,14 @@
+# The forecast of silence shows only what's linked to that deadline.
+exec tmp/main cases/rules/plain.json - <<'END'
+{"at": "2027-03-01T09:00", "do": "hold", "hold": "drama", "production": "Drama", "stages": ["A"], "days": "2027-04-05"}
+{"at": "2027-03-01T09:00", "do": "hold", "hold": "advert", "production": "Advert", "stages": ["A"], "days": "2027-04-05"}
+{"at": "2027-03-01T09:00", "do": "hold", "hold": "quiz", "production": "Quiz", "stages": ["B"], "days": "2027-04-05"}
+{"at": "2027-03-01T09:00", "do": "hold", "hold": "promo", "production": "Promo", "stages": ["B"], "days": "2027-04-05"}
+{"at": "2027-03-01T09:00", "do": "challenge", "hold": "advert"}
+{"at": "2027-03-01T10:00", "do": "challenge", "hold": "promo"}
+END
+
+# It exits with 0, and prints:
 As of 2027-03-01T10:00
 
 Order

@@ -1,3 +1,18 @@
+# A challenge that's passed on is put back too, and a challenge that can't wait is refused.
+exec tmp/main cases/rules/short-notice.json - --at 2027-03-02T13:00 <<'END'
+{"at": "2027-03-01T09:00", "do": "hold", "hold": "drama", "production": "Drama", "stages": ["B"], "days": "2027-03-09"}
+{"at": "2027-03-01T09:00", "do": "hold", "hold": "feature", "production": "Feature", "stages": ["B"], "days": "2027-03-09"}
+{"at": "2027-03-01T09:00", "do": "hold", "hold": "pilot", "production": "Pilot", "stages": ["A", "B"], "days": "2027-03-09"}
+{"at": "2027-03-01T09:00", "do": "hold", "hold": "advert", "production": "Advert", "stages": ["A"], "days": "2027-03-09"}
+{"at": "2027-03-01T09:00", "do": "hold", "hold": "quiz", "production": "Quiz", "stages": ["B"], "days": "2027-03-03"}
+{"at": "2027-03-01T09:00", "do": "hold", "hold": "promo", "production": "Promo", "stages": ["B"], "days": "2027-03-03, 2027-03-09"}
+{"at": "2027-03-01T09:00", "do": "challenge", "hold": "feature"}
+{"at": "2027-03-02T09:00", "do": "challenge", "hold": "promo"}
+{"at": "2027-03-02T09:00", "do": "challenge", "hold": "advert"}
+{"at": "2027-03-02T10:00", "do": "confirm", "hold": "pilot"}
+END
+
+# It exits with 1, and prints:
 As of 2027-03-02T13:00
 
 Order

@@ -1,3 +1,13 @@
+# A near day on which nobody is ahead brings no short notice, but answers are still due before it
+# begins.
+exec tmp/main cases/rules/short-notice.json - <<'END'
+{"at": "2027-03-01T09:00", "do": "hold", "hold": "drama", "production": "Drama", "stages": ["A"], "days": "2027-09-06..2027-09-10"}
+{"at": "2027-03-01T09:00", "do": "hold", "hold": "advert", "production": "Advert", "stages": ["A"], "days": "2027-03-02, 2027-03-05, 2027-09-06..2027-09-10"}
+{"at": "2027-03-01T09:00", "do": "challenge", "hold": "advert"}
+{"at": "2027-03-01T09:00", "do": "challenge", "hold": "advert", "days": "2027-03-05, 2027-09-06..2027-09-10"}
+END
+
+# It exits with 1, and prints:
 As of 2027-03-01T09:00
 
 Order

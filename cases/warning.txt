@@ -1,3 +1,12 @@
+# A hold that isn't first is warned of the last safe time to confirm.
+exec tmp/main cases/rules/weekends-closed.json - <<'END'
+{"at": "2027-03-01T09:00", "do": "hold", "hold": "quiz", "production": "Quiz", "stages": ["B"], "days": "2027-03-09"}
+{"at": "2027-03-01T09:00", "do": "hold", "hold": "feature", "production": "Feature", "stages": ["A", "B"], "days": "2027-03-09"}
+{"at": "2027-03-01T09:00", "do": "hold", "hold": "advert", "production": "Advert", "stages": ["A"], "days": "2027-03-09"}
+{"at": "2027-03-04T15:00", "do": "challenge", "hold": "advert"}
+END
+
+# It exits with 0, and prints:
 As of 2027-03-04T15:00
 
 Order

@@ -5,8 +5,50 @@ const example_rules: Str = embed "../example/rules.json"
 const example_history: Str = embed "../example/history.jsonl"
 const example_report: Str = embed "../example/report.txt"
 
-// Each case has its rules in NAME.json, its history in NAME.jsonl and its report in NAME.txt.
-const cases = embed "../cases/"
+// Each file in cases/ is a case, apart from the rules that they share in cases/rules/. It's written
+// so that `sh` can run it, since the shell reads nothing beyond an `exec`:
+//
+//     # What the case shows.
+//     exec tmp/main ARGUMENTS <<'END'
+//     THE HISTORY
+//     END
+//
+//     # It exits with CODE, and prints:
+//     THE REPORT
+const case_files: [(Str, Str)] = embed "../cases/"
+
+data Case { arguments: Str, history: Str, expected: CommandResult }
+
+fn case_names() -> List<Str> {
+  case_files.map(((name, _)) => name).filter(name => not name.starts_with("rules/"))
+}
+
+fn read_case(name: Str) -> Case {
+  (_, text) = case_files.first_where(((file, _)) => file == name) else panic("no such case")
+  (_, command) = split_at(text, "\nexec tmp/main ")
+  (arguments, input) = split_at(command, " <<'END'\n")
+  (history, ending) = split_at(input, "END\n\n# It exits with ")
+  (code, stdout) = split_at(ending, ", and prints:\n")
+  exit_code = u8(code.to_int() else panic("a case needs an exit code"))
+  Case { arguments, history, expected: CommandResult { exit_code, stdout } }
+}
+
+fn split_at(text: Str, mark: Str) -> (Str, Str) {
+  (before, some(after)) = text.cut_text(mark) else panic("a case needs {mark}")
+  (before, after)
+}
+
+fn run_case(name: Str, more_options: Str = "") -> CommandResult {
+  case = read_case(name)
+  run_command("{case.arguments} {more_options}", input: case.history)
+}
+
+fn with_cases(scene: fn()) {
+  scenarios.run(main, autostart: false, () => {
+    for (name, text) in case_files { scenarios.write_file("cases/{name}", text) }
+    scene()
+  })
+}
 
 fn with_tool(scene: fn()) {
   scenarios.run(
@@ -25,72 +67,25 @@ test "the example prints its report" with scenarios {
   })
 }
 
-fn expect_case(name: Str, options: Str = "", exit_code: u8 = 0) {
-  (_, report) = cases.first_where(((file, _)) => file == "{name}.txt") else panic("no such case")
-  scenarios.run(main, autostart: false, files: cases, () => {
-    expect run_command("{name}.json {name}.jsonl {options}")
-      == CommandResult { exit_code, stdout: report.utf8_lossy() }
-  })
-}
-
-test "each case prints its report" with scenarios {
-  expect_case("short-notice", exit_code: 1)
-  expect_case("overtaking", "--at 2027-03-04T09:00")
-  expect_case("overtaking-passed-on", "--at 2027-03-02T13:00", exit_code: 1)
-  expect_case("bare-answers", exit_code: 1)
-  expect_case("warning")
-  expect_case("linked-silence")
-  expect_case("slipped-year", exit_code: 1)
-  expect_case("standby-forecast")
-  expect_case("standby-turns", exit_code: 1)
-  expect_case("bound", exit_code: 1)
-  expect_case("no-cancellations", exit_code: 1)
-  expect_case("coming-back")
-  expect_case("no-room")
-  expect_case("no-revival")
-  expect_case("cancellation-json", "--json")
-  expect_case("grant", "--at 2027-02-05T09:00")
-  expect_case("grant-again")
-  expect_case("grant-too-late", exit_code: 1)
-  expect_case("grant-refusals", exit_code: 1)
-  expect_case("grant-several", exit_code: 1)
-  expect_case("grant-warning")
-  expect_case("grant-passed-on", "--at 2027-02-09T09:00", exit_code: 1)
-}
-
-test "an answer with no days that's crossed, late or doubled takes and loses nothing"
-    with scenarios {
-  expect_case(each("bare-crossed", "bare-late-or-doubled"), exit_code: 1)
-}
-
-test "a challenger that confirms takes back no time" with scenarios {
-  expect_case("confirm-after-grant")
-  expect_case("confirm-at-short-notice", "--at 2027-02-22T09:00")
-}
-
-test "a grant ties up no challenger that never agreed" with scenarios {
-  expect_case(each("grant-waiting-behind", "grant-after-committing"), exit_code: 1)
-}
-
-test "a hold is warned even if the one ahead owes somebody else an answer" with scenarios {
-  expect_case("warning-other-challenger")
+test "each case prints what its file says" with scenarios {
+  name = each(case_names())
+  with_cases(() => { expect run_case(name) == read_case(name).expected })
 }
 
 test "--json goes by the time that was granted" with scenarios {
-  scenarios.run(main, autostart: false, files: cases, () => {
-    report = run_command("grant-refusals.json grant-refusals.jsonl --json").stdout
+  with_cases(() => {
+    report = run_case("grant-refusals.txt", "--json").stdout
     expect report.contains(`"deadline":"2027-03-02T00:00"`)
     expect report.contains(`"due":"2027-03-02T00:00"`)
     expect wording.describe(json.decode_strict<Report>(report))
-      == run_command("grant-refusals.json grant-refusals.jsonl").stdout
+      == run_case("grant-refusals.txt").stdout
   })
 }
 
 test "--json has confirm_by only if there's a warning" with scenarios {
-  scenarios.run(main, autostart: false, files: cases, () => {
-    expect run_command("warning.json warning.jsonl --json").stdout
-      .contains(`"confirm_by":"2027-03-05T00:00"`)
-    unwarned = run_command("short-notice.json short-notice.jsonl --json").stdout
+  with_cases(() => {
+    expect run_case("warning.txt", "--json").stdout.contains(`"confirm_by":"2027-03-05T00:00"`)
+    unwarned = run_case("short-notice.txt", "--json").stdout
     expect unwarned.contains(`"confirm"`) and not unwarned.contains("confirm_by")
   })
 }

@@ -1,1 +1,0 @@
-{"stages": ["A", "B"], "answer_hours": 48, "closed_weekdays": ["saturday", "sunday"]}
