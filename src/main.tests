@@ -15,6 +15,8 @@ const example_report: Str = embed "../example/report.txt"
 //
 //     # It exits with CODE, and prints:
 //     THE REPORT
+//
+// If it ends with `and complains:` instead, what follows is on standard error.
 const case_files: [(Str, Str)] = embed "../cases/"
 
 data Case { arguments: Str, history: Str, expected: CommandResult }
@@ -28,9 +30,15 @@ fn read_case(name: Str) -> Case {
   (_, command) = split_at(text, "\nexec tmp/main ")
   (arguments, input) = split_at(command, " <<'END'\n")
   (history, ending) = split_at(input, "END\n\n# It exits with ")
-  (code, stdout) = split_at(ending, ", and prints:\n")
+  (code, outcome) = split_at(ending, ", and ")
   exit_code = u8(code.to_int() else panic("a case needs an exit code"))
-  Case { arguments, history, expected: CommandResult { exit_code, stdout } }
+  expected = match split_at(outcome, ":\n") {
+    ("prints", stdout) => CommandResult { exit_code, stdout }
+    ("complains", stderr) => CommandResult { exit_code, stderr }
+    else => panic("a case prints or complains")
+  }
+
+  Case { arguments, history, expected }
 }
 
 fn split_at(text: Str, mark: Str) -> (Str, Str) {

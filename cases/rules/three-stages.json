@@ -1,0 +1,1 @@
+{"stages": ["A", "B", "C"], "answer_hours": 48}
