@@ -1,0 +1,93 @@
+// When the answers to a new challenge are due.
+part of book
+
+// When those ahead of a hold would have to answer, if it challenged for these days now.
+fn Book.direct_deadline(self, name: Name, days: Days) -> WallTime {
+  claim if succeeds {
+    @is_due_for_challenge(name, days, result)
+      and not days.dates.is_empty()
+      and every day in days.dates { result <= WallTime.start_of(day) }
+  }
+
+  // A free day doesn't choose the hours, or adding one could force short notice on a far day.
+  contested = days.dates.first_where(day => not @calendar.on(day).is_first(name))
+    else fail Refusal.nobody_ahead
+  first_day = days.dates[0]
+  var deadline = @rules.deadline(@now, contested) else fail Refusal.too_late(first_day)
+  spec usual = deadline
+  for at, day in days.dates {
+    invariant @is_put_back(usual, name, days.dates[..at], deadline)
+
+    deadline = @put_back(deadline, name, day)
+  }
+
+  if deadline > WallTime.start_of(first_day) { fail Refusal.too_late(first_day) }
+  prove every day in days.dates { day >= contested or @calendar.on(day).is_first(name) }
+  prove @is_put_back(usual, name, days.dates, deadline)
+  deadline
+}
+
+// When those ahead of a hold would have to answer, if it committed to this day now.
+fn Book.passed_on_deadline(self, name: Name, day: Date) -> WallTime {
+  claim if succeeds {
+    @is_asked(name, day)
+      and @is_due_for_commitment(name, day, result)
+      and result <= WallTime.start_of(day)
+  }
+
+  if not @owes_answer(name, day) { fail Refusal.not_first(day) }
+  if @rules.deadline(@now, day) is some(usual) {
+    return @keep_time_given(@put_back(usual, name, day), name, day)
+  }
+
+  // It's too late to ask anyone new, but those who already owe an answer need no more time. No
+  // challenge for this day falls due after it begins, so there's nothing to wait for either.
+  if @has_unasked_ahead(name, day) { fail Refusal.too_late(day) }
+  WallTime.start_of(day)
+}
+
+// Whether a tentative hold that's ahead of this one owes no answer for the day.
+fn Book.has_unasked_ahead(self, name: Name, day: Date) -> Bool {
+  @calendar.on(day).undecided_ahead_of(name).any(other => not @owes_answer(other, day))
+}
+
+// Whether that would be so, were one of this hold's challengers the only one left.
+pub fn Book.may_have_unasked_ahead(self, name: Name, day: Date) -> Bool {
+  line = @calendar.on(day)
+  ahead = line.undecided_ahead_of(name)
+  @challenges.any(running => {
+    if not running.remaining.has(day) { return false }
+    asked = Set.of(line.undecided_ahead_of(running.hold))
+    asked.has(name) and ahead.any(other => not asked.has(other))
+  })
+}
+
+// Delays a new deadline for this day until that of each challenger ahead that may still win all of
+// its days. It could otherwise take the day from a hold that's bound, and is waiting for it.
+fn Book.put_back(self, usual: WallTime, name: Name, day: Date) -> WallTime {
+  claim @is_put_back(usual, name, [day], result)
+
+  var deadline = usual
+  for running in @challenges {
+    if running.deadline > deadline and running.goes_before(@calendar, name, day) {
+      deadline = running.deadline
+    }
+  }
+
+  deadline
+}
+
+// Delays a new deadline for this day until that of the hold's own challenge for it, if it has one.
+fn Book.keep_time_given(self, usual: WallTime, name: Name, day: Date) -> WallTime {
+  claim result >= usual
+  claim every own in @challenges { not own.presses(name, day) or own.deadline <= result }
+  claim result == usual
+    or any own in @challenges { own.presses(name, day) and own.deadline == result }
+
+  var deadline = usual
+  for own in @challenges {
+    if own.deadline > deadline and own.is_pressing(name, day) { deadline = own.deadline }
+  }
+
+  deadline
+}
