@@ -18,7 +18,7 @@ fn Book.direct_deadline(self, name: Name, days: Days) -> WallTime {
   for at, day in days.dates {
     invariant @is_put_back(usual, name, days.dates[..at], deadline)
 
-    deadline = @put_back(deadline, name, day)
+    deadline = @put_back(deadline, ahead => ahead.goes_before(@calendar, name, day))
   }
 
   if deadline > WallTime.start_of(first_day) { fail Refusal.too_late(first_day) }
@@ -37,7 +37,10 @@ fn Book.passed_on_deadline(self, name: Name, day: Date) -> WallTime {
 
   if not @owes_answer(name, day) { fail Refusal.not_first(day) }
   if @rules.deadline(@now, day) is some(usual) {
-    return @keep_time_given(@put_back(usual, name, day), name, day)
+    // It waits for the hold's own challenge too, or committing could take back time that it gave.
+    return @put_back(usual, other => {
+      other.goes_before(@calendar, name, day) or other.is_pressing(name, day)
+    })
   }
 
   // It's too late to ask anyone new, but those who already owe an answer need no more time. No
@@ -62,31 +65,16 @@ pub fn Book.may_have_unasked_ahead(self, name: Name, day: Date) -> Bool {
   })
 }
 
-// Delays a new deadline for this day until that of each challenger ahead that may still win all of
-// its days. It could otherwise take the day from a hold that's bound, and is waiting for it.
-fn Book.put_back(self, usual: WallTime, name: Name, day: Date) -> WallTime {
-  claim @is_put_back(usual, name, [day], result)
+// The latest of `usual` and the deadlines of the challenges that a new one has to wait for.
+fn Book.put_back(self, usual: WallTime, waits_for: pure fn(Challenge) -> Bool) -> WallTime {
+  claim result >= usual
+  claim every running in @challenges { not waits_for(running) or running.deadline <= result }
+  claim result == usual
+    or any running in @challenges { waits_for(running) and running.deadline == result }
 
   var deadline = usual
   for running in @challenges {
-    if running.deadline > deadline and running.goes_before(@calendar, name, day) {
-      deadline = running.deadline
-    }
-  }
-
-  deadline
-}
-
-// Delays a new deadline for this day until that of the hold's own challenge for it, if it has one.
-fn Book.keep_time_given(self, usual: WallTime, name: Name, day: Date) -> WallTime {
-  claim result >= usual
-  claim every own in @challenges { not own.presses(name, day) or own.deadline <= result }
-  claim result == usual
-    or any own in @challenges { own.presses(name, day) and own.deadline == result }
-
-  var deadline = usual
-  for own in @challenges {
-    if own.deadline > deadline and own.is_pressing(name, day) { deadline = own.deadline }
+    if running.deadline > deadline and waits_for(running) { deadline = running.deadline }
   }
 
   deadline

@@ -125,7 +125,8 @@ pub fn Challenge.is_waiting(self, calendar: Calendar) -> Bool {
   @remaining.dates.any(day => not calendar.on(day).undecided_ahead_of(@hold).is_empty())
 }
 
-// Whether a challenge from this hold for this day has to wait for this one.
+// Whether a challenge from this hold for this day has to wait for this one. It could otherwise take
+// the day from a challenger that's ahead of it, and may still win all of its days.
 pub fn Challenge.goes_before(self, calendar: Calendar, name: Name, day: Date) -> Bool {
   claim result == @is_bound_ahead(calendar, name, day)
 
