@@ -54,17 +54,6 @@ fn Book.has_unasked_ahead(self, name: Name, day: Date) -> Bool {
   @calendar.on(day).undecided_ahead_of(name).any(other => not @owes_answer(other, day))
 }
 
-// Whether that would be so, were one of this hold's challengers the only one left.
-pub fn Book.may_have_unasked_ahead(self, name: Name, day: Date) -> Bool {
-  line = @calendar.on(day)
-  ahead = line.undecided_ahead_of(name)
-  @challenges.any(running => {
-    if not running.remaining.has(day) { return false }
-    asked = Set.of(line.undecided_ahead_of(running.hold))
-    asked.has(name) and ahead.any(other => not asked.has(other))
-  })
-}
-
 // The latest of `usual` and the deadlines of the challenges that a new one has to wait for.
 fn Book.put_back(self, usual: WallTime, waits_for: pure fn(Challenge) -> Bool) -> WallTime {
   claim result >= usual

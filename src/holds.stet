@@ -276,7 +276,20 @@ fn choice(affected: Book, deadline: Deadline, silence: Effects) -> Choice {
 // A hold that can confirm now may not be able to later, if that would pass the challenge on to
 // someone who no longer has a full time to answer. A day is left out if it's too late for that now.
 fn confirm_by(book: Book, deadline: Deadline) -> WallTime? {
-  days = deadline.days.dates.filter(day => book.may_have_unasked_ahead(deadline.hold, day))
+  days = deadline.days.dates.filter(day => may_have_to_ask_anew(book, deadline.hold, day))
   last = try days.filter_map(day => book.rules.last_minute_to_ask(book.now, day)).min()
   if last < deadline.due { last } else { none }
+}
+
+// Whether confirming this day could mean asking a hold that owes no answer by then. That's so if
+// one of this hold's challengers doesn't also ask every tentative hold that's ahead of it. They may
+// owe some other challenger an answer now, but that challenge could end at any moment.
+fn may_have_to_ask_anew(book: Book, name: Name, day: Date) -> Bool {
+  line = book.calendar.on(day)
+  ahead = line.undecided_ahead_of(name)
+  book.challenges.any(running => {
+    if not running.remaining.has(day) { return false }
+    asked = Set.of(line.undecided_ahead_of(running.hold))
+    asked.has(name) and ahead.any(other => not asked.has(other))
+  })
 }
