@@ -129,6 +129,9 @@ pub fn Book.apply(edit self, action: Action) fails Refusal {
   @act(action)
   spec acted = self
   @settle()
+
+  // Only these two start a challenge, so only they can ask anybody new. This comes after settling,
+  // since a hold has owed nothing if the same action that asked it also ended the need to answer.
   if action is :challenge(asking) | :confirm(asking) { @remember_who_owes(asking.hold) }
   proof calendar.thinning_stays_fair(old @calendar, acted.calendar, @calendar)
   proof calendar.drops_add_up(old @calendar, acted.calendar, @calendar)
@@ -201,6 +204,8 @@ fn Book.owes_answer(self, name: Name, day: Date) -> Bool {
   @challenges.any(running => running.awaits_answer(@calendar, name, day))
 }
 
+// Records the holds that owe this challenger an answer. The challenge is forgotten once it's over,
+// but their late or repeated answers with no `days` still have to be refused.
 fn Book.remember_who_owes(edit self, challenger: Name) {
   claim identical(self, Book { ..old self, ever_asked: @ever_asked })
   claim every name in old @ever_asked { @ever_asked.has(name) }

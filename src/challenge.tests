@@ -64,6 +64,24 @@ test "a hold that has owed an answer is told to name its days, even if it has no
   expect book.apply(each(challenge("a"), release("b"))) fails :no_days
 }
 
+test "a hold has never owed an answer if the action that asked it also put it out" {
+  var book = book_of([
+    hold("x", "A B", [1]),
+    hold("z", "A C", [1]),
+    hold("winner", "C", [1, 2]),
+    hold("y", "A C", [2, 3]),
+    extend("x", [2]),
+    hold("c", "B", [2]),
+    challenge("winner"),
+    challenge("c"),
+  ])
+
+  // This passes c's challenge on to y. It also puts z out, so `winner` wins and takes y's day.
+  book.apply(confirm("x", [1, 2]))
+  book.apply(confirm("y"))
+  expect first_three_days(book) == ["x!", "x!", "y!"]
+}
+
 test "silence loses the challenged days, and no others" {
   var book = challenged()
   book.advance_to(at("02-03T09:00:01"))
