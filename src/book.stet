@@ -192,10 +192,11 @@ fn Book.act(edit self, action: Action) {
     :hold(request) => @place(request)
     :extend(request) => @join(@entry(request.hold).hold, request.days)
     :shift(request) => @shift(request)
-    :confirm(selection) => @confirm(selection.hold, @answered_days(selection))
-    :release(selection) => @release(selection.hold, @answered_days(selection, with_standby: true))
-    :challenge(selection) => @challenge(selection.hold, @selected_days(selection))
-    :cancel(selection) => @cancel(selection)
+    :challenge(selection) => @challenge(selection.hold, @days_to_challenge(selection))
+    :confirm(selection) => @confirm(selection.hold, @days_to_confirm(selection))
+    :release(selection) => @release(selection.hold, @days_to_release(selection))
+    :cancel(_) if not @rules.cancellations => fail Refusal.no_cancellations
+    :cancel(selection) => @cancel(selection.hold, @days_to_cancel(selection))
     :grant(request) => @grant(request)
   }
 }
@@ -234,3 +235,7 @@ fn Book.remember_who_owes(edit self, challenger: Name) {
 }
 
 fn Book.entry(self, name: Name) -> read Entry { @holds.get(name) else fail Refusal.unknown_hold }
+
+fn Book.check_is_known(self, name: Name) {
+  if not @holds.has(name) { fail Refusal.unknown_hold }
+}

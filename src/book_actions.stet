@@ -154,17 +154,20 @@ fn Book.release(edit self, name: Name, days: Days) {
   @calendar.leave(name, days)
 }
 
-fn Book.cancel(edit self, selection: Selection) {
+fn Book.cancel(edit self, name: Name, days: Days) {
   claim if fails { identical(self, old self) } else { @follows(old self) }
   claim @keeps_needs_of(old self)
   claim @calendar.promises_nothing(old @calendar) and @challenges == old @challenges
-  claim @drops_only_the_willing(old self, :cancel(selection))
+  claim @calendar.drops_only(old @calendar, name, days)
+  claim if succeeds {
+    every day in days.dates {
+      not (old self).is_tied_to(name, day) and (old @calendar).on(day).is_confirmed(name)
+    }
+  }
 
-  if not @rules.cancellations { fail Refusal.no_cancellations }
-  days = @selected_days(selection, :confirmed)
-  for day in days.dates { @check_may_cancel(selection.hold, day) }
+  for day in days.dates { @check_may_cancel(name, day) }
   waiting = days.dates.map(day => (day, copy @calendar.on(day).standby))
-  @calendar.cancel(selection.hold, days, @rules.max_holds)
+  @calendar.cancel(name, days, @rules.max_holds)
 
   var moved = Map<Position, List<Date>>()
   for (day, places) in waiting {
@@ -175,5 +178,5 @@ fn Book.cancel(edit self, selection: Selection) {
   }
 
   changes = change.gather(moved)
-  @cancellations.push(Cancellation { at: @now, hold: selection.hold, days, changes })
+  @cancellations.push(Cancellation { at: @now, hold: name, days, changes })
 }

@@ -1,63 +1,96 @@
-// Which days an event is about.
+// Which days an event is about. Each action takes those that it names, and has a rule of its own
+// for when it names none. An unknown hold is refused before anything else.
 part of book
 
-// With no `days`, a confirmation or a release is about those that the hold owes, if it owes any.
-fn Book.answered_days(self, selection: Selection, with_standby: Bool = false) -> Days {
+fn Book.days_to_challenge(self, selection: Selection) -> Days {
   claim if succeeds {
-    every day: Date {
-      (with_standby and @calendar.on(day).is_on_standby(selection.hold))
-        or result.dates.has(day) == @is_answered(selection, day)
-    } and every day in result.dates { day >= @now.date }
-  }
-
-  if selection.days is none {
-    owed = @upcoming_days(selection.hold).filter(day => @owes_answer(selection.hold, day))
-    if @is_excerpt { fail Refusal.excerpt_needs_days }  // It may owe days that were left out.
-    if not owed.is_empty() { return owed }
-
-    // It may be meant for a challenge that's over, and so not for the rest of the shoot.
-    if @ever_asked.has(selection.hold) { fail Refusal.needs_days }
-  }
-
-  @selected_days(selection, :tentative, with_standby)
-}
-
-// The days that a selection names, or else those from today on that the hold has with this status.
-// Its days on standby only count as its own `with_standby`.
-fn Book.selected_days(
-  self,
-  selection: Selection,
-  status: Status = :tentative,
-  with_standby: Bool = false,
-) -> Days {
-  claim if succeeds {
-    every day: Date {
-      if with_standby and @calendar.on(day).is_on_standby(selection.hold) {
-        not result.dates.has(day) or day >= @now.date
-      } else {
-        (not result.dates.has(day) or (day >= @now.date and @calendar.on(day).has(selection.hold)))
-          and (status is not :tentative or result.dates.has(day) == @is_selected(selection, day))
-      }
-    }
+    @selects(selection, result) and @has_in_line(selection.hold, result)
   }
 
   claim if succeeds and selection.days is some(named) { result == named }
 
   name = selection.hold
-  upcoming = @upcoming_days(name)
-  days = selection.days else upcoming.filter(day => {
-    line = @calendar.on(day)
-    line.status(name) == status or (with_standby and line.is_on_standby(name))
+  days = selection.days else @days_with_status(name, :tentative)
+  @check_in_line(name, days)
+  days
+}
+
+fn Book.days_to_confirm(self, selection: Selection) -> Days {
+  claim if succeeds {
+    @has_in_line(selection.hold, result)
+      and every day: Date { result.dates.has(day) == @is_answered(selection, day) }
+  }
+
+  claim if succeeds and selection.days is some(named) { result == named }
+
+  name = selection.hold
+  days = selection.days else @owed_days(name) else @days_with_status(name, :tentative)
+  @check_in_line(name, days)
+  days
+}
+
+// These are chosen as for a confirmation, except that a hold can give up its standby too.
+fn Book.days_to_release(self, selection: Selection) -> Days {
+  claim if succeeds {
+    every day: Date {
+      @calendar.on(day).is_on_standby(selection.hold)
+        or result.dates.has(day) == @is_answered(selection, day)
+    }
+      and every day in result.dates {
+        day >= @now.date and @calendar.on(day).has_turn(selection.hold)
+      }
+  }
+
+  claim if succeeds and selection.days is some(named) { result == named }
+
+  name = selection.hold
+  days = selection.days else @owed_days(name) else @upcoming_days(name).filter(day => {
+    @calendar.on(day).status(name) == :tentative or @calendar.on(day).is_on_standby(name)
   })
 
-  if days.is_empty() { fail Refusal.no_days }
+  @check_hold_and_days(name, days)
   for day in days.dates {
-    if day < @now.date { fail Refusal.past(day) }
-    if with_standby and @calendar.on(day).is_on_standby(name) { continue }
-    if not @calendar.on(day).has(name) { fail Refusal.not_held(day) }
+    if not @calendar.on(day).has_turn(name) { fail Refusal.not_held(day) }
   }
 
   days
+}
+
+fn Book.days_to_cancel(self, selection: Selection) -> Days {
+  claim if succeeds { @has_in_line(selection.hold, result) }
+  claim if succeeds and selection.days is some(named) { result == named }
+
+  name = selection.hold
+  days = selection.days else @days_with_status(name, :confirmed)
+  @check_in_line(name, days)
+  days
+}
+
+// What an answer with no `days` is about. Returns none if the hold has never owed one.
+fn Book.owed_days(self, name: Name) -> Days? {
+  claim if succeeds { (result is none) == not @has_ever_owed(name) }
+  claim if succeeds and result is some(days) {
+    every day: Date {
+      days.dates.has(day) == (day >= @now.date and @is_asked(name, day))
+    }
+  }
+
+  // An excerpt may have left out some of the days. It can only say so of a hold that it knows, and
+  // refuses any other as unknown.
+  @check_is_known(name)
+  if @is_excerpt { fail Refusal.excerpt_needs_days }
+
+  owed = @upcoming_days(name).filter(day => @owes_answer(name, day))
+  if not owed.is_empty() { return owed }
+
+  // The answer may be meant for a challenge that's over, and so not for the rest of the shoot.
+  if @ever_asked.has(name) { fail Refusal.needs_days }
+  none
+}
+
+// The days from today on for which a hold is in line with this status.
+fn Book.days_with_status(self, name: Name, status: Status) -> Days {
+  @upcoming_days(name).filter(day => @calendar.on(day).status(name) == status)
 }
 
 // The days for which a hold is in line or on standby, from today on.
@@ -69,4 +102,29 @@ fn Book.upcoming_days(self, name: Name) -> Days {
   }
 
   @entry(name).requested.filter(day => day >= @now.date and @calendar.on(day).has_turn(name))
+}
+
+// Whether a hold is in line for each of these days, and none has passed.
+spec fn Book.has_in_line(self, name: Name, days: Days) -> Bool {
+  every day in days.dates { day >= @now.date and @calendar.on(day).has(name) }
+}
+
+fn Book.check_in_line(self, name: Name, days: Days) {
+  claim if succeeds { @has_in_line(name, days) }
+
+  @check_hold_and_days(name, days)
+  for day in days.dates {
+    if not @calendar.on(day).has(name) { fail Refusal.not_held(day) }
+  }
+}
+
+// An event needs a hold that's known and some days, of which none has passed.
+fn Book.check_hold_and_days(self, name: Name, days: Days) {
+  claim if succeeds {
+    every day in days.dates { day >= @now.date }
+  }
+
+  @check_is_known(name)
+  first_day = days.dates.first() else fail Refusal.no_days
+  if first_day < @now.date { fail Refusal.past(first_day) }
 }

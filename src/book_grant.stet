@@ -4,7 +4,7 @@ part of book
 fn Book.grant(edit self, request: Grant) {
   claim if fails { identical(self, old self) } else { @has_granted(old self, request) }
 
-  if not @holds.has(request.hold) { fail Refusal.unknown_hold }
+  @check_is_known(request.hold)
   waiting = @waiting_challenges(request.hold)
   if waiting.is_empty() { fail Refusal.nobody_owes }
   own = waiting.filter(at => @challenges[at].deadline < request.until)

@@ -41,13 +41,15 @@ pub spec fn Book.selects(self, selection: Selection, days: Days) -> Bool {
 // Whether a confirmation or a release is about this day. With no `days`, it's about those from
 // today on that the hold owes, if it has ever owed any.
 pub spec fn Book.is_answered(self, selection: Selection, day: Date) -> Bool {
-  if selection.days is none
-      and (@ever_asked.has(selection.hold)
-        or any owed: Date { owed >= @now.date and @is_asked(selection.hold, owed) }) {
+  if selection.days is none and @has_ever_owed(selection.hold) {
     return day >= @now.date and @is_asked(selection.hold, day)
   }
 
   @is_selected(selection, day)
+}
+
+pub spec fn Book.has_ever_owed(self, name: Name) -> Bool {
+  @ever_asked.has(name) or any day: Date { day >= @now.date and @is_asked(name, day) }
 }
 
 // Whether an action asks to give up this hold's day, in the way that its status calls for.
