@@ -30,7 +30,7 @@ pub type Book {
   pub readonly verdicts: List<Verdict> = [],
   pub readonly cancellations: List<Cancellation> = [],
   holds: Map<Name, Entry> = Map(),
-  ever_asked: Set<Name> = Set(),  // The holds that owe an answer, or once did.
+  have_owed: Set<Name> = Set(),  // The holds that owe an answer, or once did.
   is_excerpt: Bool = false,
 }
   // A hold needs the same stages on each of its days, and its entry leaves none of those days out.
@@ -202,34 +202,40 @@ fn Book.act(edit self, action: Action) {
 }
 
 fn Book.owes_answer(self, name: Name, day: Date) -> Bool {
-  @challenges.any(running => running.awaits_answer(@calendar, name, day))
+  claim result == @owes_answer_spec(name, day)
+
+  @challenges.any(running => running.asks(@calendar, name, day))
+}
+
+pub spec fn Book.owes_answer_spec(self, name: Name, day: Date) -> Bool {
+  any running in @challenges { running.asks_spec(@calendar, name, day) }
 }
 
 // Records the holds that owe this challenger an answer. The challenge is forgotten once it's over,
 // but their late or repeated answers with no `days` still have to be refused.
 fn Book.remember_who_owes(edit self, challenger: Name) {
-  claim identical(self, Book { ..old self, ever_asked: @ever_asked })
-  claim every name in old @ever_asked { @ever_asked.has(name) }
+  claim identical(self, Book { ..old self, have_owed: @have_owed })
+  claim every name in old @have_owed { @have_owed.has(name) }
   claim every running in @challenges {
-    running.hold != challenger or running.asks_only(@calendar, @ever_asked)
+    running.hold != challenger or running.asks_only(@calendar, @have_owed)
   }
 
   for at, running in @challenges {
     invariant every done in @challenges[..at] {
-      done.hold != challenger or done.asks_only(@calendar, @ever_asked)
+      done.hold != challenger or done.asks_only(@calendar, @have_owed)
     }
 
     if running.hold != challenger { continue }
-    spec so_far = @ever_asked
+    spec so_far = @have_owed
     for day_at, day in running.remaining.dates {
-      invariant every name in so_far { @ever_asked.has(name) }
+      invariant every name in so_far { @have_owed.has(name) }
       invariant every done in running.remaining.dates[..day_at] {
         every name: Name {
-          not @calendar.on(done).is_undecided_ahead(name, challenger) or @ever_asked.has(name)
+          not @calendar.on(done).is_undecided_ahead(name, challenger) or @have_owed.has(name)
         }
       }
 
-      @ever_asked.extend(@calendar.on(day).undecided_ahead_of(challenger))
+      @have_owed.extend(@calendar.on(day).undecided_ahead_of(challenger))
     }
   }
 }

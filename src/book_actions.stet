@@ -63,13 +63,16 @@ fn Book.challenge(edit self, name: Name, days: Days) {
   claim identical(@calendar, old @calendar)
 
   for day in days.dates {
-    if @challenges.any(own => own.is_pressing(name, day)) { fail Refusal.challenging(day) }
+    if @challenges.any(own => own.presses(name, day)) { fail Refusal.challenging(day) }
 
     // It could otherwise force those ahead to answer, and then escape its win by staying silent.
     if @owes_answer(name, day) { fail Refusal.owes_answer(day) }
   }
 
-  prove every day in days.dates { not @is_asked(name, day) and not @is_challenging(name, day) }
+  prove every day in days.dates {
+    not @owes_answer_spec(name, day) and not @is_challenging(name, day)
+  }
+
   deadline = @direct_deadline(name, days)
   started = Challenge { hold: name, kind: :direct, days, remaining: days, deadline }
   prove @may_start(started)
@@ -102,7 +105,7 @@ fn Book.confirm(edit self, name: Name, days: Days) {
 // The challenges that a hold would make by committing to these days, one for each deadline.
 fn Book.pass_on(self, name: Name, days: [Date]) -> List<Challenge> {
   claim if succeeds {
-    every day in days { @is_asked(name, day) }
+    every day in days { @owes_answer_spec(name, day) }
   }
 
   claim if succeeds {
@@ -117,7 +120,7 @@ fn Book.pass_on(self, name: Name, days: [Date]) -> List<Challenge> {
 
   by_deadline = days.group_by(day => @passed_on_deadline(name, day))
   prove every day in days { @passed_on_deadline(name, day) succeeds }
-  prove every day in days { @is_asked(name, day) }
+  prove every day in days { @owes_answer_spec(name, day) }
   prove every day in days { @calendar.on(day).has(name) }
   prove every deadline, dates in by_deadline {
     dates.size > 0 and every day in dates {

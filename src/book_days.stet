@@ -71,7 +71,7 @@ fn Book.owed_days(self, name: Name) -> Days? {
   claim if succeeds { (result is none) == not @has_ever_owed(name) }
   claim if succeeds and result is some(days) {
     every day: Date {
-      days.dates.has(day) == (day >= @now.date and @is_asked(name, day))
+      days.dates.has(day) == (day >= @now.date and @owes_answer_spec(name, day))
     }
   }
 
@@ -84,7 +84,7 @@ fn Book.owed_days(self, name: Name) -> Days? {
   if not owed.is_empty() { return owed }
 
   // The answer may be meant for a challenge that's over, and so not for the rest of the shoot.
-  if @ever_asked.has(name) { fail Refusal.needs_days }
+  if @have_owed.has(name) { fail Refusal.needs_days }
   none
 }
 

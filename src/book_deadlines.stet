@@ -30,7 +30,7 @@ fn Book.direct_deadline(self, name: Name, days: Days) -> WallTime {
 // When those ahead of a hold would have to answer, if it committed to this day now.
 fn Book.passed_on_deadline(self, name: Name, day: Date) -> WallTime {
   claim if succeeds {
-    @is_asked(name, day)
+    @owes_answer_spec(name, day)
       and @is_due_for_commitment(name, day, result)
       and result <= WallTime.start_of(day)
   }
@@ -39,7 +39,7 @@ fn Book.passed_on_deadline(self, name: Name, day: Date) -> WallTime {
   if @rules.deadline(@now, day) is some(usual) {
     // It waits for the hold's own challenge too, or committing could take back time that it gave.
     return @put_back(usual, other => {
-      other.goes_before(@calendar, name, day) or other.is_pressing(name, day)
+      other.goes_before(@calendar, name, day) or other.presses(name, day)
     })
   }
 

@@ -35,12 +35,12 @@ fn Book.grant(edit self, request: Grant) {
 fn Book.waiting_challenges(self, name: Name) -> List<Int> {
   claim every at in result { 0 <= at < @challenges.size }
   claim every at, running in @challenges {
-    result.has(at) == (running.hold == name and running.asks_anyone(@calendar))
+    result.has(at) == (running.hold == name and running.asks_anyone_spec(@calendar))
   }
 
   var found = List<Int>()
   for at, running in @challenges {
-    if running.hold == name and running.is_waiting(@calendar) { found.push(at) }
+    if running.hold == name and running.asks_anyone(@calendar) { found.push(at) }
   }
 
   found
@@ -52,7 +52,8 @@ fn Book.with_those_behind(self, positions: [Int], due: WallTime) -> List<Int> {
   proved require every at in positions { @is_due_before(at, due) }
   claim every at in positions { result.has(at) }
   claim every at in result {
-    @is_due_before(at, due) and (positions.has(at) or any ahead in result { @holds_up(ahead, at) })
+    @is_due_before(at, due)
+      and (positions.has(at) or any ahead in result { @holds_up_at(ahead, at) })
   }
 
   claim @leaves_none_behind(result, due)
@@ -62,12 +63,13 @@ fn Book.with_those_behind(self, positions: [Int], due: WallTime) -> List<Int> {
     invariant every at in positions { found.has(at) }
     invariant every at in pending { found.has(at) }
     invariant every at in found {
-      @is_due_before(at, due) and (positions.has(at) or any other in found { @holds_up(other, at) })
+      @is_due_before(at, due)
+        and (positions.has(at) or any other in found { @holds_up_at(other, at) })
     }
 
     invariant every done in found {
       pending.has(done) or every at: Int {
-        found.has(at) or not (@is_due_before(at, due) and @holds_up(done, at))
+        found.has(at) or not (@is_due_before(at, due) and @holds_up_at(done, at))
       }
     }
 
@@ -76,14 +78,14 @@ fn Book.with_those_behind(self, positions: [Int], due: WallTime) -> List<Int> {
       invariant every other in pending { found.has(other) }
       invariant every behind in found {
         @is_due_before(behind, due)
-          and (positions.has(behind) or any other in found { @holds_up(other, behind) })
+          and (positions.has(behind) or any other in found { @holds_up_at(other, behind) })
       }
 
       invariant every done in found {
         pending.has(done) or every behind: Int {
           found.has(behind)
             or (done == ahead and behind >= at)
-            or not (@is_due_before(behind, due) and @holds_up(done, behind))
+            or not (@is_due_before(behind, due) and @holds_up_at(done, behind))
         }
       }
 
@@ -101,11 +103,11 @@ fn Book.with_those_behind(self, positions: [Int], due: WallTime) -> List<Int> {
 // Only a challenger itself can put off an answer that it's owed.
 fn Book.check_none_waits_but(self, granter: Name, positions: [Int]) {
   claim succeeds == every at in positions {
-    @challenges[at].hold == granter or not @challenges[at].asks_anyone(@calendar)
+    @challenges[at].hold == granter or not @challenges[at].asks_anyone_spec(@calendar)
   }
 
   waiting = positions.filter(at => {
-    @challenges[at].hold != granter and @challenges[at].is_waiting(@calendar)
+    @challenges[at].hold != granter and @challenges[at].asks_anyone(@calendar)
   })
 
   if waiting.min() is some(oldest) { fail Refusal.waiting_behind(@challenges[oldest].hold) }

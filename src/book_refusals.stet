@@ -43,7 +43,7 @@ fn Book.check_may_cancel(self, name: Name, day: Date) {
 fn Book.check_is_untied(self, name: Name, day: Date) {
   claim if succeeds { not @is_tied_to(name, day) }
 
-  if @challenges.any(own => own.is_pressing(name, day) and own.can_win_all()) {
+  if @challenges.any(own => own.presses(name, day) and own.can_win_all()) {
     fail Refusal.challenging(day)
   }
 }

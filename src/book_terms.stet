@@ -42,14 +42,14 @@ pub spec fn Book.selects(self, selection: Selection, days: Days) -> Bool {
 // today on that the hold owes, if it has ever owed any.
 pub spec fn Book.is_answered(self, selection: Selection, day: Date) -> Bool {
   if selection.days is none and @has_ever_owed(selection.hold) {
-    return day >= @now.date and @is_asked(selection.hold, day)
+    return day >= @now.date and @owes_answer_spec(selection.hold, day)
   }
 
   @is_selected(selection, day)
 }
 
 pub spec fn Book.has_ever_owed(self, name: Name) -> Bool {
-  @ever_asked.has(name) or any day: Date { day >= @now.date and @is_asked(name, day) }
+  @have_owed.has(name) or any day: Date { day >= @now.date and @owes_answer_spec(name, day) }
 }
 
 // Whether an action asks to give up this hold's day, in the way that its status calls for.
@@ -95,7 +95,7 @@ pub spec fn Book.is_tied_to(self, name: Name, day: Date) -> Bool {
 // Whether a hold owes an answer for this day, and its deadline is before `time`.
 pub spec fn Book.is_late_at(self, time: WallTime, name: Name, day: Date) -> Bool {
   any running in @challenges {
-    running.deadline < time and running.asks(@calendar, name, day)
+    running.deadline < time and running.asks_spec(@calendar, name, day)
   }
 }
 
@@ -131,24 +131,20 @@ pub spec fn Book.may_take(self, action: Action, name: Name, day: Date) -> Bool {
 
 pub spec fn Book.may_promise(self, name: Name, day: Date) -> Bool {
   opaque
-  @calendar.on(day).is_first(name) or @is_asked(name, day)
-}
-
-pub spec fn Book.is_asked(self, name: Name, day: Date) -> Bool {
-  any running in @challenges { running.asks(@calendar, name, day) }
+  @calendar.on(day).is_first(name) or @owes_answer_spec(name, day)
 }
 
 // Whether each hold that owes an answer is known to have owed one.
 pub spec fn Book.knows_who_owes(self) -> Bool {
   opaque
   every name: Name {
-    every day: Date { not @is_asked(name, day) or @ever_asked.has(name) }
+    every day: Date { not @owes_answer_spec(name, day) or @have_owed.has(name) }
   }
 }
 
 // The book has forgotten nobody who had owed an answer in `was`, and has missed nobody since.
 pub spec fn Book.keeps_record_of(self, was: Book) -> Bool {
-  (every name in was.ever_asked { @ever_asked.has(name) })
+  (every name in was.have_owed { @have_owed.has(name) })
     and if was.is_orderly() and was.knows_who_owes() { @knows_who_owes() }
 }
 
@@ -234,13 +230,13 @@ pub spec fn Book.follows_grant(self, was: Book, request: Grant) -> Bool {
 // due before then.
 pub spec fn Book.may_grant(self, request: Grant, running: Challenge, deadline: WallTime) -> Bool {
   if running.deadline >= request.until { return deadline == running.deadline }
-  if running.asks_anyone(@calendar) {
+  if running.asks_anyone_spec(@calendar) {
     return deadline == if running.hold == request.hold { request.until } else { running.deadline }
   }
 
   deadline == running.deadline
     or (deadline == request.until and any ahead in @challenges {
-      ahead.deadline < request.until and ahead.is_bound_ahead_of(@calendar, running)
+      ahead.deadline < request.until and ahead.holds_up_spec(@calendar, running)
     })
 }
 
@@ -258,19 +254,19 @@ pub spec fn Book.hurries_nobody(self, was: Book) -> Bool {
 // Each other hold's challenge that's owed an answer is due when it was in `was`.
 pub spec fn Book.delays_only(self, was: Book, granter: Name) -> Bool {
   every running in @challenges {
-    if running.hold != granter and running.asks_anyone(@calendar) {
+    if running.hold != granter and running.asks_anyone_spec(@calendar) {
       any earlier in was.challenges { running.continues(earlier) }
     }
   }
 }
 
 pub spec fn Book.is_challenging(self, name: Name, day: Date) -> Bool {
-  any running in @challenges { running.presses(name, day) }
+  any running in @challenges { running.presses_spec(name, day) }
 }
 
 // Whether a hold has a challenge for this day that's due by `time`.
 pub spec fn Book.is_challenging_by(self, time: WallTime, name: Name, day: Date) -> Bool {
-  any running in @challenges { running.presses(name, day) and running.deadline <= time }
+  any running in @challenges { running.presses_spec(name, day) and running.deadline <= time }
 }
 
 // No hold that was challenging for a day in `was` has a challenge for it that's due any sooner.
@@ -292,7 +288,7 @@ pub spec fn Book.may_start(self, running: Challenge) -> Bool {
     and match running.kind {
       :direct => @is_due_for_challenge(running.hold, running.days, running.deadline)
         and every day in running.days.dates {
-          not @is_asked(running.hold, day) and not @is_challenging(running.hold, day)
+          not @owes_answer_spec(running.hold, day) and not @is_challenging(running.hold, day)
         }
       :passed_on => every day in running.days.dates {
         @is_due_for_commitment(running.hold, day, running.deadline)
@@ -341,11 +337,12 @@ pub spec fn Book.is_put_back(
   usual <= deadline
     and (every ahead in @challenges {
       every day in days {
-        not ahead.is_bound_ahead(@calendar, name, day) or ahead.deadline <= deadline
+        not ahead.goes_before_spec(@calendar, name, day) or ahead.deadline <= deadline
       }
     })
     and (deadline == usual or any ahead in @challenges {
-      ahead.deadline == deadline and any day in days { ahead.is_bound_ahead(@calendar, name, day) }
+      ahead.deadline == deadline
+        and any day in days { ahead.goes_before_spec(@calendar, name, day) }
     })
 }
 
@@ -355,7 +352,7 @@ pub spec fn Book.has_no_overtaking(self) -> Bool {
   every mine in @challenges {
     every other in @challenges {
       every day in mine.days.dates {
-        if mine.would_bind() and other.asks(@calendar, mine.hold, day) {
+        if mine.would_bind() and other.asks_spec(@calendar, mine.hold, day) {
           mine.deadline <= other.deadline
         }
       }

@@ -1,4 +1,7 @@
 // A challenge, from when it's made until it's decided.
+//
+// Here and in the other modules, `f_spec` is what `f` is proved to return. The claims are written
+// with it, and it's kept separate so that one slip can't change both.
 import time { Date }
 import ./calendar { Calendar }
 import ./days { Days, WallTime }
@@ -51,31 +54,9 @@ pub spec fn Challenge.has_won_all(self, calendar: Calendar, today: Date) -> Bool
   every day in @days.dates { day >= today and calendar.on(day).is_first(@hold) }
 }
 
-// Whether it's this hold's challenge, and is still running for this day.
-pub spec fn Challenge.presses(self, name: Name, day: Date) -> Bool {
-  @hold == name and @remaining.dates.has(day)
-}
-
-// Whether it's waiting for this hold's answer about this day.
-pub spec fn Challenge.asks(self, calendar: Calendar, name: Name, day: Date) -> Bool {
-  @remaining.dates.has(day) and calendar.on(day).is_undecided_ahead(name, @hold)
-}
-
-// Whether it may still win all of its days, and is ahead of this hold on this one of them.
-pub spec fn Challenge.is_bound_ahead(self, calendar: Calendar, name: Name, day: Date) -> Bool {
-  @would_bind() and @days.dates.has(day) and calendar.on(day).is_ahead(@hold, name)
-}
-
-// Whether that's so, or it's this hold's own challenge for the day.
+// Whether a challenge that this hold passes on for this day has to wait for this one.
 pub spec fn Challenge.delays_commitment(self, calendar: Calendar, name: Name, day: Date) -> Bool {
-  @is_bound_ahead(calendar, name, day) or @presses(name, day)
-}
-
-// Whether anybody owes it an answer.
-pub spec fn Challenge.asks_anyone(self, calendar: Calendar) -> Bool {
-  any day in @remaining.dates {
-    any name: Name { @asks(calendar, name, day) }
-  }
+  @goes_before_spec(calendar, name, day) or @presses_spec(name, day)
 }
 
 pub spec fn Challenge.asks_only(self, calendar: Calendar, names: Set<Name>) -> Bool {
@@ -84,11 +65,6 @@ pub spec fn Challenge.asks_only(self, calendar: Calendar, names: Set<Name>) -> B
       not calendar.on(day).is_undecided_ahead(name, @hold) or names.has(name)
     }
   }
-}
-
-// Whether it may still win all of its days, and another is challenging from behind for one of them.
-pub spec fn Challenge.is_bound_ahead_of(self, calendar: Calendar, other: Challenge) -> Bool {
-  any day in other.remaining.dates { @is_bound_ahead(calendar, other.hold, day) }
 }
 
 // Whether it asked for this day and had lost none, and the challenger is now bound to them all.
@@ -110,37 +86,65 @@ pub spec fn Challenge.continues(self, earlier: Challenge) -> Bool {
     and every day in @remaining.dates { earlier.remaining.dates.has(day) }
 }
 
-pub fn Challenge.is_pressing(self, name: Name, day: Date) -> Bool {
+// Whether it's this hold's challenge, and is still running for this day.
+pub fn Challenge.presses(self, name: Name, day: Date) -> Bool {
+  claim result == @presses_spec(name, day)
+
   @hold == name and @remaining.has(day)
 }
 
-pub fn Challenge.awaits_answer(self, calendar: Calendar, name: Name, day: Date) -> Bool {
+pub spec fn Challenge.presses_spec(self, name: Name, day: Date) -> Bool {
+  @hold == name and @remaining.dates.has(day)
+}
+
+// Whether this hold owes it an answer for this day.
+pub fn Challenge.asks(self, calendar: Calendar, name: Name, day: Date) -> Bool {
+  claim result == @asks_spec(calendar, name, day)
+
   @remaining.has(day) and calendar.on(day).undecided_ahead_of(@hold).has(name)
 }
 
+pub spec fn Challenge.asks_spec(self, calendar: Calendar, name: Name, day: Date) -> Bool {
+  @remaining.dates.has(day) and calendar.on(day).is_undecided_ahead(name, @hold)
+}
+
 // Whether anybody still owes it an answer.
-pub fn Challenge.is_waiting(self, calendar: Calendar) -> Bool {
-  claim result == @asks_anyone(calendar)
+pub fn Challenge.asks_anyone(self, calendar: Calendar) -> Bool {
+  claim result == @asks_anyone_spec(calendar)
 
   @remaining.dates.any(day => not calendar.on(day).undecided_ahead_of(@hold).is_empty())
+}
+
+pub spec fn Challenge.asks_anyone_spec(self, calendar: Calendar) -> Bool {
+  any day in @remaining.dates {
+    any name: Name { @asks_spec(calendar, name, day) }
+  }
 }
 
 // Whether a challenge from this hold for this day has to wait for this one. It could otherwise take
 // the day from a challenger that's ahead of it, and may still win all of its days.
 pub fn Challenge.goes_before(self, calendar: Calendar, name: Name, day: Date) -> Bool {
-  claim result == @is_bound_ahead(calendar, name, day)
+  claim result == @goes_before_spec(calendar, name, day)
 
   @kind is :direct
     and @remaining.has(day)
-    and calendar.on(day).outranks(@hold, name)
+    and calendar.on(day).is_ahead(@hold, name)
     and @can_win_all()
+}
+
+pub spec fn Challenge.goes_before_spec(self, calendar: Calendar, name: Name, day: Date) -> Bool {
+  @would_bind() and @days.dates.has(day) and calendar.on(day).is_ahead_spec(@hold, name)
 }
 
 // Whether another challenge has to wait for this one, on any of its remaining days.
 pub fn Challenge.holds_up(self, calendar: Calendar, other: Challenge) -> Bool {
-  claim result == @is_bound_ahead_of(calendar, other)
+  claim result == @holds_up_spec(calendar, other)
 
   other.remaining.dates.any(day => @goes_before(calendar, other.hold, day))
+}
+
+pub spec fn Challenge.holds_up_spec(self, calendar: Calendar, other: Challenge) -> Bool {
+  any day in other.remaining.dates { @goes_before_spec(calendar, other.hold, day) }
 }
 
 pub fn Challenge.is_decided(self, calendar: Calendar) -> Bool {

@@ -83,18 +83,9 @@ pub spec fn Line.is_before(self, a: Name, b: Name) -> Bool {
   }
 }
 
-// The same, and they need one of the same stages.
-pub spec fn Line.is_ahead(self, a: Name, b: Name) -> Bool {
-  any j in 0..@places.size {
-    @places[j].hold.name == b and any i in 0..j {
-      @places[i].hold.name == a and are_rivals(@places[i].hold, @places[j].hold)
-    }
-  }
-}
-
 // Whether a challenge from `challenger` would call for this hold's answer.
 pub spec fn Line.is_undecided_ahead(self, name: Name, challenger: Name) -> Bool {
-  @is_tentative(name) and @is_ahead(name, challenger)
+  @is_tentative(name) and @is_ahead_spec(name, challenger)
 }
 
 pub spec fn Line.has_hold(self, hold: Hold) -> Bool {
@@ -120,7 +111,7 @@ pub spec fn Line.is_promised(self, name: Name) -> Bool {
 
 // Whether a hold that was ahead of this one has confirmed the day.
 pub spec fn Line.has_beaten(self, was: Line, name: Name) -> Bool {
-  any winner: Name { was.is_ahead(winner, name) and @is_confirmed(winner) }
+  any winner: Name { was.is_ahead_spec(winner, name) and @is_confirmed(winner) }
 }
 
 // Whether a hold has left the line for any other reason.
@@ -138,7 +129,7 @@ pub spec fn Line.keeps_ranks_of(self, was: Line) -> Bool {
     every b: Name {
       if was.has(b) {
         (not @is_before(a, b) or was.is_before(a, b))
-          and (not @is_ahead(a, b) or was.is_ahead(a, b))
+          and (not @is_ahead_spec(a, b) or was.is_ahead_spec(a, b))
       }
     }
   }
@@ -192,8 +183,8 @@ pub spec fn Line.adds_nobody(self, was: Line) -> Bool {
 // Nobody is confirmed over the head of another hold: all that were ahead of it have left the line.
 pub proof fn only_the_first_is_confirmed(was: Line, now: Line, name: Name, other: Name) {
   require now.is_fair_after(was)
-  claim if now.is_confirmed(name) and was.is_ahead(other, name) {
-    not now.has(other) and not was.is_ahead(name, other)
+  claim if now.is_confirmed(name) and was.is_ahead_spec(other, name) {
+    not now.has(other) and not was.is_ahead_spec(name, other)
   }
 }
 
@@ -233,12 +224,20 @@ pub fn Line.undecided_ahead_of(self, name: Name) -> List<Name> {
     .map(place => place.hold.name)
 }
 
-// Whether both holds are in line, and `a` is ahead of `b` on any of its stages.
-pub fn Line.outranks(self, a: Name, b: Name) -> Bool {
-  claim result == @is_ahead(a, b)
+// Whether both holds are in line, `a` comes before `b`, and they need one of the same stages.
+pub fn Line.is_ahead(self, a: Name, b: Name) -> Bool {
+  claim result == @is_ahead_spec(a, b)
 
   at = @position(b) else return false
   @places[..at].any(place => place.hold.name == a and are_rivals(place.hold, @places[at].hold))
+}
+
+pub spec fn Line.is_ahead_spec(self, a: Name, b: Name) -> Bool {
+  any j in 0..@places.size {
+    @places[j].hold.name == b and any i in 0..j {
+      @places[i].hold.name == a and are_rivals(@places[i].hold, @places[j].hold)
+    }
+  }
 }
 
 // The holds in line that need any of this one's stages, whether it's ahead, behind or on standby.

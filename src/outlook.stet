@@ -26,7 +26,7 @@ pub spec fn lists(listed: [Deadline], name: Name, day: Date, time: WallTime) -> 
 pub spec fn is_announced(listed: [Deadline], book: Book, running: Challenge) -> Bool {
   every name: Name {
     every day: Date {
-      if running.asks(book.calendar, name, day) { lists(listed, name, day, running.deadline) }
+      if running.asks_spec(book.calendar, name, day) { lists(listed, name, day, running.deadline) }
     }
   }
 }

@@ -3,7 +3,7 @@ part of book
 
 proof fn time_asks_nobody(was: Book, now: Book) {
   require now.continues(was) and now.calendar.is_thinned_from(was.calendar)
-  require identical(now.ever_asked, was.ever_asked)
+  require identical(now.have_owed, was.have_owed)
   claim now.keeps_record_of(was)
 }
 
@@ -16,9 +16,9 @@ proof fn only_the_actor_asks(was: Book, now: Book, action: Action) {
     now.starts_only_for(was, action)
   }
 
-  require every name in was.ever_asked { now.ever_asked.has(name) }
+  require every name in was.have_owed { now.have_owed.has(name) }
   require every running in now.challenges {
-    not can_start(action, running) or running.asks_only(now.calendar, now.ever_asked)
+    not can_start(action, running) or running.asks_only(now.calendar, now.have_owed)
   }
 
   claim now.keeps_record_of(was)
@@ -35,7 +35,7 @@ proof fn only_the_actor_asks(was: Book, now: Book, action: Action) {
       every name: Name {
         if was.is_challenging(challenger, day)
             and now.calendar.on(day).is_undecided_ahead(name, challenger) {
-          was.ever_asked.has(name)
+          was.have_owed.has(name)
         }
       }
     }
@@ -45,7 +45,7 @@ proof fn only_the_actor_asks(was: Book, now: Book, action: Action) {
       prove was.calendar.on(day).has(challenger)
       prove now.calendar.on(day).is_fair_after(was.calendar.on(day))
       prove was.calendar.on(day).is_undecided_ahead(name, challenger)
-      prove was.is_asked(name, day)
+      prove was.owes_answer_spec(name, day)
     }
   }
 }

@@ -15,7 +15,7 @@ pub proof fn free_days_change_no_deadline(book: Book, plain: Challenge, padded: 
   spec name = plain.hold
   prove every day in padded.days.dates {
     every ahead in book.challenges {
-      not ahead.is_bound_ahead(book.calendar, name, day) or plain.days.dates.has(day)
+      not ahead.goes_before_spec(book.calendar, name, day) or plain.days.dates.has(day)
     }
   }
 
@@ -42,7 +42,7 @@ proof fn put_back_alike(book: Book, usual: WallTime, plain: Challenge, padded: C
   require every day in plain.days.dates { padded.days.dates.has(day) }
   require every day in padded.days.dates {
     every ahead in book.challenges {
-      not ahead.is_bound_ahead(book.calendar, plain.hold, day) or plain.days.dates.has(day)
+      not ahead.goes_before_spec(book.calendar, plain.hold, day) or plain.days.dates.has(day)
     }
   }
 
@@ -74,7 +74,7 @@ proof fn actions_bring_no_overtaking(was: Book, now: Book, action: Action) {
   prove every mine in now.challenges {
     every other in now.challenges {
       every day in mine.days.dates {
-        if mine.would_bind() and other.asks(now.calendar, mine.hold, day) {
+        if mine.would_bind() and other.asks_spec(now.calendar, mine.hold, day) {
           mine.deadline <= other.deadline
         }
       }
@@ -95,25 +95,25 @@ proof fn falls_due_first(
   require now.keeps_deadlines_of(was) and now.starts_only_for(was, action)
   require now.calendar.is_fair_after(was.calendar) and was.is_orderly()
   require now.challenges.has(mine) and now.challenges.has(other) and mine.days.dates.has(day)
-  claim if mine.would_bind() and other.asks(now.calendar, mine.hold, day) {
+  claim if mine.would_bind() and other.asks_spec(now.calendar, mine.hold, day) {
     mine.deadline <= other.deadline
   }
 
-  if not (mine.would_bind() and other.asks(now.calendar, mine.hold, day)) { return }
+  if not (mine.would_bind() and other.asks_spec(now.calendar, mine.hold, day)) { return }
   prove other.days.dates.has(day)
   prove was.calendar.on(day).has(other.hold)
   prove now.calendar.on(day).is_fair_after(was.calendar.on(day))
-  prove was.calendar.on(day).is_ahead(mine.hold, other.hold)
+  prove was.calendar.on(day).is_ahead_spec(mine.hold, other.hold)
   prove was.calendar.on(day).is_tentative(mine.hold)
   prove mine.hold != other.hold
   if any earlier in was.challenges { other.continues(earlier) } {
-    prove was.is_asked(mine.hold, day)
+    prove was.owes_answer_spec(mine.hold, day)
     prove any earlier in was.challenges { mine.continues(earlier) }
   } else {
     prove was.may_start(other) and can_start(action, other)
     prove any earlier in was.challenges { mine.continues(earlier) }
     prove every ahead in was.challenges {
-      not ahead.is_bound_ahead(was.calendar, other.hold, day) or ahead.deadline <= other.deadline
+      not ahead.goes_before_spec(was.calendar, other.hold, day) or ahead.deadline <= other.deadline
     }
   }
 }

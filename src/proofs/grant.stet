@@ -5,17 +5,18 @@ spec fn Book.is_due_before(self, at: Int, time: WallTime) -> Bool {
   0 <= at < @challenges.size and @challenges[at].deadline < time
 }
 
-spec fn Book.holds_up(self, ahead: Int, behind: Int) -> Bool {
+// `holds_up_spec`, for the challenges at these positions.
+spec fn Book.holds_up_at(self, ahead: Int, behind: Int) -> Bool {
   0 <= ahead < @challenges.size
     and 0 <= behind < @challenges.size
-    and @challenges[ahead].is_bound_ahead_of(@calendar, @challenges[behind])
+    and @challenges[ahead].holds_up_spec(@calendar, @challenges[behind])
 }
 
 // Whether these challenges include each that would overtake one of them, were they due at `time`.
 spec fn Book.leaves_none_behind(self, positions: [Int], time: WallTime) -> Bool {
   every ahead in positions {
     every at: Int {
-      positions.has(at) or not (@is_due_before(at, time) and @holds_up(ahead, at))
+      positions.has(at) or not (@is_due_before(at, time) and @holds_up_at(ahead, at))
     }
   }
 }
@@ -46,14 +47,14 @@ proof fn moving_together_keeps_order(was: Book, now: Book, moved: [Int], due: Wa
   prove every i, mine in now.challenges {
     every j, other in now.challenges {
       every day in mine.days.dates {
-        if mine.would_bind() and other.asks(now.calendar, mine.hold, day) {
+        if mine.would_bind() and other.asks_spec(now.calendar, mine.hold, day) {
           mine.deadline <= other.deadline
         }
       }
     }
   } by {
-    if mine.would_bind() and other.asks(now.calendar, mine.hold, day) {
-      prove was.holds_up(i, j)
+    if mine.would_bind() and other.asks_spec(now.calendar, mine.hold, day) {
+      prove was.holds_up_at(i, j)
       prove was.challenges[i].deadline <= was.challenges[j].deadline
     }
   }
