@@ -77,23 +77,23 @@ pub fn Book.apply(edit self, action: Action) fails Refusal {
   // A confirmed day is only lost by its own hold's cancellation, which never frees a challenger.
   claim @keeps_bookings_of(old self, action)
 
-  // A challenger that has won every day has taken them, and one that still may is still bound.
+  // A challenger that has won every day is bound, and a challenge that has lost none is intact.
   claim if succeeds {
-    @has_bound_winners_of(old self) and @keeps_bonds_of(old self, @now.date)
+    @has_bound_winners_of(old self) and @keeps_intact_challenges_of(old self, @now.date)
   }
 
-  // A new challenge binds its challenger to the days that it asks for, as long as it holds them
-  // all.
+  // A new challenge for the days that were asked for is intact, or already won in full, as long as
+  // the challenger holds them all.
   claim if succeeds and action is :challenge(asked) {
     any days: Days {
       (old self).selects(asked, days)
-        and (@binds(asked.hold, days)
+        and (@is_bound_or_intact(asked.hold, days)
           or any day in days.dates { not @calendar.on(day).has(asked.hold) })
     }
   }
 
   // A hold only loses a day by giving it up, or to a confirmation ahead of it. A challenger can't
-  // give one up while it may still win them all.
+  // give up a day of an intact challenge.
   claim @drops_only_the_willing(old self, action)
 
   // A hold only commits to a day, or is confirmed on it, by its own word or by winning a challenge.
@@ -120,7 +120,7 @@ pub fn Book.apply(edit self, action: Action) fails Refusal {
   // While a hold is challenging for a day, no action brings its deadline for that day forward.
   claim @takes_back_no_time(old self)
 
-  // No challenger that may still win every day has to answer for one before its own deadline.
+  // No hold has to answer for a day of its intact challenge before that challenge's deadline.
   claim if (old self).is_orderly() { @is_orderly() }
 
   // A hold that has ever owed an answer is remembered.

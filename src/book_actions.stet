@@ -149,7 +149,8 @@ fn Book.release(edit self, name: Name, days: Days) {
   claim @calendar.drops_only(old @calendar, name, days)
   claim if succeeds {
     every day in days.dates {
-      not (old self).is_tied_to(name, day) and not (old @calendar).on(day).is_confirmed(name)
+      not (old self).has_intact_challenge(name, day)
+        and not (old @calendar).on(day).is_confirmed(name)
     }
   }
 
@@ -164,7 +165,7 @@ fn Book.cancel(edit self, name: Name, days: Days) {
   claim @calendar.drops_only(old @calendar, name, days)
   claim if succeeds {
     every day in days.dates {
-      not (old self).is_tied_to(name, day) and (old @calendar).on(day).is_confirmed(name)
+      not (old self).has_intact_challenge(name, day) and (old @calendar).on(day).is_confirmed(name)
     }
   }
 

@@ -22,28 +22,28 @@ fn Book.check_may_join(self, hold: Hold, day: Date) {
 
 fn Book.check_may_leave(self, name: Name, day: Date) {
   claim if succeeds {
-    not @is_tied_to(name, day) and not @calendar.on(day).is_confirmed(name)
+    not @has_intact_challenge(name, day) and not @calendar.on(day).is_confirmed(name)
   }
 
   if @calendar.on(day).status(name) is some(:committed | :confirmed) { fail Refusal.binding(day) }
-  @check_is_untied(name, day)
+  @check_no_intact_challenge(name, day)
 }
 
 fn Book.check_may_cancel(self, name: Name, day: Date) {
   claim if succeeds {
-    not @is_tied_to(name, day) and @calendar.on(day).is_confirmed(name)
+    not @has_intact_challenge(name, day) and @calendar.on(day).is_confirmed(name)
   }
 
   line = @calendar.on(day)
   if line.status(name) != :confirmed { fail Refusal.not_confirmed(day) }
   if line.is_final(name) { fail Refusal.bound(day) }
-  @check_is_untied(name, day)
+  @check_no_intact_challenge(name, day)
 }
 
-fn Book.check_is_untied(self, name: Name, day: Date) {
-  claim if succeeds { not @is_tied_to(name, day) }
+fn Book.check_no_intact_challenge(self, name: Name, day: Date) {
+  claim if succeeds { not @has_intact_challenge(name, day) }
 
-  if @challenges.any(own => own.presses(name, day) and own.can_win_all()) {
+  if @challenges.any(own => own.presses(name, day) and own.is_intact()) {
     fail Refusal.challenging(day)
   }
 }

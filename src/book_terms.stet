@@ -1,29 +1,28 @@
 // The terms in which the book's claims are written. None of this is run.
 part of book
 
-// Of the challengers that had lost no day in `was`, each that's now first on all of its days is
-// confirmed on them for good.
+// Each hold whose challenge was intact in `was`, and that's now first on all of its days, is bound.
 pub spec fn Book.has_bound_winners_of(self, was: Book) -> Bool {
   every earlier in was.challenges {
-    if earlier.would_bind() and earlier.has_won_all(@calendar, @now.date) {
+    if earlier.is_intact_spec() and earlier.has_won_all(@calendar, @now.date) {
       @calendar.has_bound(earlier.hold, earlier.days)
     }
   }
 }
 
-// Those challengers are all still bound, unless they have lost a day.
-pub spec fn Book.keeps_bonds_of(self, was: Book, today: Date) -> Bool {
+// Each challenge that was intact in `was` still is, unless it has lost a day or won them all.
+pub spec fn Book.keeps_intact_challenges_of(self, was: Book, today: Date) -> Bool {
   every earlier in was.challenges {
-    if earlier.would_bind() and earlier.is_in_the_running(@calendar, today) {
-      @binds(earlier.hold, earlier.days)
+    if earlier.is_intact_spec() and earlier.is_in_the_running(@calendar, today) {
+      @is_bound_or_intact(earlier.hold, earlier.days)
     }
   }
 }
 
-// Whether a hold is bound to these days, or has a running challenge that would bind it to them.
-pub spec fn Book.binds(self, name: Name, days: Days) -> Bool {
+// Whether a hold is bound to these days, or has an intact challenge for just them.
+pub spec fn Book.is_bound_or_intact(self, name: Name, days: Days) -> Bool {
   @calendar.has_bound(name, days) or any running in @challenges {
-    running.hold == name and running.days == days and running.would_bind()
+    running.hold == name and running.days == days and running.is_intact_spec()
   }
 }
 
@@ -72,23 +71,23 @@ pub spec fn Book.cancels(self, action: Action, name: Name, day: Date) -> Bool {
 }
 
 // Each hold that was confirmed in `was` still is, unless it canceled the day by this action, and
-// neither was bound to take it nor could still have become so by its challenge.
+// neither was bound to take it nor had an intact challenge for it.
 pub spec fn Book.keeps_bookings_of(self, was: Book, action: Action) -> Bool {
   every name: Name {
     every day: Date {
       if was.calendar.on(day).is_confirmed(name) and not @calendar.on(day).is_confirmed(name) {
         was.cancels(action, name, day)
           and not was.calendar.on(day).is_final(name)
-          and not was.is_tied_to(name, day)
+          and not was.has_intact_challenge(name, day)
       }
     }
   }
 }
 
-// Whether a hold has asked for this day, in a challenge that it may still win in full.
-pub spec fn Book.is_tied_to(self, name: Name, day: Date) -> Bool {
+// Whether a hold has an intact challenge that asks for this day, among others.
+pub spec fn Book.has_intact_challenge(self, name: Name, day: Date) -> Bool {
   any running in @challenges {
-    running.hold == name and running.would_bind() and running.days.dates.has(day)
+    running.hold == name and running.is_intact_spec() and running.days.dates.has(day)
   }
 }
 
@@ -110,12 +109,12 @@ pub spec fn Book.drops_only_the_late(self, was: Book, time: WallTime) -> Bool {
 }
 
 // Each hold that has lost a day since `was`, other than to a confirmation ahead of it, gave it up
-// by this action, and no challenge of its own tied it to the day.
+// by this action, and had no intact challenge for it.
 pub spec fn Book.drops_only_the_willing(self, was: Book, action: Action) -> Bool {
   every name: Name {
     every day: Date {
       if @calendar.has_dropped(was.calendar, name, day) {
-        was.gives_up(action, name, day) and not was.is_tied_to(name, day)
+        was.gives_up(action, name, day) and not was.has_intact_challenge(name, day)
       }
     }
   }
@@ -226,7 +225,7 @@ pub spec fn Book.follows_grant(self, was: Book, request: Grant) -> Bool {
 }
 
 // A challenge that's due before `until` becomes due then, if it's the hold's own and somebody owes
-// it an answer. Any other can only do so if it's owed none, and is behind a bound one that's also
+// it an answer. Any other can only do so if it's owed none, and is behind an intact one that's also
 // due before then.
 pub spec fn Book.may_grant(self, request: Grant, running: Challenge, deadline: WallTime) -> Bool {
   if running.deadline >= request.until { return deadline == running.deadline }
@@ -346,13 +345,12 @@ pub spec fn Book.is_put_back(
     })
 }
 
-// While a hold may still win its whole challenge, it owes no answer for one of those days before
-// its own deadline.
+// While a hold's challenge is intact, it owes no answer for one of those days before its deadline.
 pub spec fn Book.has_no_overtaking(self) -> Bool {
   every mine in @challenges {
     every other in @challenges {
       every day in mine.days.dates {
-        if mine.would_bind() and other.asks_spec(@calendar, mine.hold, day) {
+        if mine.is_intact_spec() and other.asks_spec(@calendar, mine.hold, day) {
           mine.deadline <= other.deadline
         }
       }

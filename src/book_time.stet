@@ -9,8 +9,8 @@ pub fn Book.advance_to(edit self, later: WallTime) {
   // Nobody gains a place or passes another hold, and nobody loses a confirmed day.
   claim @calendar.is_thinned_from(old @calendar)
 
-  // A challenger that has won every day has taken them, and one that still may is still bound.
-  claim @has_bound_winners_of(old self) and @keeps_bonds_of(old self, @now.date)
+  // A challenger that has won every day is bound, and a challenge that has lost none is intact.
+  claim @has_bound_winners_of(old self) and @keeps_intact_challenges_of(old self, @now.date)
 
   // A hold only loses a day by missing a deadline, or to a confirmation ahead of it.
   claim @drops_only_the_late(old self, later)
@@ -21,7 +21,7 @@ pub fn Book.advance_to(edit self, later: WallTime) {
   // No deadline moves, and no hold's stages change.
   claim @continues(old self) and @keeps_needs_of(old self)
 
-  // No challenger that may still win every day has to answer for one before its own deadline.
+  // No hold has to answer for a day of its intact challenge before that challenge's deadline.
   claim if (old self).is_orderly() { @is_orderly() }
 
   // A hold that has ever owed an answer is remembered.
@@ -32,7 +32,7 @@ pub fn Book.advance_to(edit self, later: WallTime) {
     invariant @promises_only_to_winners(old self)
       and @drops_only_the_late(old self, later)
       and @continues(old self)
-      and @keeps_bonds_of(old self, later.date)
+      and @keeps_intact_challenges_of(old self, later.date)
     invariant @calendar.is_thinned_from(old @calendar)
 
     spec before = self
@@ -40,7 +40,7 @@ pub fn Book.advance_to(edit self, later: WallTime) {
     @challenges[at].has_expired = true
     @calendar.clear_the_way(@challenges[at].hold, @challenges[at].remaining)
     spec cleared = self
-    proof bonds_carry_over(old self, before, cleared, later.date, later.date)
+    proof intactness_carries_over(old self, before, cleared, later.date, later.date)
     proof lateness_carries_over(old self, before, cleared, later)
     proof wins_carry_over(old self, before, cleared)
     @settle()
@@ -51,7 +51,7 @@ pub fn Book.advance_to(edit self, later: WallTime) {
   @now = later
   spec unsettled = self
   @settle()
-  proof bonds_carry_over(old self, unsettled, self, later.date, later.date)
+  proof intactness_carries_over(old self, unsettled, self, later.date, later.date)
   proof lateness_carries_over(old self, unsettled, self, later)
   proof time_brings_no_overtaking(old self, self)
   proof time_asks_nobody(old self, self)
@@ -67,7 +67,9 @@ fn Book.next_to_expire(self, limit: WallTime) -> Int? {
 // winner, and so decide another challenge.
 fn Book.settle(edit self) {
   claim @now == old @now and @calendar.is_thinned_from(old @calendar)
-  claim @keeps_bonds_of(old self, @now.date) and @is_settled() and @has_challengers_in_line()
+  claim @keeps_intact_challenges_of(old self, @now.date)
+    and @is_settled()
+    and @has_challengers_in_line()
   claim @calendar.drops_nobody(old @calendar) and @continues(old self)
   claim @promises_only_to_winners(old self)
 
@@ -78,7 +80,7 @@ fn Book.settle(edit self) {
 
     spec before = self
     @drop_finished_days()
-    proof bonds_carry_over(old self, before, self, @now.date, @now.date)
+    proof intactness_carries_over(old self, before, self, @now.date, @now.date)
     at = @challenges.find_where(running => running.is_decided(@calendar)) else return
     spec dropped = self
     @end_challenge(at)
@@ -89,7 +91,7 @@ fn Book.settle(edit self) {
 
 fn Book.drop_finished_days(edit self) {
   claim identical(self, Book { ..old self, challenges: @challenges })
-  claim @keeps_bonds_of(old self, @now.date) and @continues(old self)
+  claim @keeps_intact_challenges_of(old self, @now.date) and @continues(old self)
   claim @has_challengers_in_line()
 
   for edit running in @challenges { running.drop_finished_days(@calendar, @now.date) }
@@ -98,12 +100,12 @@ fn Book.drop_finished_days(edit self) {
 fn Book.end_challenge(edit self, at: Int) {
   proved require 0 <= at < @challenges.size and @challenges[at].is_decided(@calendar)
   claim @now == old @now and @calendar.is_thinned_from(old @calendar)
-  claim @keeps_bonds_of(old self, @now.date)
+  claim @keeps_intact_challenges_of(old self, @now.date)
   claim @calendar.drops_nobody(old @calendar) and @continues(old self)
   claim @promises_only_to_winners(old self)
 
   ended = @challenges.remove(at)
   if ended.kind is :passed_on { return }  // It took each day as that came clear.
-  if ended.can_win_all() { @calendar.commit(ended.hold, ended.days, is_final: true) }
+  if ended.is_intact() { @calendar.commit(ended.hold, ended.days, is_final: true) }
   @verdicts.push(Verdict { hold: ended.hold, days: ended.days, won: ended.remaining, at: @now })
 }

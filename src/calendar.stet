@@ -34,7 +34,7 @@ pub spec fn Calendar.adds_only(self, was: Calendar, hold: Hold, days: Days) -> B
   }
 }
 
-// Whether a hold is confirmed on these days, and can't cancel any of them.
+// Whether a hold is bound to these days, which means that it's confirmed and can never cancel them.
 pub spec fn Calendar.has_bound(self, name: Name, days: Days) -> Bool {
   every day in days.dates { @on(day).is_confirmed(name) and @on(day).is_final(name) }
 }

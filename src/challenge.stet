@@ -29,9 +29,15 @@ pub data Verdict { hold: Name, days: Days, won: Days, at: WallTime }
 
 pub fn Verdict.is_binding(self) -> Bool { @won.dates == @days.dates }
 
-pub fn Challenge.can_win_all(self) -> Bool { @remaining.dates == @days.dates }
+// A challenge is intact while it's direct and has lost no day, so that it may still win them all.
+// Its hold isn't bound yet, but will be if it does.
+pub fn Challenge.is_intact(self) -> Bool {
+  claim result == @is_intact_spec()
 
-pub spec fn Challenge.would_bind(self) -> Bool {
+  @kind is :direct and @remaining.dates == @days.dates
+}
+
+pub spec fn Challenge.is_intact_spec(self) -> Bool {
   @kind is :direct and @remaining.dates == @days.dates
 }
 
@@ -82,7 +88,7 @@ pub spec fn Challenge.continues(self, earlier: Challenge) -> Bool {
     and @kind == earlier.kind
     and @days == earlier.days
     and @deadline == earlier.deadline
-    and (not @would_bind() or earlier.would_bind())
+    and (not @is_intact_spec() or earlier.is_intact_spec())
     and every day in @remaining.dates { earlier.remaining.dates.has(day) }
 }
 
@@ -122,18 +128,19 @@ pub spec fn Challenge.asks_anyone_spec(self, calendar: Calendar) -> Bool {
 }
 
 // Whether a challenge from this hold for this day has to wait for this one. It could otherwise take
-// the day from a challenger that's ahead of it, and may still win all of its days.
+// the day from an intact challenge that's ahead of it.
 pub fn Challenge.goes_before(self, calendar: Calendar, name: Name, day: Date) -> Bool {
   claim result == @goes_before_spec(calendar, name, day)
 
+  // `is_intact` compares every day, so the cheaper tests come first.
   @kind is :direct
     and @remaining.has(day)
     and calendar.on(day).is_ahead(@hold, name)
-    and @can_win_all()
+    and @is_intact()
 }
 
 pub spec fn Challenge.goes_before_spec(self, calendar: Calendar, name: Name, day: Date) -> Bool {
-  @would_bind() and @days.dates.has(day) and calendar.on(day).is_ahead_spec(@hold, name)
+  @is_intact_spec() and @days.dates.has(day) and calendar.on(day).is_ahead_spec(@hold, name)
 }
 
 // Whether another challenge has to wait for this one, on any of its remaining days.
@@ -159,7 +166,7 @@ pub fn Challenge.drop_finished_days(edit self, calendar: Calendar, today: Date) 
   proved require @remains_within_its_days()
   claim @continues(old self) and @remains_within_its_days()
   claim every day in @remaining.dates { calendar.on(day).has(@hold) }
-  claim if (old self).would_bind() and @is_in_the_running(calendar, today) { @would_bind() }
+  claim if (old self).is_intact_spec() and @is_in_the_running(calendar, today) { @is_intact_spec() }
 
   @remaining = @remaining.filter(day => {
     status = calendar.on(day).status(@hold) else return false

@@ -68,7 +68,7 @@ pub fn random_step(edit rng: random.Rng, model: Model) -> Step {
   // Challenges should often wait behind one another, and for more than the days that they share.
   shared = all_days.filter(day => {
     model.demands.any(demand => {
-      demand.is_bound and demand.days.has(day) and model.ahead(step.name, day).has(demand.name)
+      demand.is_intact and demand.days.has(day) and model.ahead(step.name, day).has(demand.name)
     })
   })
 
@@ -244,9 +244,9 @@ fn expect_same(book: Book, model: Model) {
     )
 }
 
-// No challenge from behind falls due before that of a hold that may still win all of its days.
+// No challenge from behind falls due before an intact one.
 fn expect_no_overtaking(book: Book) {
-  for mine in book.challenges.filter(running => running.kind is :direct and running.can_win_all()) {
+  for mine in book.challenges.filter(running => running.is_intact()) {
     for sooner in book.challenges.filter(running => running.deadline < mine.deadline) {
       for day in sooner.remaining.dates.filter(day => mine.days.has(day)) {
         for stage in all_stages {

@@ -38,7 +38,7 @@ pub data Demand {
   first_day: Int,
   days: List<Int>,
   due: Int,
-  is_bound: Bool,
+  is_intact: Bool,  // It gets a verdict, and has lost no day.
 }
 
 pub data Ending { name: Name, asked: List<Int>, won: List<Int>, hour: Int, is_bound: Bool }
@@ -125,10 +125,10 @@ pub fn Model.new_due(self, contested: Int, first_day: Int) -> Int? {
   none
 }
 
-// Puts a new demand back to those of the bound holds ahead of it. Returns none if that's too late.
+// Puts a new demand back to those of the intact ones ahead of it. Returns none if that's too late.
 fn Model.in_turn(self, name: Name, days: [Int], usual: Int) -> Int? {
   earlier = @demands.filter(demand => {
-    demand.is_bound
+    demand.is_intact
       and demand.asked.any(day => days.has(day) and @ahead(name, day).has(demand.name))
   })
 
@@ -180,7 +180,7 @@ fn Model.lose(edit self, name: Name, day: Int) {
   for edit demand in @demands {
     if demand.name != name or not demand.days.has(day) { continue }
     demand.days.retain(other => other != day)
-    demand.is_bound = false
+    demand.is_intact = false
   }
 }
 
@@ -204,12 +204,12 @@ fn Model.settle_one(edit self) -> Bool {
 
   at = @demands.find_where(demand => demand.days.all(day => @ahead(demand.name, day).is_empty()))
     else return false
-  Demand { name, asked, days, is_bound, .. } = @demands.remove(at)
+  Demand { name, asked, days, is_intact, .. } = @demands.remove(at)
   if not asked.is_empty() {
-    @endings.push(Ending { name, asked, won: days, hour: @hour, is_bound })
+    @endings.push(Ending { name, asked, won: days, hour: @hour, is_bound: is_intact })
   }
 
-  if is_bound {
+  if is_intact {
     for day in days { @promised.add((name, day)) }
   }
 
@@ -315,7 +315,10 @@ fn Model.enqueue(edit self, name: Name, day: Int) -> Bool {
 fn Model.give_up(edit self, name: Name, days: [Int]) -> Bool {
   for day in days {
     if @promised.has((name, day)) { return false }
-    if @demands.any(own => own.name == name and own.is_bound and own.days.has(day)) { return false }
+    if @demands.any(own => own.name == name and own.is_intact and own.days.has(day)) {
+      return false
+    }
+
     @remove(name, day)
   }
 
@@ -325,7 +328,10 @@ fn Model.give_up(edit self, name: Name, days: [Int]) -> Bool {
 fn Model.call_off(edit self, name: Name, days: [Int]) -> Bool {
   for day in days {
     if not @booked.has((name, day)) or @is_bound(name, day) { return false }
-    if @demands.any(own => own.name == name and own.is_bound and own.days.has(day)) { return false }
+    if @demands.any(own => own.name == name and own.is_intact and own.days.has(day)) {
+      return false
+    }
+
     @remove(name, day)
     for other in @standby(day).filter(other => @takers(other, day).is_empty()) {
       @waiting.swap_remove((other, day))
@@ -355,7 +361,7 @@ fn Model.promise(edit self, name: Name, days: [Int]) -> Bool {
 
   for due, together in waiting {
     first_day = together[0]
-    @demands.push(Demand { name, asked: [], first_day, days: together, due, is_bound: false })
+    @demands.push(Demand { name, asked: [], first_day, days: together, due, is_intact: false })
   }
 
   true
@@ -369,7 +375,7 @@ fn Model.demand(edit self, name: Name, days: [Int]) -> Bool {
   if asking.any(own => own.days.any(day => days.has(day))) { return false }
   usual = @new_due(contested, days[0]) else return false
   due = @in_turn(name, days, usual) else return false
-  @demands.push(Demand { name, asked: days, first_day: days[0], days, due, is_bound: true })
+  @demands.push(Demand { name, asked: days, first_day: days[0], days, due, is_intact: true })
   true
 }
 

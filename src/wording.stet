@@ -61,7 +61,7 @@ fn challenge_line(challenge: Challenge) -> Text {
   days = if challenge.kind is :direct { challenge.days } else { challenge.remaining }
   terms = match challenge.kind {
     :passed_on => "has committed to any day that it wins"
-    :direct if challenge.can_win_all() => "is bound if it wins every day"
+    :direct if challenge.is_intact() => "is bound if it wins every day"
     :direct => "has lost {challenge.days.without(challenge.remaining)}, so it won't be bound"
   }
 

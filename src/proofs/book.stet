@@ -9,19 +9,20 @@ spec fn Book.has_started(self, name: Name, days: Days) -> Bool {
   @challenges.last() is some(newest)
     and newest.hold == name
     and newest.days == days
-    and newest.would_bind()
+    and newest.is_intact_spec()
 }
 
 // A hold that's in the running at the end was in the running throughout, since nobody has joined.
-proof fn bonds_carry_over(first: Book, second: Book, third: Book, then: Date, today: Date) {
-  require second.keeps_bonds_of(first, today) and third.keeps_bonds_of(second, then)
+proof fn intactness_carries_over(first: Book, second: Book, third: Book, then: Date, today: Date) {
+  require second.keeps_intact_challenges_of(first, today)
+    and third.keeps_intact_challenges_of(second, then)
   require then <= today and third.calendar.is_thinned_from(second.calendar)
-  claim third.keeps_bonds_of(first, today)
+  claim third.keeps_intact_challenges_of(first, today)
 }
 
 // A winner's challenge is decided, so it can't be running, which leaves only the confirmation.
 proof fn winners_are_bound(was: Book, now: Book) {
-  require now.keeps_bonds_of(was, now.now.date) and now.is_settled()
+  require now.keeps_intact_challenges_of(was, now.now.date) and now.is_settled()
   claim now.has_bound_winners_of(was)
 }
 

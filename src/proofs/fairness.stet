@@ -74,7 +74,7 @@ proof fn actions_bring_no_overtaking(was: Book, now: Book, action: Action) {
   prove every mine in now.challenges {
     every other in now.challenges {
       every day in mine.days.dates {
-        if mine.would_bind() and other.asks_spec(now.calendar, mine.hold, day) {
+        if mine.is_intact_spec() and other.asks_spec(now.calendar, mine.hold, day) {
           mine.deadline <= other.deadline
         }
       }
@@ -95,11 +95,11 @@ proof fn falls_due_first(
   require now.keeps_deadlines_of(was) and now.starts_only_for(was, action)
   require now.calendar.is_fair_after(was.calendar) and was.is_orderly()
   require now.challenges.has(mine) and now.challenges.has(other) and mine.days.dates.has(day)
-  claim if mine.would_bind() and other.asks_spec(now.calendar, mine.hold, day) {
+  claim if mine.is_intact_spec() and other.asks_spec(now.calendar, mine.hold, day) {
     mine.deadline <= other.deadline
   }
 
-  if not (mine.would_bind() and other.asks_spec(now.calendar, mine.hold, day)) { return }
+  if not (mine.is_intact_spec() and other.asks_spec(now.calendar, mine.hold, day)) { return }
   prove other.days.dates.has(day)
   prove was.calendar.on(day).has(other.hold)
   prove now.calendar.on(day).is_fair_after(was.calendar.on(day))

@@ -47,13 +47,13 @@ proof fn moving_together_keeps_order(was: Book, now: Book, moved: [Int], due: Wa
   prove every i, mine in now.challenges {
     every j, other in now.challenges {
       every day in mine.days.dates {
-        if mine.would_bind() and other.asks_spec(now.calendar, mine.hold, day) {
+        if mine.is_intact_spec() and other.asks_spec(now.calendar, mine.hold, day) {
           mine.deadline <= other.deadline
         }
       }
     }
   } by {
-    if mine.would_bind() and other.asks_spec(now.calendar, mine.hold, day) {
+    if mine.is_intact_spec() and other.asks_spec(now.calendar, mine.hold, day) {
       prove was.holds_up_at(i, j)
       prove was.challenges[i].deadline <= was.challenges[j].deadline
     }
