@@ -41,7 +41,7 @@ pub type Book {
     every place in @calendar.on(day).places { is_listed(@holds, place.hold, day) }
   }
   claim every day: Date {
-    every waiting in @calendar.on(day).standby { is_listed(@holds, waiting.hold, day) }
+    every place in @calendar.on(day).standby { is_listed(@holds, place.hold, day) }
   }
   // A challenge never gains a day, and its answers are due by the time that its first day begins.
   claim every running in @challenges {

@@ -93,11 +93,11 @@ fn Book.confirm(edit self, name: Name, days: Days) {
 
   claim @calendar.drops_nobody(old @calendar)
 
-  waiting = days.dates.filter(day => {
+  not_first = days.dates.filter(day => {
     @calendar.on(day).status(name) == :tentative and not @calendar.on(day).is_first(name)
   })
 
-  passed_on = @pass_on(name, waiting)
+  passed_on = @pass_on(name, not_first)
   @calendar.commit(name, days, is_final: not @rules.cancellations)
   @challenges.extend(passed_on)
 }
@@ -170,11 +170,11 @@ fn Book.cancel(edit self, name: Name, days: Days) {
   }
 
   for day in days.dates { @check_may_cancel(name, day) }
-  waiting = days.dates.map(day => (day, copy @calendar.on(day).standby))
+  standby = days.dates.map(day => (day, copy @calendar.on(day).standby))
   @calendar.cancel(name, days, @rules.max_holds)
 
   var moved = Map<Position, List<Date>>()
-  for (day, places) in waiting {
+  for (day, places) in standby {
     for place in places {
       position = position_in(@calendar.on(day), place.hold.name)
       if not position.standby { moved.get_or_insert(position, []).push(day) }

@@ -13,7 +13,7 @@ pub fn Book.excerpt(self, name: Name, days: Days) -> Book {
     invariant every known, entry in holds { identical(@holds.get(known), some(entry)) }
     invariant every done in reached[..at] {
       (every place in calendar.on(done).places { holds.has(place.hold.name) })
-        and every waiting in calendar.on(done).standby { holds.has(waiting.hold.name) }
+        and every place in calendar.on(done).standby { holds.has(place.hold.name) }
     }
 
     spec so_far = holds

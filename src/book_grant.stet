@@ -5,13 +5,13 @@ fn Book.grant(edit self, request: Grant) {
   claim if fails { identical(self, old self) } else { @has_granted(old self, request) }
 
   @check_is_known(request.hold)
-  waiting = @waiting_challenges(request.hold)
-  if waiting.is_empty() { fail Refusal.nobody_owes }
-  own = waiting.filter(at => @challenges[at].deadline < request.until)
+  asking = @asking_challenges(request.hold)
+  if asking.is_empty() { fail Refusal.nobody_owes }
+  own = asking.filter(at => @challenges[at].deadline < request.until)
   if own.is_empty() { fail Refusal.no_more_time }
   @check_may_fall_due(own, request.until)
   moved = @with_those_behind(own, request.until)
-  @check_none_waits_but(request.hold, moved)
+  @check_none_asks_but(request.hold, moved)
   @check_may_fall_due(moved, request.until)
   prove every at, running in @challenges {
     @may_grant(request, running, if moved.has(at) { request.until } else { running.deadline })
@@ -32,7 +32,7 @@ fn Book.grant(edit self, request: Grant) {
 }
 
 // The positions of a hold's challenges to which somebody still owes an answer.
-fn Book.waiting_challenges(self, name: Name) -> List<Int> {
+fn Book.asking_challenges(self, name: Name) -> List<Int> {
   claim every at in result { 0 <= at < @challenges.size }
   claim every at, running in @challenges {
     result.has(at) == (running.hold == name and running.asks_anyone_spec(@calendar))
@@ -101,16 +101,16 @@ fn Book.with_those_behind(self, positions: [Int], due: WallTime) -> List<Int> {
 }
 
 // Only a challenger itself can put off an answer that it's owed.
-fn Book.check_none_waits_but(self, granter: Name, positions: [Int]) {
+fn Book.check_none_asks_but(self, granter: Name, positions: [Int]) {
   claim succeeds == every at in positions {
     @challenges[at].hold == granter or not @challenges[at].asks_anyone_spec(@calendar)
   }
 
-  waiting = positions.filter(at => {
+  asking = positions.filter(at => {
     @challenges[at].hold != granter and @challenges[at].asks_anyone(@calendar)
   })
 
-  if waiting.min() is some(oldest) { fail Refusal.waiting_behind(@challenges[oldest].hold) }
+  if asking.min() is some(oldest) { fail Refusal.waiting_behind(@challenges[oldest].hold) }
 }
 
 // Every day that these challenges asked for counts, even one that has since been won or lost.

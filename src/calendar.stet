@@ -28,8 +28,8 @@ pub spec fn Calendar.adds_only(self, was: Calendar, hold: Hold, days: Days) -> B
     (every place in @on(day).places {
       was.on(day).has_hold(place.hold) or (place.hold == hold and days.dates.has(day))
     })
-      and every waiting in @on(day).standby {
-        was.on(day).knows(waiting.hold) or (waiting.hold == hold and days.dates.has(day))
+      and every place in @on(day).standby {
+        was.on(day).knows(place.hold) or (place.hold == hold and days.dates.has(day))
       }
   }
 }
@@ -124,14 +124,14 @@ pub fn Calendar.days(self) -> Days {
 pub fn Calendar.only(self, kept: Map<Date, Set<Name>>) -> Calendar {
   claim every day: Date {
     (every place in result.on(day).places { @on(day).places.has(place) })
-      and every waiting in result.on(day).standby { @on(day).standby.has(waiting) }
+      and every place in result.on(day).standby { @on(day).standby.has(place) }
   }
 
   var lines = Map<Date, Line>()
   for day, names in kept {
     invariant every done, line in lines {
       (every place in line.places { @on(done).places.has(place) })
-        and every waiting in line.standby { @on(done).standby.has(waiting) }
+        and every place in line.standby { @on(done).standby.has(place) }
     }
 
     lines[day] = @on(day).only(names)

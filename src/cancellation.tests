@@ -140,7 +140,7 @@ test "coming back revives neither a commitment nor a challenge" {
 fn standby_for_three_days(book: Book) -> List<Text> { [1, 2, 3].map(day => standby(book, day)) }
 
 // b and c are on standby for March 1 and 2, and in line for March 3.
-fn waiting_for_a_booking() -> Book {
+fn behind_a_booking() -> Book {
   lenient([
     hold("a", "A", [1, 2]),
     confirm("a"),
@@ -150,14 +150,14 @@ fn waiting_for_a_booking() -> Book {
 }
 
 test "a request goes on standby for its taken days, and asking again keeps the turn" {
-  var book = waiting_for_a_booking()
+  var book = behind_a_booking()
   book.apply(each(extend("b", [1, 2]), shift("b", [1, 2, 3])))
   expect first_three_days(book) == ["a!", "a!", "b c"]
   expect standby_for_three_days(book) == ["b c", "b c", ""]
 }
 
 test "standby isn't limited, but a bound hold's day is still refused" {
-  var book = waiting_for_a_booking()
+  var book = behind_a_booking()
   again = NewHold { hold: "again", production: "a", stages: ["A"], days: helpers.in_march([1]) }
   for action in [hold("d", "A", [1]), Action.hold(again)] { book.apply(action) }
   expect standby(book, 1) == "b c d again"
@@ -166,7 +166,7 @@ test "standby isn't limited, but a bound hold's day is still refused" {
 }
 
 test "a release or a shift gives up standby" {
-  var book = waiting_for_a_booking()
+  var book = behind_a_booking()
   (action, left) =
     each((release("b", [1]), "c,b c,"), (release("b"), "c,c,"), (shift("b", [2, 4]), "c,b c,"))
   book.apply(action)
@@ -174,7 +174,7 @@ test "a release or a shift gives up standby" {
 }
 
 test "a release with no days keeps standby once the hold has owed an answer" {
-  var book = waiting_for_a_booking()
+  var book = behind_a_booking()
   for action in [challenge("c"), release("b")] { book.apply(action) }
   expect standby_for_three_days(book) == ["b c", "b c", ""]
   expect book.apply(release("b")) fails :needs_days
@@ -183,7 +183,7 @@ test "a release with no days keeps standby once the hold has owed an answer" {
 }
 
 test "a standby day isn't held, and one that has passed can't be asked for" {
-  var book = waiting_for_a_booking()
+  var book = behind_a_booking()
   expect book.apply(each(confirm("b", [1]), challenge("b", [1]), cancel("b", [1]))) fails :not_held(
     _
   )

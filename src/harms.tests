@@ -50,7 +50,7 @@ fn debts(book: Book) -> Map<Debt, WallTime> {
   found
 }
 
-test "nothing brings forward the deadline of an answer that a challenger is waiting for" {
+test "nothing brings forward the deadline of an answer that's owed to a challenger" {
   set_time_limit(120s)
   var trial = Trial(each(0..1000), cancellations: each(false, true))
   for _ in 0..50 {

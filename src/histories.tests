@@ -109,14 +109,14 @@ pub fn random_step(edit rng: random.Rng, model: Model) -> Step {
     return Step { ..step, verb, days: taken.filter(_ => rng.below(3) != 0) }
   }
 
-  waiting = all_days.filter(day => {
+  not_first = all_days.filter(day => {
     model.due(step.name, day) is not none and not model.ahead(step.name, day).is_empty()
   })
 
-  if waiting.is_empty() or rng.below(3) == 0 {
+  if not_first.is_empty() or rng.below(3) == 0 {
     step
   } else {
-    Step { ..step, verb: :confirm, days: waiting }
+    Step { ..step, verb: :confirm, days: not_first }
   }
 }
 

@@ -71,7 +71,7 @@ pub spec fn Report.shows(self, book: Book) -> Bool {
     and every stage: Name { cover(@orders, book, stage) }
 }
 
-// Whether the report lists every answer that the book's challenges are waiting for.
+// Whether the report lists every answer that's owed to the book's challenges.
 pub spec fn Report.warns_all_in(self, book: Book) -> Bool {
   every running in book.challenges {
     outlook.is_announced(@choices.map(open => open.deadline), book, running)

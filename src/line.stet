@@ -2,7 +2,7 @@
 //
 // A day has one line for the whole studio, and a stage's order is the part of it that needs that
 // stage. So two holds that share several stages are in the same order on all of them, and can never
-// each be waiting for the other.
+// each be ahead of the other.
 import ./studio { Name, Positive }
 
 // A production's request for some stages, which it needs together.
@@ -12,7 +12,7 @@ pub type Status =
   | tentative
   | committed  // Has promised to take the day, as soon as nobody is ahead of it.
   | confirmed
-  | standby  // Isn't in line, and waits for a cancellation.
+  | standby  // Isn't in line, but may come back after a cancellation.
 
 pub data Place {
   hold: Frozen<Hold>,
@@ -43,8 +43,8 @@ pub type Line {
       and (place.status is :confirmed or place.is_final == (place.status is :committed))
   }
   // A hold is only on standby while one of its stages is taken, and none of them for good.
-  claim every waiting in @standby {
-    waiting.status is :standby and may_wait(@places, waiting.hold)
+  claim every place in @standby {
+    place.status is :standby and may_be_on_standby(@places, place.hold)
   }
   // It's there once, and in its turn.
   claim every i, a in @standby {
@@ -54,9 +54,9 @@ pub type Line {
     every i in 0..j { @standby[i].turn <= @standby[j].turn }
   }
   claim (every place in @places { place.turn < @next_turn })
-    and every waiting in @standby { waiting.turn < @next_turn }
+    and every place in @standby { place.turn < @next_turn }
 
-spec fn may_wait(places: [Place], hold: Hold) -> Bool {
+spec fn may_be_on_standby(places: [Place], hold: Hold) -> Bool {
   (any place in places { place.status is :confirmed and are_rivals(place.hold, hold) })
     and every place in places {
       place.hold.name != hold.name
@@ -94,11 +94,11 @@ pub spec fn Line.has_hold(self, hold: Hold) -> Bool {
 
 // Whether a hold is in line or on standby.
 pub spec fn Line.knows(self, hold: Hold) -> Bool {
-  @has_hold(hold) or any waiting in @standby { waiting.hold == hold }
+  @has_hold(hold) or any place in @standby { place.hold == hold }
 }
 
 // Whether both holds are on standby, and `a` has the earlier turn.
-pub spec fn Line.waits_before(self, a: Name, b: Name) -> Bool {
+pub spec fn Line.is_before_on_standby(self, a: Name, b: Name) -> Bool {
   any j in 0..@standby.size {
     @standby[j].hold.name == b and any i in 0..j { @standby[i].hold.name == a }
   }
@@ -138,7 +138,7 @@ pub spec fn Line.keeps_ranks_of(self, was: Line) -> Bool {
 // Nobody has come back from standby ahead of an earlier turn.
 pub spec fn Line.keeps_turns_of(self, was: Line) -> Bool {
   every a: Name {
-    every b: Name { not (was.waits_before(a, b) and @is_before(b, a)) }
+    every b: Name { not (was.is_before_on_standby(a, b) and @is_before(b, a)) }
   }
 }
 
@@ -170,14 +170,14 @@ pub spec fn Line.is_fair_after(self, was: Line) -> Bool {
 pub spec fn Line.is_thinned_from(self, was: Line) -> Bool {
   @is_fair_after(was)
     and (every place in @places { was.has_hold(place.hold) })
-    and (every waiting in @standby { was.knows(waiting.hold) })
+    and (every place in @standby { was.knows(place.hold) })
     and every name: Name { not was.is_confirmed(name) or @is_confirmed(name) }
 }
 
 // Whether each hold that's in line or on standby was one or the other in `was`.
 pub spec fn Line.adds_nobody(self, was: Line) -> Bool {
   (every place in @places { was.knows(place.hold) })
-    and every waiting in @standby { was.knows(waiting.hold) }
+    and every place in @standby { was.knows(place.hold) }
 }
 
 // Nobody is confirmed over the head of another hold: all that were ahead of it have left the line.
@@ -253,7 +253,7 @@ pub fn Line.rivals_of(self, name: Name) -> List<Name> {
 // The line with just these holds in it, or on standby for one of them.
 pub fn Line.only(self, names: Set<Name>) -> Line {
   claim every place in result.places { @places.has(place) }
-  claim every waiting in result.standby { @standby.has(waiting) }
+  claim every place in result.standby { @standby.has(place) }
 
   kept = Line { places: @places.filter(place => names.has(place.hold.name)), next_turn: @next_turn }
   standby = @standby.filter(place => names.has(place.hold.name) and kept.is_taken_from(place.hold))
@@ -277,7 +277,7 @@ pub fn Line.is_taken_from(self, hold: Hold) -> Bool {
     and not @has(hold.name)
 }
 
-// The same, and that confirmation is final, so there's nothing to wait for.
+// The same, and that confirmation is final, so there's no standby.
 pub fn Line.is_closed_to(self, hold: Hold) -> Bool {
   @places.any(
     place => place.status is :confirmed and place.is_final and are_rivals(place.hold, hold)
@@ -300,7 +300,7 @@ pub fn Line.join(edit self, hold: Frozen<Hold>) {
     @has(hold.name)
   }
 
-  claim every waiting in @standby { waiting.hold == hold or (old self).knows(waiting.hold) }
+  claim every place in @standby { place.hold == hold or (old self).knows(place.hold) }
   claim every place in @places { place.hold == hold or (old self).has_hold(place.hold) }
   claim every name: Name { @has(name) or not (old self).has(name) }
   claim every name: Name { not @has_new_promise(old self, name) }
@@ -340,8 +340,8 @@ pub fn Line.clear_the_way(edit self, name: Name) {
   @honor_commitments()
 }
 
-// Commits a hold to the day, which confirms it at once if it's first. A commitment that has to wait
-// is always final, since it forces those ahead to answer.
+// Commits a hold to the day, which confirms it at once if it's first. If it isn't, that's always
+// final, since it forces those ahead to answer.
 pub fn Line.commit(edit self, name: Name, is_final: Bool) {
   claim @is_thinned_from(old self)
   claim if (old self).is_first(name) { @is_confirmed(name) and (not is_final or @is_final(name)) }
@@ -366,16 +366,16 @@ pub fn Line.cancel(edit self, name: Name, max_holds: Positive?) {
   claim every other: Name { not @has_new_promise(old self, other) }
   claim every other: Name { other == name or not @has_dropped(old self, other) }
 
-  waiting = replace(edit @standby, [])
+  was_on_standby = replace(edit @standby, [])
   @places.retain(place => place.hold.name != name or place.is_final)
   spec stayed = @places
-  for at, place in waiting {
+  for at, place in was_on_standby {
     invariant stayed.is_prefix_of(@places)
     invariant every back in @places[stayed.size..] {
-      back.status is :tentative and any done in waiting[..at] { done.hold == back.hold }
+      back.status is :tentative and any done in was_on_standby[..at] { done.hold == back.hold }
     }
 
-    invariant every still in @standby { waiting[..at].has(still) }
+    invariant every still in @standby { was_on_standby[..at].has(still) }
     invariant @keeps_turns_of(old self)
 
     prove not @has_turn(place.hold.name)

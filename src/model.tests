@@ -52,8 +52,8 @@ pub data Model {
   promised: Set<(Name, Int)> = Set(),
   booked: Set<(Name, Int)> = Set(),
   committed: Set<(Name, Int)> = Set(),  // The promises that were made while somebody was ahead.
-  waiting: Set<(Name, Int)> = Set(),    // Those on standby.
-  arrivals: List<(Name, Int)> = [],     // Every time that a hold has taken a turn for a day.
+  on_standby: Set<(Name, Int)> = Set(),
+  arrivals: List<(Name, Int)> = [],  // Every time that a hold has taken a turn for a day.
   have_owed: Set<Name> = Set(),
   demands: List<Demand> = [],
   endings: List<Ending> = [],
@@ -89,12 +89,12 @@ fn Model.takers(self, name: Name, day: Int) -> List<Name> {
   @needs[name].flat_map(stage => @queue(stage, day).filter(n => @booked.has((n, day))))
 }
 
-fn Model.may_wait(self, name: Name, day: Int) -> Bool {
+fn Model.may_be_on_standby(self, name: Name, day: Int) -> Bool {
   @rules.cancellations and not @takers(name, day).any(taker => @is_bound(taker, day))
 }
 
 pub fn Model.standby(self, day: Int) -> List<Name> {
-  names = @needs.keys().filter(name => @waiting.has((name, day)))
+  names = @needs.keys().filter(name => @on_standby.has((name, day)))
   names.sorted_by(name => {
     @arrivals.find_last_where(arrival => arrival == (name, day)) else panic("it has had a turn")
   })
@@ -172,7 +172,7 @@ fn Model.remove(edit self, name: Name, day: Int) {
   @promised.swap_remove((name, day))
   @booked.swap_remove((name, day))
   @committed.swap_remove((name, day))
-  @waiting.swap_remove((name, day))
+  @on_standby.swap_remove((name, day))
   @lose(name, day)
 }
 
@@ -192,14 +192,14 @@ fn Model.settle_one(edit self) -> Bool {
     for other in @needs.keys() {
       if not @ahead(other, day).has(name) { continue }
       @remove(other, day)
-      @waiting.add((other, day))
+      @on_standby.add((other, day))
     }
 
     return true
   }
 
-  for (name, day) in @waiting.keys() {
-    if not @may_wait(name, day) { @waiting.swap_remove((name, day)) }
+  for (name, day) in @on_standby.keys() {
+    if not @may_be_on_standby(name, day) { @on_standby.swap_remove((name, day)) }
   }
 
   at = @demands.find_where(demand => demand.days.all(day => @ahead(demand.name, day).is_empty()))
@@ -259,8 +259,8 @@ fn Model.allows(edit self, step: Step) -> Bool {
   }
 
   held = all_days.filter(day => @holds(name, day) and not @is_past(day))
-  waited_for = all_days.filter(day => @waiting.has((name, day)) and not @is_past(day))
-  own = if step.verb is :release | :shift { held + waited_for } else { copy held }
+  standby_days = all_days.filter(day => @on_standby.has((name, day)) and not @is_past(day))
+  own = if step.verb is :release | :shift { held + standby_days } else { copy held }
   owing = all_days.filter(day => @due(name, day) is not none)
   chosen = if not step.days.is_empty() {
     copy step.days
@@ -291,8 +291,8 @@ fn Model.line_up(edit self, name: Name, days: [Int]) -> Bool {
     if @takers(name, day).is_empty() {
       if not @enqueue(name, day) { return false }
     } else {
-      if not @may_wait(name, day) { return false }
-      if @waiting.add((name, day)) { @arrivals.push((name, day)) }
+      if not @may_be_on_standby(name, day) { return false }
+      if @on_standby.add((name, day)) { @arrivals.push((name, day)) }
     }
   }
 
@@ -334,7 +334,7 @@ fn Model.call_off(edit self, name: Name, days: [Int]) -> Bool {
 
     @remove(name, day)
     for other in @standby(day).filter(other => @takers(other, day).is_empty()) {
-      @waiting.swap_remove((other, day))
+      @on_standby.swap_remove((other, day))
       _ = @enqueue(other, day)
     }
   }
@@ -343,7 +343,7 @@ fn Model.call_off(edit self, name: Name, days: [Int]) -> Bool {
 }
 
 fn Model.promise(edit self, name: Name, days: [Int]) -> Bool {
-  var waiting = Map<Int, List<Int>>()
+  var by_due = Map<Int, List<Int>>()
   for day in days {
     if not @promised.has((name, day)) and not @ahead(name, day).is_empty() {
       all_know = @ahead(name, day).all(n => @promised.has((n, day)) or @due(n, day) is not none)
@@ -352,14 +352,14 @@ fn Model.promise(edit self, name: Name, days: [Int]) -> Bool {
       var due = @in_turn(name, [day], usual else start_of(day)) else return false
       given = @demands.filter(own => own.name == name and own.days.has(day)).map(own => own.due)
       due = max(due, given.max() else due)
-      waiting.get_or_insert(due, []).push(day)
+      by_due.get_or_insert(due, []).push(day)
       @committed.add((name, day))
     }
 
     @promised.add((name, day))
   }
 
-  for due, together in waiting {
+  for due, together in by_due {
     first_day = together[0]
     @demands.push(Demand { name, asked: [], first_day, days: together, due, is_intact: false })
   }

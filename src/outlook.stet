@@ -22,7 +22,7 @@ pub spec fn lists(listed: [Deadline], name: Name, day: Date, time: WallTime) -> 
   }
 }
 
-// Whether every answer that a challenge is waiting for is listed.
+// Whether every answer that's owed to a challenge is listed.
 pub spec fn is_announced(listed: [Deadline], book: Book, running: Challenge) -> Bool {
   every name: Name {
     every day: Date {

@@ -28,7 +28,7 @@ fn expect_effects(effects: Effects, before: Model, after: Model, only: Set<(Name
     for day in all_days {
       if only is some(shown) and not shown.has((name, day)) { continue }
       standing = standing_in(after, name, day)
-      standby = after.waiting.has((name, day)) and not before.waiting.has((name, day))
+      standby = after.on_standby.has((name, day)) and not before.on_standby.has((name, day))
       if standby or standing != standing_in(before, name, day) {
         changes += 1
         expect effects.changes.any(change => {
@@ -248,7 +248,7 @@ test "a replay reports how the model stood at that time, whatever came later" {
 fn told_of(days: [Int], before: Model, after: Model) -> List<Change> {
   var told = List<Change>()
   for day in days {
-    for name in before.standby(day).filter(name => not after.waiting.has((name, day))) {
+    for name in before.standby(day).filter(name => not after.on_standby.has((name, day))) {
       standing = standing_in(after, name, day)
       if told.find_where(known => known.hold == name and known.standing == standing) is some(at) {
         told[at].days = Days.of(told[at].days.dates + [date(day)])
@@ -263,7 +263,7 @@ fn told_of(days: [Int], before: Model, after: Model) -> List<Change> {
 
 test "each cancellation is reported, with those who came back or were put out" {
   set_time_limit(120s)
-  var came_back = 0, put_out = 0, kept_waiting = 0
+  var came_back = 0, put_out = 0, kept_on_standby = 0
   for seed in 0..2000 {
     var trial = Trial(seed, cancellations: true), expected = List<Cancellation>()
     for _ in 0..60 {
@@ -283,11 +283,11 @@ test "each cancellation is reported, with those who came back or were put out" {
       expected.push(Cancellation { at, hold: asked.hold, days: helpers.in_march(days), changes })
       came_back += changes.count(moved => moved.standing is not none)
       put_out += changes.count(moved => moved.standing is none)
-      kept_waiting += days.sum(day => after.standby(day).size)
+      kept_on_standby += days.sum(day => after.standby(day).size)
     }
 
     expect Report.of(trial.book).cancellations == expected
   }
 
-  expect came_back >= 1000 and put_out >= 200 and kept_waiting >= 200
+  expect came_back >= 1000 and put_out >= 200 and kept_on_standby >= 200
 }

@@ -18,20 +18,20 @@ test "a commitment isn't said to be challenging for days that it has already los
     == "both is challenging for 2027-03-03, and has committed to any day that it wins"
 }
 
-test "a hold's commitments are reported for just the days on which the model has it waiting" {
+test "a hold's commitments are reported for just the days that the model has as undecided" {
   set_time_limit(120s)
   var trial = Trial(each(0..1000), cancellations: each(false, true))
   for _ in 0..60 {
     trial.take_random_step()
     model = trial.model
     for name, _ in model.needs {
-      waiting = all_days.filter(day => {
+      undecided = all_days.filter(day => {
         model.promised.has((name, day)) and not model.booked.has((name, day))
       })
 
       own = trial.book.challenges.filter(one => one.hold == name and one.kind is :passed_on)
-      expect own.flat_map(printed_days).sorted() == in_march(waiting).dates
-      expect own.flat_map(running => running.remaining.dates).sorted() == in_march(waiting).dates
+      expect own.flat_map(printed_days).sorted() == in_march(undecided).dates
+      expect own.flat_map(running => running.remaining.dates).sorted() == in_march(undecided).dates
     }
   }
 }
