@@ -9,9 +9,10 @@ part book_refusals
 part book_terms
 part book_time
 part proofs/answers
-part proofs/book
 part proofs/fairness
 part proofs/grant
+part proofs/losses
+part proofs/winners
 
 import time { Date }
 import ./calendar { Calendar }

@@ -1,4 +1,4 @@
-// Why a challenger that wins all of its days is bound to take them.
+// Why a challenger that wins all of its days is bound to take them, and a partial win binds nobody.
 part of book
 
 spec fn Book.is_settled(self) -> Bool {
@@ -26,25 +26,9 @@ proof fn winners_are_bound(was: Book, now: Book) {
   claim now.has_bound_winners_of(was)
 }
 
-// A hold that's late for a deadline already owed that answer, since nobody has joined or moved up.
-proof fn lateness_carries_over(first: Book, second: Book, third: Book, time: WallTime) {
-  require second.calendar.is_thinned_from(first.calendar) and second.continues(first)
-  require third.calendar.is_thinned_from(second.calendar)
-  require second.drops_only_the_late(first, time) and third.drops_only_the_late(second, time)
-  claim third.drops_only_the_late(first, time)
-
-  calendar.drops_add_up(first.calendar, second.calendar, third.calendar)
-}
-
 // A challenge that has lost no day had lost none before, and a confirmed day stays confirmed.
 proof fn wins_carry_over(first: Book, second: Book, third: Book) {
   require second.continues(first) and third.calendar.is_thinned_from(second.calendar)
   require second.promises_only_to_winners(first) and third.promises_only_to_winners(second)
   claim third.promises_only_to_winners(first)
-}
-
-// Nobody is ahead of a confirmed hold, so it can only have lost the day by giving it up.
-proof fn only_canceling_ends_a_booking(was: Book, now: Book, action: Action) {
-  require now.calendar.is_fair_after(was.calendar) and now.drops_only_the_willing(was, action)
-  claim now.keeps_bookings_of(was, action)
 }
