@@ -1,15 +1,17 @@
-import ./helpers { at, book_of, confirm, extend, hold, in_march, march, order, release, shift }
+import ./helpers {
+  at, book_of, confirm, extend, first_three_days, hold, in_march, march, order, release, shift,
+}
 
 test "an extension keeps its rank on the old days, and goes last on the new ones" {
   book = book_of([hold("a", "A", [1]), hold("b", "A", [1, 2]), extend("a", [1, 2, 3])])
-  expect [1, 2, 3].map(day => order(book, "A", day)) == ["a b", "b a", "a"]
+  expect first_three_days(book) == ["a b", "b a", "a"]
 }
 
 test "a shift keeps its rank only where the dates overlap" {
   var book = book_of([hold("a", "A", [1, 2]), hold("b", "A", [1, 2, 3]), shift("a", [2, 3])])
-  expect [1, 2, 3].map(day => order(book, "A", day)) == ["b", "a b", "b a"]
+  expect first_three_days(book) == ["b", "a b", "b a"]
   book.apply(shift("a", [1, 2]))
-  expect [1, 2, 3].map(day => order(book, "A", day)) == ["b a", "a b", "b"]
+  expect first_three_days(book) == ["b a", "a b", "b"]
 }
 
 test "a hold has to be first on all of its stages to confirm" {
@@ -29,13 +31,13 @@ test "a confirmed day is final, but the hold's other days aren't" {
   expect book.apply(shift("a", [2, 3])) fails :binding(_)
   book.apply(confirm("a", [1]))
   book.apply(release("a"))
-  expect [1, 2, 3].map(day => order(book, "A", day)) == ["a!", "", ""]
+  expect first_three_days(book) == ["a!", "", ""]
 }
 
 test "a refused shift keeps its old days" {
   var book = book_of([hold("a", "A", [1]), hold("b", "A", [3]), confirm("b")])
   expect book.apply(shift("a", [2, 3])) fails :taken(_)
-  expect [1, 2, 3].map(day => order(book, "A", day)) == ["a", "", "b!"]
+  expect first_three_days(book) == ["a", "", "b!"]
 }
 
 test "a mistaken request is refused with its reason" {
@@ -55,7 +57,7 @@ test "today can still change, and earlier days can't" {
   book.advance_to(at("03-02T15:00"))
   expect book.apply(each(hold("b", "A", [1]), confirm("a", [1]), release("a", [1]))) fails :past(_)
   book.apply(shift("a", [3]))
-  expect [1, 2, 3].map(day => order(book, "A", day)) == ["a", "", "a"]
+  expect first_three_days(book) == ["a", "", "a"]
 }
 
 test "a hold can line up for 3,660 days ahead, and the first day beyond refuses the event" {

@@ -2,13 +2,11 @@ import time { Date }
 import ./book { Book }
 import ./events { Action, NewHold }
 import ./helpers {
-  at, book_of, cancel, challenge, confirm, extend, hold, lenient_rules, order, release, shift,
-  standby,
+  apply_all, at, book_of, cancel, challenge, confirm, extend, first_three_days, hold, lenient_rules,
+  order, release, shift, standby,
 }
 
 fn lenient(actions: [Action]) -> Book { book_of(actions, lenient_rules) }
-
-fn first_three_days(book: Book) -> List<Text> { [1, 2, 3].map(day => order(book, "A", day)) }
 
 test "nobody can cancel unless the studio allows it" {
   var book = book_of([hold("a", "A", [1]), confirm("a")])
@@ -53,14 +51,14 @@ test "a challenger can't cancel while it may win every day, or once it has" {
   book.apply(release("a"))
   book.apply(confirm("b", [1, 2]))  // Confirming again doesn't loosen the bond.
   expect book.apply(cancel("b", [each(1, 2, 3)])) fails :bound(_)
-  for action in [extend("b", [4]), confirm("b"), cancel("b", [4])] { book.apply(action) }
+  apply_all(edit book, [extend("b", [4]), confirm("b"), cancel("b", [4])])
 }
 
 test "a challenger that has lost a day may cancel the others" {
   var book = challenging_from_a_booking()
-  for action in [confirm("a", [2]), cancel("b"), release("a")] { book.apply(action) }
+  apply_all(edit book, [confirm("a", [2]), cancel("b"), release("a")])
   expect book.verdicts[0].won == helpers.in_march([3])
-  for action in [confirm("b"), cancel("b")] { book.apply(action) }
+  apply_all(edit book, [confirm("b"), cancel("b")])
   expect first_three_days(book) == ["", "a!", ""]
 }
 
@@ -110,7 +108,7 @@ test "a hold whose stages are free is out if it can't line up" {
     [hold("x", "B", [1]), hold("y", "B", [1]), hold("z", "B", [1])]
   }
 
-  for action in in_the_way + [cancel("a")] { book.apply(action) }
+  apply_all(edit book, in_the_way + [cancel("a")])
   expect order(book, "A", 1) == "" and standby(book, 1) == ""
 }
 
@@ -133,7 +131,7 @@ test "coming back revives neither a commitment nor a challenge" {
   holds = [hold("a", "A", [1]), hold("b", "A", [1]), hold("c", "A", [1])]
   var book = lenient(holds[..] + [challenge("c"), confirm("b"), confirm("a"), cancel("a")])
   expect order(book, "A", 1) == "b c" and book.challenges.is_empty()
-  for action in [confirm("b", [1]), cancel("b")] { book.apply(action) }
+  apply_all(edit book, [confirm("b", [1]), cancel("b")])
   expect order(book, "A", 1) == "c"
 }
 
@@ -159,9 +157,9 @@ test "a request goes on standby for its taken days, and asking again keeps the t
 test "standby isn't limited, but a bound hold's day is still refused" {
   var book = behind_a_booking()
   again = NewHold { hold: "again", production: "a", stages: ["A"], days: helpers.in_march([1]) }
-  for action in [hold("d", "A", [1]), Action.hold(again)] { book.apply(action) }
+  apply_all(edit book, [hold("d", "A", [1]), Action.hold(again)])
   expect standby(book, 1) == "b c d again"
-  for action in [challenge("c"), release("b")] { book.apply(action) }
+  apply_all(edit book, [challenge("c"), release("b")])
   expect book.apply(extend("d", [2, 3])) fails :taken(Date { day: 3, .. })
 }
 
@@ -175,7 +173,7 @@ test "a release or a shift gives up standby" {
 
 test "a release with no days keeps standby once the hold has owed an answer" {
   var book = behind_a_booking()
-  for action in [challenge("c"), release("b")] { book.apply(action) }
+  apply_all(edit book, [challenge("c"), release("b")])
   expect standby_for_three_days(book) == ["b c", "b c", ""]
   expect book.apply(release("b")) fails :needs_days
   book.apply(release("b", [1, 2]))

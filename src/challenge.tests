@@ -1,6 +1,7 @@
 import ./book { Book }
 import ./helpers {
-  at, book_of, challenge, confirm, extend, hold, in_march, order, plain_rules, release, shift,
+  apply_all, at, book_of, challenge, confirm, extend, first_three_days, hold, in_march, order,
+  plain_rules, release, shift,
 }
 import ./studio { Rules, ShortNotice }
 import ./events { Action }
@@ -9,8 +10,6 @@ import ./events { Action }
 fn challenged() -> Book {
   book_of([hold("a", "A", [1, 2, 3]), hold("b", "A", [1, 2]), challenge("b")])
 }
-
-fn first_three_days(book: Book) -> List<Text> { [1, 2, 3].map(day => order(book, "A", day)) }
 
 test "a challenger that wins every day is confirmed" {
   var book = challenged()
@@ -118,14 +117,16 @@ test "of two challenges with one deadline, the older wins" {
   expect first_three_days(book) == ["b!", "b!", "a"]
 }
 
-test "lining up again for a lost day doesn't revive the challenge for it" {
-  rules = Rules { ..plain_rules, short_notice: ShortNotice { within_days: 28, answer_hours: 1 } }
-  var book = book_of([hold("a", "A", [2, 3, 4]), hold("b", "A", [2, 3, 4]), challenge("b")], rules)
-  book.apply(confirm("a", [4]))  // b can't win every day now, so c may overtake it.
-  for action in [hold("x", "A", [1]), hold("c", "A", [1, 2]), challenge("c"), confirm("x")] {
-    book.apply(action)
-  }
+// On February 1, a challenge gets one hour for March 1, and 48 for any later day.
+fn short_for_the_first() -> Rules {
+  Rules { ..plain_rules, short_notice: ShortNotice { within_days: 28, answer_hours: 1 } }
+}
 
+test "lining up again for a lost day doesn't revive the challenge for it" {
+  holds = [hold("a", "A", [2, 3, 4]), hold("b", "A", [2, 3, 4])]
+  var book = book_of(holds[..] + [challenge("b")], short_for_the_first())
+  book.apply(confirm("a", [4]))  // b can't win every day now, so c may overtake it.
+  apply_all(edit book, [hold("x", "A", [1]), hold("c", "A", [1, 2]), challenge("c"), confirm("x")])
   book.advance_to(at("02-01T12:00"))
   book.apply(extend("b", [2]))
   book.advance_to(at("02-10T00:00"))
@@ -139,11 +140,6 @@ test "a challenge needs someone ahead, time for an answer, and no answer owed" {
   expect book.apply(challenge("b")) fails :owes_answer(_)
   book.advance_to(at("02-27T00:01"))
   expect book.apply(challenge("b")) fails :too_late(_)
-}
-
-// On February 1, a challenge gets one hour for March 1, and 48 for any later day.
-fn short_for_the_first() -> Rules {
-  Rules { ..plain_rules, short_notice: ShortNotice { within_days: 28, answer_hours: 1 } }
 }
 
 test "a near day only brings short notice if somebody is ahead on it" {
@@ -183,7 +179,7 @@ fn on_the_eve_of_short_notice() -> Book {
 
 fn due_after(actions: [Action]) -> WallTime {
   var book = on_the_eve_of_short_notice()
-  for action in actions { book.apply(action) }
+  apply_all(edit book, actions)
   book.challenges[book.challenges.size - 1].deadline
 }
 
@@ -216,7 +212,7 @@ test "a challenge from behind waits even for a challenger that has committed to 
 test "each day of a commitment is put back by itself" {
   var book = on_the_eve_of_short_notice()
   holds = [hold("x", "A", [3]), hold("both", "A B", [3, 9]), hold("c", "B", [3, 9])]
-  for action in holds { book.apply(action) }
+  apply_all(edit book, holds)
   book.apply(challenge("c"))
   book.apply(confirm("both"))
   expect book.challenges[2..].map(running => (running.days, running.deadline))
@@ -255,10 +251,7 @@ test "a second hold that confirms gets the days that the first gives up" {
 
 test "a day that a commitment has won doesn't stop a new challenge" {
   var book = third_hold_challenges()
-  for action in [confirm("b"), release("a", [1]), extend("a", [3]), extend("b", [3])] {
-    book.apply(action)
-  }
-
+  apply_all(edit book, [confirm("b"), release("a", [1]), extend("a", [3]), extend("b", [3])])
   expect first_three_days(book) == ["b!", "a b? c", "a b"]
   expect book.apply(challenge("b", [2, 3])) fails :challenging(_)
   book.apply(challenge("b", [1, 3]))

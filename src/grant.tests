@@ -1,7 +1,7 @@
 import time { Date }
 import ./book { Book }
 import ./days { WallTime }
-import ./helpers { at, book_of, challenge, confirm, extend, grant, hold, order, release }
+import ./helpers { apply_all, at, book_of, challenge, confirm, extend, grant, hold, order, release }
 import ./outlook
 import ./studio { Name }
 
@@ -51,7 +51,7 @@ test "a challenge that nobody has to answer neither moves nor limits the time" {
 
 test "a grant doesn't put off the answer that's owed to a challenger ahead" {
   var book = book_of([hold("a", "A", [1]), hold("b", "A", [1]), hold("c", "A", [1])])
-  for action in [challenge("b"), challenge("c"), grant("c", "02-06T12:00")] { book.apply(action) }
+  apply_all(edit book, [challenge("b"), challenge("c"), grant("c", "02-06T12:00")])
   expect owed(book) == ["a to b by 2027-02-03T09:00", "b to c by 2027-02-06T12:00"]
 }
 
@@ -65,20 +65,14 @@ test "a commitment asks those ahead for an answer in the usual time, whatever ot
 test "a challenger that commits leaves the time that it gave for a day, even if it has lost one" {
   var book = book_of([hold("a", "A", [1, 2, 3]), hold("both", "A B", [1, 2, 3])])
   granted = [challenge("both", [1, 2]), grant("both", "02-06T12:00"), confirm("a", [1])]
-  for action in granted[..] + [hold("c", "B", [2, 3]), challenge("c"), confirm("both")] {
-    book.apply(action)
-  }
-
+  apply_all(edit book, granted[..] + [hold("c", "B", [2, 3]), challenge("c"), confirm("both")])
   expect outlook.deadlines(book).map(open => "{open.hold} for {open.days} by {open.due}")
     == ["a for 2027-03-03 by 2027-02-03T09:00", "a for 2027-03-02 by 2027-02-06T12:00"]
 }
 
 test "a later challenge from behind waits for the time that was granted" {
   var book = challenged()
-  for action in [grant("c", "02-06T12:00"), hold("d", "A", [1]), challenge("d")] {
-    book.apply(action)
-  }
-
+  apply_all(edit book, [grant("c", "02-06T12:00"), hold("d", "A", [1]), challenge("d")])
   expect deadlines(book) == [at("02-06T12:00"), at("02-06T12:00")]
 }
 
@@ -100,11 +94,11 @@ test "a challenger from behind has to grant the time first, and then can't take 
   expect order(book, "A", 8) == "b!" and order(book, "A", 9) == "b!"
 }
 
-test "so has one whose challenge was passed on" {
+test "a hold that has passed a challenge on from behind has to grant the time first" {
   holds = [hold("a", "A", [8]), hold("b", "A", [8]), hold("both", "A B", [8]), hold("c", "B", [8])]
   var book = book_of(holds[..] + [challenge("b"), challenge("c"), confirm("both")])
   expect book.apply(grant("b", "02-06T12:00")) fails :waiting_behind("both")
-  for action in [grant("both", "02-06T12:00"), grant("b", "02-06T12:00")] { book.apply(action) }
+  apply_all(edit book, [grant("both", "02-06T12:00"), grant("b", "02-06T12:00")])
   expect deadlines(book) == [at("02-06T12:00"), at("02-03T09:00"), at("02-06T12:00")]
 }
 
@@ -145,9 +139,9 @@ test "a challenge from behind that's owed no answer is put back, unless it can't
 
 test "the refusal names the oldest waiting challenge, even on a day that the granter doesn't hold" {
   var book = answered_from_behind()
-  for action in [hold("near", "B", [9]), hold("far", "B", [3])] { book.apply(action) }
+  apply_all(edit book, [hold("near", "B", [9]), hold("far", "B", [3])])
   (older, newer) = each((Name("near"), Name("far")), (Name("far"), Name("near")))
-  for action in [challenge(older), challenge(newer)] { book.apply(action) }
+  apply_all(edit book, [challenge(older), challenge(newer)])
   for name in [older, newer] {
     expect outlook.of_action(book, grant("b", "02-06T12:00")) == :refused(:waiting_behind(name))
     book.apply(grant(name, "02-06T12:00"))

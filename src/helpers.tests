@@ -45,8 +45,12 @@ pub const lenient_rules = Rules { ..plain_rules, cancellations: true }
 // A book in which these actions were all taken at 09:00 on February 1.
 pub fn book_of(actions: [Action], rules: Rules = plain_rules) -> Book {
   var book = Book.new(rules, at("02-01T09:00"))
-  for action in actions { book.apply(action) }
+  apply_all(edit book, actions)
   book
+}
+
+pub fn apply_all(edit book: Book, actions: [Action]) {
+  for action in actions { book.apply(action) }
 }
 
 // A stage's order on a day in March. ! marks a confirmed hold, and ? one that has committed.
@@ -60,6 +64,9 @@ pub fn order(book: Book, stage: Name, day: Int) -> Text {
 
   names.join(" ")
 }
+
+// Stage A's order on March 1, 2 and 3.
+pub fn first_three_days(book: Book) -> List<Text> { [1, 2, 3].map(day => order(book, "A", day)) }
 
 // The holds that are on standby for a day in March, in turn.
 pub fn standby(book: Book, day: Int) -> Text {

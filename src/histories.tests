@@ -5,7 +5,9 @@ import ./challenge { Verdict }
 import ./days { Days }
 import ./events { Action, Event, Grant, NewHold }
 import ./helpers
-import ./model { Ending, Model, Step, Verb, all_days, all_stages, date, start_of, wall_time }
+import ./model {
+  Ending, Model, Step, Verb, all_days, all_stages, date, enforced, start_of, wall_time,
+}
 import ./outlook
 import ./studio { Name, Rules, ShortNotice, Weekday }
 
@@ -234,7 +236,7 @@ fn expect_same(book: Book, model: Model) {
 
   // A deadline that nobody has to meet still holds up the challenges behind it.
   expect book.challenges.filter(open => not open.has_expired).map(open => open.deadline)
-    == model.demands.filter(demand => demand.due >= 0).map(demand => wall_time(demand.due))
+    == model.demands.filter(demand => demand.due != enforced).map(demand => wall_time(demand.due))
 
   running = book.challenges.filter(challenge => challenge.kind is :direct)
   asking = model.demands.filter(demand => not demand.asked.is_empty())

@@ -31,6 +31,10 @@ pub data Step {
   until: Int = 0,
 }
 
+// A demand can outlive its deadline, while a committed hold is ahead of it. Its `due` is then this,
+// which is before every hour, so that it isn't enforced again and no new demand waits for it.
+pub const enforced = -1
+
 // `asked` is empty for a demand that follows from a commitment, since that gets no verdict.
 pub data Demand {
   name: Name,
@@ -218,7 +222,7 @@ fn Model.settle_one(edit self) -> Bool {
 
 pub fn Model.tick(edit self) {
   while @demands.find_where(demand => demand.due == @hour) is some(at) {
-    @demands[at].due = -1
+    @demands[at].due = enforced
     expired = copy @demands[at]
     for day in expired.days {
       for other in @ahead(expired.name, day) {

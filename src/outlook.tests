@@ -1,5 +1,5 @@
 import ./change { Standing }
-import ./helpers { at, book_of, challenge, confirm, hold, in_march, release }
+import ./helpers { apply_all, at, book_of, challenge, confirm, hold, in_march, release }
 import ./line { Status }
 
 fn out(name: Name, days: [Int]) -> Change {
@@ -110,7 +110,7 @@ test "an excerpt forecasts an answer only if it names its days" {
   var book =
     book_of([hold("pilot", "A", [1, 10]), hold("feature", "A", [1]), hold("advert", "A", [10])])
   book.advance_to(at("02-02T09:00"))
-  for action in [challenge("feature"), challenge("advert")] { book.apply(action) }
+  apply_all(edit book, [challenge("feature"), challenge("advert")])
   excerpt = book.excerpt("pilot", in_march([1]))
   expect of_action(excerpt, each(release("pilot"), confirm("pilot"))) is :refused(reason)
     and "{reason}" == "an excerpt needs the days to be named"

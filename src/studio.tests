@@ -4,6 +4,14 @@ fn weekday_office() -> Rules {
   Rules { stages: ["A"], answer_hours: 48, closed_weekdays: [:saturday, :sunday] }
 }
 
+// The time this many minutes after March 1 begins.
+fn minute_of_march(minute: Int) -> WallTime {
+  WallTime {
+    date: march(minute / (24 * 60) + 1),
+    time: TimeOfDay.from_ms_since_midnight(minute % (24 * 60) * 60_000),
+  }
+}
+
 test "the clock stops on closed weekdays and holidays" {
   rules = Rules { ..weekday_office(), holidays: in_march([8]) }
   expect rules.deadline(at("02-01T10:30"), march(20)) == at("02-03T10:30")
@@ -39,8 +47,8 @@ test "a deadline agrees with counting open hours one by one" {
   }
 
   rules = Rules { ..weekday_office(), answer_hours: hours }
-  expect rules.deadline(hour_of_march(start), march(10))
-    == if end <= 9 * 24 { hour_of_march(end) } else { none }
+  expect rules.deadline(minute_of_march(60 * start), march(10))
+    == if end <= 9 * 24 { minute_of_march(60 * end) } else { none }
 }
 
 test "the last minute to ask is the end of the stretch that starts now" {
@@ -72,17 +80,6 @@ test "the last minute to ask agrees with trying each minute in turn" {
   while rules.deadline(minute_of_march(end), day) is not none { end += 1 }
   expect rules.last_minute_to_ask(minute_of_march(start), day)
     == if end == start { none } else { minute_of_march(end - 1) }
-}
-
-fn minute_of_march(minute: Int) -> WallTime {
-  WallTime {
-    date: march(minute / (24 * 60) + 1),
-    time: TimeOfDay.from_ms_since_midnight(minute % (24 * 60) * 60_000),
-  }
-}
-
-fn hour_of_march(hour: Int) -> WallTime {
-  at("03-{(hour / 24 + 1).zero_pad(2)}T{(hour % 24).zero_pad(2)}:00")
 }
 
 test "rules that can't work are rejected" {
