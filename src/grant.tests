@@ -1,3 +1,4 @@
+// Giving more time to answer.
 import time { Date }
 import ./book { Book }
 import ./days { WallTime }
@@ -13,12 +14,12 @@ fn owed(book: Book) -> List<Text> {
 fn deadlines(book: Book) -> List<WallTime> { book.challenges.map(running => running.deadline) }
 
 // a and b have until 09:00 on February 3 to answer c.
-fn challenged() -> Book {
+fn two_challenged() -> Book {
   book_of([hold("a", "A", [1, 2]), hold("b", "A", [2]), hold("c", "A", [1, 2]), challenge("c")])
 }
 
 test "everyone who was asked has until the new time, and silence then loses the days" {
-  var book = challenged()
+  var book = two_challenged()
   book.apply(grant("c", "02-06T12:00"))
   book.advance_to(at("02-06T12:00"))
   expect owed(book) == ["a to c by 2027-02-06T12:00", "b to c by 2027-02-06T12:00"]
@@ -27,7 +28,7 @@ test "everyone who was asked has until the new time, and silence then loses the 
 }
 
 test "a day that the challenger has won or lost still limits the time" {
-  var book = challenged()
+  var book = two_challenged()
   book.apply(each(confirm("a", [1]), release("a", [1])))
   expect book.apply(grant("c", "03-01T00:01")) fails :due_by_start(Date { day: 1, .. })
   book.apply(grant("c", "03-01T00:00"))
@@ -56,7 +57,7 @@ test "a grant doesn't put off the answer that's owed to a challenger ahead" {
 }
 
 test "a commitment asks those ahead for an answer in the usual time, whatever others granted" {
-  var book = challenged()
+  var book = two_challenged()
   book.apply(grant("c", "02-06T12:00"))
   book.apply(confirm("b"))
   expect owed(book) == ["a to b by 2027-02-03T09:00", "a to c by 2027-02-06T12:00"]
@@ -71,7 +72,7 @@ test "a challenger that commits leaves the time that it gave for a day, even if 
 }
 
 test "a later challenge from behind waits for the time that was granted" {
-  var book = challenged()
+  var book = two_challenged()
   apply_all(edit book, [grant("c", "02-06T12:00"), hold("d", "A", [1]), challenge("d")])
   expect deadlines(book) == [at("02-06T12:00"), at("02-06T12:00")]
 }

@@ -3,7 +3,7 @@ import time { Date }
 import ./book { Book }
 import ./days { Days, WallTime }
 import ./events { Action, Grant, NewDates, NewHold, Selection }
-import ./studio { Name, Rules }
+import ./studio { Name, Rules, ShortNotice }
 
 pub fn at(text: Str) -> WallTime { WallTime.read("2027-{text}") else panic("not a time") }
 
@@ -40,13 +40,26 @@ fn select(name: Name, days: [Int]) -> Selection {
 }
 
 pub const plain_rules = Rules { stages: ["A", "B", "C"], answer_hours: 48, max_holds: 3 }
-pub const lenient_rules = Rules { ..plain_rules, cancellations: true }
+const lenient_rules = Rules { ..plain_rules, cancellations: true }
+
+// On February 1, a challenge gets one hour for March 1, and 48 for any later day.
+pub fn short_for_the_first() -> Rules {
+  Rules { ..plain_rules, short_notice: ShortNotice { within_days: 28, answer_hours: 1 } }
+}
 
 // A book in which these actions were all taken at 09:00 on February 1.
 pub fn book_of(actions: [Action], rules: Rules = plain_rules) -> Book {
   var book = Book.new(rules, at("02-01T09:00"))
   apply_all(edit book, actions)
   book
+}
+
+// The same, in a studio that allows cancellations.
+pub fn lenient(actions: [Action]) -> Book { book_of(actions, lenient_rules) }
+
+// a has until 09:00 on February 3 to answer b.
+pub fn challenged() -> Book {
+  book_of([hold("a", "A", [1, 2, 3]), hold("b", "A", [1, 2]), challenge("b")])
 }
 
 pub fn apply_all(edit book: Book, actions: [Action]) {
