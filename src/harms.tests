@@ -1,9 +1,11 @@
-// What must never happen to a hold, going by what it was told, on random histories.
+// What must never happen to a hold, on random histories.
 import time { Date }
 import ./book { Book }
 import ./days { Days, WallTime }
 import ./events { Action, Selection }
-import ./histories { Trial }
+import ./helpers
+import ./histories { Trial, random_step }
+import ./model { all_days }
 import ./outlook
 import ./studio { Name }
 
@@ -60,4 +62,43 @@ test "nothing brings forward the deadline of an answer that's owed to a challeng
       if before.get(debt) is some(was_due) { expect due >= was_due }
     }
   }
+}
+
+test "adding free days to a challenge never changes the time to answer" {
+  set_time_limit(120s)
+  var trial = Trial(each(0..1000), cancellations: each(false, true))
+  for _ in 0..30 {
+    trial.take_random_step()
+    name = Name("h{trial.rng.below(8)}")
+    held = all_days.filter(day => trial.model.holds(name, day))
+    contested = held.filter(day => not trial.model.ahead(name, day).is_empty())
+    var padded = copy trial.book, plain = copy trial.book
+    padded.apply(helpers.challenge(name, held)) catch _ { continue }
+    plain.apply(helpers.challenge(name, contested))
+    expect outlook.deadlines(padded) == outlook.deadlines(plain)
+  }
+}
+
+test "a grant shortens nobody's time, and often moves commitments and challenges from behind" {
+  set_time_limit(120s)
+  var own = 0, passed_on = 0, behind = 0
+  for seed in 0..2000 {
+    var trial = Trial(seed)
+    for _ in 0..60 {
+      trial.take_random_step()
+      step = random_step(edit trial.rng, trial.model)
+      if step.verb != :grant { continue }
+      before = copy trial.book
+      trial.take_step(step)
+      expect trial.book.calendar == before.calendar
+      for at, running in trial.book.challenges {
+        expect running.deadline >= before.challenges[at].deadline
+        if running.deadline == before.challenges[at].deadline { continue }
+        if running.hold == step.name { own += 1 } else { behind += 1 }
+        if running.kind is :passed_on { passed_on += 1 }
+      }
+    }
+  }
+
+  expect own >= 1000 and passed_on >= 100 and behind >= 100
 }
