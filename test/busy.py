@@ -1,10 +1,9 @@
 #!/usr/bin/env python3
 # However many challenges are running, their forecasts should cost a limited number of replays.
 import datetime
-import json
-import os
 import resource
-import subprocess
+
+import studio
 
 MOST_REPLAYS = 20  # It takes 1 or 2, and the rest allows for a noisy machine.
 
@@ -12,28 +11,22 @@ MOST_REPLAYS = 20  # It takes 1 or 2, and the rest allows for a noisy machine.
 # Each stage has some runs of days with three holds, and the third challenges at a time of its own.
 def write_studio(stage_count, runs, length):
     stages = [f"S{number}" for number in range(stage_count)]
-    with open("rules.json", "w") as file:
-        json.dump({"stages": stages, "answer_hours": 48}, file)
-
-    with open("history.jsonl", "w") as file:
-        for number in range(stage_count * runs):
-            at = datetime.datetime(2027, 1, 4) + datetime.timedelta(minutes=number)
-            first = datetime.date(2027, 2, 1) + datetime.timedelta(days=number % runs * length)
-            days = f"{first}..{first + datetime.timedelta(days=length - 1)}"
-            needs = {"stages": [stages[number // runs]], "days": days}
-            names = [f"h{number}-{rank}" for rank in range(3)]
-            actions = [{"do": "hold", "hold": name, "production": name, **needs} for name in names]
-            for action in actions + [{"do": "challenge", "hold": names[2]}]:
-                print(json.dumps({"at": at.isoformat(), **action}), file=file)
+    events = []
+    for number in range(stage_count * runs):
+        at = datetime.datetime(2027, 1, 4) + datetime.timedelta(minutes=number)
+        first = studio.later(datetime.date(2027, 2, 1), number % runs * length)
+        names = [f"h{number}-{rank}" for rank in range(3)]
+        actions = studio.contest(names, [stages[number // runs]], studio.days_from(first, length))
+        events += studio.events_at(at.isoformat(), actions)
+    studio.write(stages, events)
 
 
 # Returns the report, and the least processor time that it took in two runs.
 def timed_report(*options):
-    command = [os.environ["PROGRAM"], "rules.json", "history.jsonl", *options]
     times = []
     for _ in range(2):
         before = resource.getrusage(resource.RUSAGE_CHILDREN).ru_utime
-        report = subprocess.check_output(command, timeout=120)
+        report = studio.run(*options, history="history.jsonl", timeout=120)
         times.append(resource.getrusage(resource.RUSAGE_CHILDREN).ru_utime - before)
     return report, min(times)
 

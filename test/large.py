@@ -1,9 +1,6 @@
 #!/usr/bin/env python3
 # Replays ten years of a studio with 30 stages, each of which is fought over every week.
-import datetime
-import json
-import os
-import subprocess
+import studio
 
 STAGES = [f"S{number}" for number in range(30)]
 WEEKS = 520
@@ -11,15 +8,11 @@ WEEKS = 520
 events = []
 expected = {}
 for week in range(WEEKS):
-    today = datetime.date(2027, 1, 4) + datetime.timedelta(weeks=week)
-    days = f"{today + datetime.timedelta(days=28)}..{today + datetime.timedelta(days=32)}"
+    today = studio.later(studio.TODAY, 7 * week)
+    days = studio.days_from(studio.later(today, 28), 5)
     for number, stage in enumerate(STAGES):
         names = [f"{stage}-{week}-{rank}" for rank in range(3)]
-        actions = [
-            {"do": "hold", "hold": name, "production": name, "stages": [stage], "days": days}
-            for name in names
-        ]
-        actions.append({"do": "challenge", "hold": names[2]})
+        actions = studio.contest(names, [stage], days)
 
         # The first hold confirms, or the second does, or both stay silent. The last week is open.
         winner = number % 3
@@ -28,18 +21,11 @@ for week in range(WEEKS):
         else:
             expected[stage, days] = [(names[winner], "confirmed")]
             if winner < 2:
-                actions.append({"do": "confirm", "hold": names[winner]})
-        events += [{"at": f"{today}T09:00", **action} for action in actions]
+                actions.append(studio.action("confirm", names[winner]))
+        events += studio.events_at(f"{today}T09:00", actions)
 
-with open("rules.json", "w") as file:
-    json.dump({"stages": STAGES, "answer_hours": 48}, file)
-
-output = subprocess.check_output(
-    [os.environ["PROGRAM"], "rules.json", "-", "--json"],
-    input="\n".join(json.dumps(event) for event in events).encode(),
-    timeout=60,
-)
-report = json.loads(output)
+studio.write(STAGES, events)
+report = studio.report()
 found = {
     (order["stage"], order["days"]): [(each["hold"], each["status"]) for each in order["holders"]]
     for order in report["orders"]
