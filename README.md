@@ -1,17 +1,19 @@
 # Stage holds and challenges
 
-Productions line up for a soundstage's dates as first hold, second hold and so on. A lower hold can
-challenge, which makes those ahead confirm or release by a deadline. This library replays that
-history under a studio's rules. It returns the order for every day, the running deadlines, and what
-each answer would lead to. A small command drives it.
+This program tells a studio who stands where on each of its soundstages, and who must commit or step
+aside. Productions reserve dates tentatively, and line up as first hold, second hold and so on. A
+lower hold can *challenge*, which makes those ahead of it confirm or release by a deadline. You give
+the program the studio's rules and the history of what has happened. It reports the order for every
+day, the running deadlines, and what each answer would lead to. It's a library with a small command.
 
-## The command
+## Running it
+
+Build the command, and give it the example's rules and history:
 
     stet build
     tmp/main example/rules.json example/history.jsonl
-    tmp/main example/rules.json example/history.jsonl --at 2027-02-10T09:00 --json
 
-The first run prints [example/report.txt](example/report.txt), which includes:
+It prints [example/report.txt](example/report.txt), which includes this:
 
     pilot must answer feature by 2027-02-09T15:00 for 2027-03-02..2027-03-03
       If it confirms:
@@ -20,20 +22,20 @@ The first run prints [example/report.txt](example/report.txt), which includes:
         advert is hold 1 on 2027-03-03
         feature wins only 2027-03-04 of 2027-03-02..2027-03-04, and isn't bound
 
-"If nobody answers" allows for earlier deadlines, and shows only what's linked to that one, through
-holds that share a stage on a day, and through the other days of their challenges.
+The report is as of the last event. Add `--at 2027-02-10T09:00` to choose another time, or `--json`
+to get JSON. A history of `-` is read from standard input. Each file in cases/ is another example
+with its report, which you can run as in `sh cases/grant.txt`.
 
-A report is as of the last event, or of `--at`. A history of `-` is read from standard input. An
-event that breaks a rule is skipped and listed, and the exit code is then 1. It's 2 for input that
-can't be read or isn't in order of time, and 3 if the output was lost.
+An event that breaks a rule is skipped and listed, and the exit code is then 1. The code is 2 if the
+input can't be read or isn't in order of time, and 3 if the output was lost.
 
-Each file in cases/ is another example, with its command, its history and its report. You can run it
-as it is, as in `sh cases/grant.txt`.
+### The input
 
 Times are on the studio's own clock, as in `2027-02-01T09:00`. Days are dates and ranges, as in
-`"2027-03-01..2027-03-05, 2027-03-08"`.
+`"2027-03-01..2027-03-05, 2027-03-08"`. A hold can't line up for a day more than 3,660 days ahead.
 
-**The rules** are one JSON object ([example](example/rules.json)). Only the first two are required.
+The rules are one JSON object ([example](example/rules.json)). Only the first two fields are
+required.
 
 | Field | Meaning |
 |-|-|
@@ -44,86 +46,25 @@ Times are on the studio's own clock, as in `2027-02-01T09:00`. Days are dates an
 | `max_holds` | How many holds may line up for one stage on one day |
 | `cancellations` | If `true`, a hold may cancel a confirmed day, and those behind it wait on standby |
 
-**The history** has one JSON event on each line ([example](example/history.jsonl)). Each has its
-time in `at`, a hold's name in `hold`, and one of these in `do`.
+The history has one JSON event on each line ([example](example/history.jsonl)). Each has its time in
+`at`, a hold's name in `hold`, and one of these in `do`.
 
-| `do` | Other fields | What it does |
+| `do` | Other fields | What the hold does |
 |-|-|-|
-| `hold` | `production`, `stages`, `days` | Lines up last for those days. It needs all of the stages together |
-| `extend` | `days` | Lines up last for more days |
-| `shift` | `days` | Moves to those days, and keeps its rank on any that it already had |
-| `challenge` | `days`, optional | Makes everyone ahead confirm or release. If it wins every day, it's confirmed |
-| `confirm` | `days`, optional | Takes the days, and the holds behind it drop out or go on standby |
-| `release` | `days`, optional | Gives the days up |
-| `cancel` | `days`, optional | Gives up confirmed days, and brings back the holds on standby for them |
-| `grant` | `until`, a time | Gives those whom it has challenged until then to answer |
+| `hold` | `production`, `stages`, `days` | It lines up last for those days, and needs all of the stages together |
+| `extend` | `days` | It lines up last for more days |
+| `shift` | `days` | It moves to those days, and keeps its rank on any that it already had |
+| `challenge` | `days`, optional | It makes everyone ahead of it confirm or release |
+| `confirm` | `days`, optional | It takes the days, and the holds behind it leave the line |
+| `release` | `days`, optional | It gives the days up |
+| `cancel` | `days`, optional | It gives up days that it has confirmed |
+| `grant` | `until`, a time | It gives those whom it has challenged until then to answer |
 
-A `hold`, `extend` or `shift` can't line up for a day more than 3,660 days after the event's date.
-
-While a hold owes any answer, a `confirm` or `release` with no `days`, or null, is about exactly the
-days that it owes, to anyone. If it owes none but once did, it has to name its days, so an answer
-that's late or entered twice is refused. For a hold that has never owed an answer, and for a
-`challenge`, no `days` means all of the hold's tentative days from today on.
-
-A hold that isn't first can confirm only if it has been challenged. It's then *committed*: it
-challenges those ahead of it in turn, and takes each day that they give up. They need a full time to
-answer, so confirming can stop being possible before the deadline. The report then warns "To
-confirm, it must do so by TIME", which in JSON is the choice's `confirm_by`. That's the last safe
-time. A later `confirm` is still accepted while all those ahead owe somebody an answer, but another
-hold can end that at any moment. There's no warning for a day whose safe time has passed, or that
-those ahead owe to all of the hold's own challengers. The warning goes by the hold's present
-challengers, so confirming can still stop being possible with no warning.
-
-A deadline is an exact instant. If it's 09:00, an answer at 09:00:00 is in time, and one at 09:00:30
-is late.
-
-While a challenger may still win all of its days, a challenge from behind for one of them can't fall
-due sooner. It's put back to the same deadline, and is refused if that's too late for its own first
-day. A challenger that misses a deadline still loses the day. One that commits takes back no time:
-what it passes on for a day falls due no sooner than its own running challenge for that day.
-
-### More time to answer
-
-A `grant` moves each of its hold's challenges, direct or passed on, that's still waiting for a
-tentative hold's answer and is due before `until` ([example](cases/grant.txt)). That time is taken
-as written, even on a closed day. A challenger may grant time again, up to the deadline itself. It's
-refused if nobody owes it an answer, if it would give no more time, or if a challenge that would
-move asked for a day that begins before `until`.
-
-Challenges from behind still can't fall due before one that may win all of its days. So a `grant`
-puts those back to `until` too, and any that wait behind them. It's refused if one of them is
-another hold's and is still owed an answer, since that hold has to grant the time first
-([example](cases/grant-waiting-behind.txt)), or if `until` is too late for one of their first
-days. That has limits:
-- **Other challengers' deadlines stand,** so a hold that was given time may still owe an answer
-  sooner to someone else, as the report shows.
-- Two challengers that each wait behind the other can block each other's grants.
-- One that challenges after a grant, or waits on a committed hold, still waits for the granted time.
-
-### Cancellations and standby
-
-Unless the rules say `"cancellations": true`, every confirmation is final, and nobody is on standby.
-
-A `cancel` with no `days`, or null, is about all of the hold's confirmed days from today on. A hold
-can't cancel a day that it's *bound* to take, which is one of a challenge that it won in full, or
-one that it committed to while it wasn't first. Nor can it while it may still win that challenge.
-
-A hold goes on *standby* for a day that it loses to a confirmation, or asks for while it's taken,
-unless one of its stages is taken by a hold that's bound. It has no rank there, and owes no answer.
-A `release` may name those days, and one with no `days` gives them up too, unless the hold has ever
-owed an answer. A `shift` drops those that it doesn't name. If the hold that has the day becomes
-bound, those on standby for it drop off, and neither the report nor a forecast says so.
-
-After a `cancel`, each standby hold whose stages are all free lines up last, as tentative. Turns go
-by when each last lined up for the day, or asked for it while it was taken. If there's no room, or
-its production already holds one of the stages, it's out. The report's `Standby` says who is
-waiting, and `Cancellations` says whom to tell ([example](cases/coming-back.txt)). In JSON they're
-`standby` and `cancellations`, which are left out when they're empty.
-
-## The library
+### The library
 
 Import the modules in src/ by their paths. That only works inside this project, since it isn't a
-package that `stet add` can install. This program would go in example/:
+package that `stet add` can install. Save this as example/deadlines.stet, and run it with
+`stet run example/deadlines.stet`:
 
 ```stet
 import json
@@ -146,103 +87,153 @@ fn main() {
 ```
 
 To take one event at a time, keep a `Book` (src/book.stet), and call its `advance_to` and `apply`.
-`outlook.of_action` forecasts any action, such as an answer for only some of the days. It copies the
-book, so to try many confirmations or releases in a large one, give it `book.excerpt(hold, days)`.
-An answer there has to name its days, which should be among those. One with no `days` is refused.
-`outlook.of_silence` gives what's linked to one deadline, and `outlook.of_silences` the whole book.
-A forecast leaves out holds that are already on standby, but that of a `cancel` has those that would
-come back.
+`outlook.of_silence` forecasts one deadline's passing, and `outlook.of_silences` does that for the
+whole book. `outlook.of_action` forecasts any action. It copies the book, so to try many answers in
+a large one, give it `book.excerpt(hold, days)`. An answer there has to name its days, which should
+be among those.
 
-## What's proved, and what's tested
+## The finer rules
 
-**Proved of the book,** for every action and every passing of time:
+[NOTES.md](NOTES.md) has the small print, such as which reason a refusal gives.
+
+### Challenges
+
+Every tentative hold that's ahead of a challenger owes it an *answer*, which is a `confirm` or a
+`release`. A hold that several challengers ask for one day owes its answer by the soonest deadline,
+and silence loses it the day. A deadline is an exact instant, so if it's 09:00, an answer at
+09:00:30 is late ([example](cases/exact-deadline.txt)). A challenge is refused if the time to answer
+wouldn't be over when its first day begins.
+
+Each day is won by itself, and one that goes by undecided is lost. A challenger that wins every day
+is confirmed, and is *bound* to take them, which means that it can never cancel them. One that wins
+only some stays first on those, and isn't bound.
+
+A challenge that a hold makes with `challenge` is called *direct*. It's *intact* until it loses a
+day, and meanwhile the challenger can't release, cancel or shift off any of its days. Nor can a
+challenge from behind for one of them fall due sooner. That one is *put back* to the same deadline,
+or refused if that's too late for its own first day.
+
+### Confirming from behind
+
+A hold that isn't first can confirm only if it has been challenged. It's then *committed*, and the
+challenge is *passed on*: the hold challenges those ahead of it in turn, and is bound to each day
+that they give up. If it was already challenging for a day, the new deadline is no sooner than that
+one.
+
+Those ahead need a full time to answer, so confirming can stop being possible before the deadline.
+The report then warns "To confirm, it must do so by TIME", which is `confirm_by` in JSON. A later
+`confirm` is still accepted while every tentative hold ahead owes somebody an answer, but that can
+end at any moment. The warning goes by the hold's present challengers, so confirming can still stop
+being possible with no warning ([example](cases/warning-missed.txt)).
+
+### Events that name no days
+
+While a hold owes any answer, a `confirm` or `release` with no `days`, or null, is about exactly the
+days that it owes, to anyone. If it owes none but once did, it has to name its days, so an answer
+that's late or entered twice is refused. If it has never owed one, the event is about all of its
+tentative days from today on, as a `challenge` with no `days` always is. A `cancel` with none is
+about its confirmed days from today on.
+
+### More time to answer
+
+A `grant` moves each of its hold's challenges, direct or passed on, that's still owed an answer and
+is due before `until` ([example](cases/grant.txt)). That time is taken as written, even on a closed
+day. A challenger may grant time again, up to the deadline itself. A grant is refused if nobody owes
+the hold an answer, if it would give no more time, or if a challenge that would move asked for a day
+that begins before `until`.
+
+If a challenge that moves is intact, those behind it that would fall due sooner are put back too,
+and so on down the line. The grant is refused if one of those is another hold's and is still owed an
+answer, since that hold has to grant the time first ([example](cases/grant-waiting-behind.txt)). So
+two challengers that each wait behind the other can block each other's grants. No other deadline
+moves, so a hold that was given time may still owe an answer sooner to someone else.
+
+### Cancellations and standby
+
+Unless the rules say `"cancellations": true`, every confirmation is final. Otherwise a hold may
+cancel any confirmed day that it isn't bound to take, and that isn't in its intact challenge.
+
+Where cancellations are allowed, a hold goes on *standby* for a day that it loses to a confirmation,
+or asks for while it's taken. It has no rank there, and owes no answer. There's no standby behind a
+hold that's bound, so a hold drops off standby with no word when the one that has the day becomes
+bound ([example](cases/standby-dropped.txt)). A hold can also leave standby by a `release`, or by a
+`shift` to other days. A `release` with no `days` includes its standby, unless it has ever owed an
+answer.
+
+After a `cancel`, each standby hold whose stages are all free lines up last, as tentative. Turns go
+by when each last lined up for the day, or asked for it while it was taken. A hold is out if there's
+no room, or if its production already holds one of the stages. The report's `Standby` says who is on
+standby, and `Cancellations` says whom to tell ([example](cases/coming-back.txt)). In JSON they're
+`standby` and `cancellations`, which are left out when they're empty.
+
+## What's proved, and what's only tested
+
+The *book* is the library's record of who holds what. These rules are **proved of the book,** for
+every action and every passing of time:
 - A stage has at most one confirmed hold on a day. A confirmed day is only lost if its own hold
-  cancels it, from today on, in a studio that allows that.
-- A hold can't cancel a day that it has committed to or is bound to by a win, or one of a challenge
-  that it may still win in full.
-- A hold is only on standby while another has confirmed one of its stages, and never while that one
-  is bound to take the day. It isn't in line meanwhile. It comes back behind everyone in line, and
-  those that come back together keep their standby order. Putting them in that order is only tested.
+  cancels it, from today on, in a studio that allows that. It can't cancel a day that it's bound to
+  take, or one of its intact challenge.
+- On each day, a hold is in line for all of its stages, with one status, or for none.
 - Nobody gets ahead of a hold that was already in that day's line. So an extension or a shift
   carries no rank onto its new dates.
-- A challenge binds its challenger to the days that it names. If it names none, those are all of its
-  tentative days from today on. If it has lost none of them, and is first on them all, it's bound to
-  take them all. That's proved until its first day is over. If time jumps beyond that in one step,
-  as for a report weeks after the last event, it's only tested. While it may still win them all, it
-  can't release or shift off any of them.
-- A hold only loses its place in line by releasing, canceling or shifting off the day, by missing a
-  deadline for it, or because a hold ahead of it on one of its stages is confirmed. An answer at the
-  deadline isn't late. A hold that has committed can only lose the day in the last way, and never
-  turns tentative while it's in line.
-- A hold only commits to a day or is confirmed on it if it has won every day of its challenge, or
-  has confirmed the day itself, while it was first or owed an answer. Nobody is confirmed while a
-  hold that was ahead of it is still in line.
+- A hold only loses its place by giving up the day, by missing a deadline for it, or because a hold
+  ahead of it is confirmed. An answer at the deadline isn't late. A committed hold can only lose the
+  day in the last way, and never turns tentative while it's in line.
+- A hold only commits to a day or is confirmed on it by winning its whole challenge, or by its own
+  `confirm` while it's first or owes an answer. Nobody is confirmed while a hold that was ahead of
+  it is still in line.
+- A challenge is for the days that it names, or else for all of its hold's tentative days from today
+  on. While it's intact, the challenger can't release or shift off them, and once it's first on them
+  all, it's bound. That last part is proved until its first day is over, and only tested if time
+  jumps beyond that in one step.
 - Only a hold's own challenge or confirmation sets a deadline for those ahead of it, and only a
-  `grant` moves that deadline.
-- Answers to a challenge are due by the start of its first day, even after a `grant`. They're due
-  later than the challenge was made, unless it's passed on too late for a full time to answer. Then
-  they're due at the start of that day.
-- A `grant` itself never shortens anyone's time to answer. If it's accepted, each of its hold's
-  challenges that's owed an answer, and is due before `until`, becomes due then. Another challenge
-  can only move later, to `until`, and only if it's behind a challenger that may still win all of
-  its days and was also due before then. It never moves another hold's challenge that's owed an
-  answer.
-- While a hold is challenging for a day, nothing brings forward the time by which others have to
-  answer it for that day, not even its own confirmation.
+  `grant` moves that deadline. While the hold is challenging for a day, nothing brings forward the
+  time by which others have to answer it for that day.
+- Answers are due by the start of a challenge's first day. They're due later than it was made,
+  unless it's passed on too late for a full time to answer, when they're due as that day starts.
 - A direct challenge's hours are those for its first day on which somebody is ahead. Adding days on
   which nobody is ahead doesn't change its deadline, if it's still accepted.
-- A challenger that may still win all of its days never owes an answer for one of them before its
-  own deadline, even after a `grant`. A new challenge from behind, direct or passed on, is put back
-  to the latest such deadline on its days. It only goes further if it's passed on, to the deadline
-  of its own hold's challenge for that day.
-- Once a hold has owed an answer, a `confirm` with no `days` takes only days that it owes, and a
-  `release` with none gives up its place only on those. It may still gain others by winning a
-  challenge, or lose them to a confirmation ahead of it.
-- On each day, a hold is in line for all of the stages that it asked for, with one status, or for
-  none.
+- A hold never owes an answer for a day of its intact challenge before that challenge's deadline. A
+  new challenge from behind is put back to the latest such deadline on its days. It only goes
+  further if it's passed on, to the deadline of its own hold's challenge for that day.
+- A `grant` never shortens anyone's time to answer. If it's accepted, each of its hold's challenges
+  that's owed an answer, and is due before `until`, becomes due then. Another challenge can only
+  move later, to `until`, and only if it's owed no answer and is behind an intact one that was also
+  due before then.
+- Once a hold has owed an answer, its `confirm` or `release` with no `days` takes or gives up its
+  place only on days that it owes. It may still gain others by winning a challenge, or lose them to
+  a confirmation ahead of it.
+- A hold is only on standby while another has confirmed one of its stages, and never while that one
+  is bound. It isn't in line meanwhile, and comes back behind everyone who is. Those that come back
+  together keep their standby order. Putting them in that order is only tested.
 - An action that's refused changes nothing.
 
-**Proved of the report** that `replay` or `Report.of` returns:
+These are **proved of the report** that `replay` or `Report.of` returns:
 - Its orders are the book's lines, with the same holds, productions, ranks and statuses. Each stage
-  and day that somebody holds is in just one order, and `Report.order` finds that one. No order has
-  anyone beside a confirmed hold.
+  and day that somebody holds is in just one order, which `Report.order` finds. No order has anyone
+  beside a confirmed hold.
 - Every answer that's owed is listed, with a time that's no later than its deadline.
 
-**Where the proofs stop.** They say what may happen, and mostly not what must: a book that refused
-every action, or enforced no deadline, would meet them. They cover calls that return, so they don't
-rule out a panic or an endless loop. And they don't say that `replay` gives the book the right
-events.
+**The proofs have limits.** They say what may happen, and mostly not what must, so a book that
+refused every action or enforced no deadline would meet them. They don't rule out a panic or an
+endless loop. And they're about the deadline to each challenger, so a hold can still lose time when
+another challenger asks for the same day sooner.
 
-**A hold may not keep all the time that it was given.** The rules above are about its deadline to
-each challenger, and it owes its answer by the soonest. A later challenge or commitment
-by another challenger can ask for the same day sooner.
+The rest is **only tested.** These are tried on thousands of random histories, mostly against a
+separate slow model that has only whole hours, three stages and five days:
+- The book accepts the right actions, and each does what's described above. An answer with no `days`
+  covers every day that's owed.
+- The right holds go on standby, in the right turn, and come back or are put out.
+- A deadline's hours are counted correctly, with or without short notice, and it's enforced. Every
+  challenge comes to an end, with the right verdict.
+- A challenge from behind never falls due first, even on a day that the challenger ahead has
+  committed to. A `grant` puts back no more challenges than it has to, and changes no line.
+- A report has the right deadlines, challengers, warnings, commitments, standby and cancellations.
+- Each answer, silence or other action has just the effects that were forecast.
+- `replay` takes the events in order up to its time, and lists those that were refused.
 
-**Only tested,** by examples and against a separate slow model, on thousands of random histories
-with random rules, closed days, holidays, and productions that have two holds, both with
-cancellations and without:
-- Which actions are accepted, and that each then does what the table says. That includes that an
-  answer with no `days` covers every day that's owed, and that it's refused on an excerpt, or if the
-  hold owes none but once did.
-- Who goes on standby, in what turn, and who stays, leaves, comes back or is put out. That a hold
-  which isn't bound can cancel, and the report's `Standby` and `Cancellations`.
-- That a challenge from behind never falls due first on a day that the challenger ahead has
-  committed to. The proof covers just the challenges that are made after that challenger's, as
-  they're made.
-- That a `grant` puts back no more challenges than it has to, and changes no line.
-- Which deadlines have a warning, and its hour. Its exact minute is compared with trying each one.
-- Whether short notice applies, how a deadline's hours are counted, that it's enforced, and that
-  every challenge comes to an end.
-- That a report lists no other deadlines, and has the exact time and challenger for each.
-- That a commitment is reported for just the days that are still undecided.
-- Verdicts, including that a day which goes by undecided counts as lost.
-- That confirming, releasing, silence or any other action has just the effects that were forecast,
-  and that a deadline's silence shows just what's linked to it.
-- That `replay` takes the events in order up to its time, and lists those that were refused.
+Only examples test the reasons for refusals, the limit of 3,660 days, reading, printing, the exit
+codes, and large or busy studios.
 
-**Only tested by examples:** the reason for a refusal, the limit of 3,660 days, reading, printing
-and the exit codes, ten years of a large studio's history, a ten-year cancellation with 100 holds on
-standby, a `grant` that puts back 200 challenges, and the time that a busy studio's forecasts take.
-The model has only whole hours, three stages and five days.
-
-**Checked on every call:** `replay` rejects a history that's out of order, and `Book.advance_to`
-panics if it's asked to go back in time.
+Two things are **checked on every call:** `replay` rejects a history that's out of order, and
+`Book.advance_to` panics if it's asked to go back in time.
