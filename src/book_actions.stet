@@ -69,10 +69,6 @@ fn Book.challenge(edit self, name: Name, days: Days) {
     if @owes_answer(name, day) { fail Refusal.owes_answer(day) }
   }
 
-  prove every day in days.dates {
-    not @owes_answer_spec(name, day) and not @is_challenging(name, day)
-  }
-
   deadline = @direct_deadline(name, days)
   started = Challenge { hold: name, kind: :direct, days, remaining: days, deadline }
   prove @may_start(started)
